@@ -1,0 +1,172 @@
+// Suurballe's method for any number of paths, as a flow of least cost.
+//
+// Each round finds a cheapest path by Dijkstra's algorithm. It may run backward along a link that
+// an earlier path took, which undoes that part of the earlier path and refunds its cost. Each
+// vertex has a potential that's folded into the costs, so that Dijkstra never meets a negative one.
+
+// A link carries one unit, in one direction. Its cost mustn't be negative.
+pub data Link { from: u32, to: u32, cost: Int }
+
+// `loads` has the units on each link. Along a link that could take another unit, `potentials` rise
+// by no more than that unit would cost, and along a loaded one by at least what its last unit did.
+//
+// If `amount` is less than was wanted, `is_reached` marks the vertices that one more unit could get
+// to, so the links that leave those are a smallest cut.
+pub data Flow { amount: Size, loads: List<u32>, potentials: List<i128>, is_reached: List<Bool> }
+
+// Sends as many units as it can, up to `wanted`, at the least cost for that many.
+pub fn cheapest_flow(
+  vertex_count: Size,
+  links: [Link],
+  source: u32,
+  sink: u32,
+  wanted: Size,
+) -> Flow {
+  require source != sink
+
+  var network = Network.of(vertex_count, links), search = Search.new(vertex_count), amount: Size = 0
+  while amount < wanted and search.find_path(network, source, sink) {
+    decreases wanted - amount
+
+    for arc in search.path(network, source, sink) { network.send(arc) }
+    amount += 1
+  }
+
+  Flow {
+    amount,
+    loads: network.forward_arcs.map(arc => network.arcs[arc].load),
+    potentials: search.labels.map(label => label.potential),
+    is_reached: search.labels.map(label => label.state == :settled),
+  }
+}
+
+// A link is stored as two arcs, which are each other's `twin` and have the same cost and load.
+data Arc { to: u32, twin: u32, cost: Int, load: u32, is_forward: Bool }
+
+// What it costs to send one more unit along the arc, or none if it can't take one.
+fn Arc.price(self) -> i128? {
+  if @is_forward {
+    if @load == 0 { i128(@cost) } else { none }
+  } else {
+    if @load == 0 { none } else { -i128(@cost) }
+  }
+}
+
+// The arcs that leave vertex v are `arcs[starts[v]..starts[v + 1]]`. `forward_arcs` has the index
+// of each link's forward arc.
+type Network { starts: List<u32>, arcs: List<Arc>, forward_arcs: List<u32> }
+
+fn Network.of(vertex_count: Size, links: [Link]) -> Network {
+  var starts = List.filled(vertex_count + 1, u32(0))
+  for link in links {
+    starts[link.from] += 1
+    starts[link.to] += 1
+  }
+
+  // Each entry becomes the end of its vertex's arcs, and moves down to their start as they're
+  // placed.
+  for vertex in 1..=vertex_count { starts[vertex] += starts[vertex - 1] }
+
+  var arcs =
+    List.filled(2 * links.size, Arc { to: 0, twin: 0, cost: 0, load: 0, is_forward: false })
+  var forward_arcs = List<u32>()
+  for link in links {
+    starts[link.from] -= 1
+    forward = starts[link.from]
+    starts[link.to] -= 1
+    backward = starts[link.to]
+    arcs[forward] = Arc { to: link.to, twin: backward, cost: link.cost, load: 0, is_forward: true }
+    arcs[backward] = Arc {
+      to: link.from,
+      twin: forward,
+      cost: link.cost,
+      load: 0,
+      is_forward: false,
+    }
+
+    forward_arcs.push(forward)
+  }
+
+  Network { starts, arcs, forward_arcs }
+}
+
+fn Network.send(edit self, index: u32) {
+  arc = @arcs[index]
+  load = if arc.is_forward { arc.load + 1 } else { arc.load - 1 }
+  @arcs[index].load = load
+  @arcs[arc.twin].load = load
+}
+
+type State = unseen | queued | settled
+
+// Only `potential` carries over from one round to the next. The others describe the best path found
+// to the vertex, unless it's unseen.
+data Label { potential: i128 = 0, distance: i128 = 0, last_arc: u32 = 0, state: State = :unseen }
+
+data Queued { distance: i128, vertex: u32 }
+
+fn is_nearer(a: Queued, b: Queued) -> Bool { a.distance < b.distance }
+
+// `seen` lists the vertices that the last round touched, so that a round takes no time for the
+// rest.
+type Search { labels: List<Label>, seen: List<u32>, queue: Heap<Queued> }
+
+fn Search.new(vertex_count: Size) -> Search {
+  Search { labels: List.filled(vertex_count, Label {}), seen: [], queue: Heap() }
+}
+
+// Runs one round, and says whether it reached the sink.
+fn Search.find_path(edit self, network: Network, source: u32, sink: u32) -> Bool {
+  for vertex in @seen { @labels[vertex].state = :unseen }
+  @seen.clear()
+  @queue.clear()
+
+  @offer(source, 0, 0)
+  while @queue.pop(is_nearer) is some(Queued { distance, vertex }) {
+    if @labels[vertex].state == :settled { continue }
+    @labels[vertex].state = :settled
+    if vertex == sink {
+      @update_potentials(distance)
+      return true
+    }
+
+    base = distance + @labels[vertex].potential
+    for index in network.starts[vertex]..network.starts[vertex + 1] {
+      arc = network.arcs[index]
+      price = arc.price() else continue
+      @offer(arc.to, base + price - @labels[arc.to].potential, index)
+    }
+  }
+
+  false
+}
+
+// Keeps a path to the vertex if it's the best so far.
+inline fn Search.offer(edit self, vertex: u32, distance: i128, last_arc: u32) {
+  edit label = @labels[vertex]
+  if label.state == :unseen { @seen.push(vertex) } else if label.distance <= distance { return }
+  label = Label { potential: label.potential, distance, last_arc, state: :queued }
+  @queue.push(Queued { distance, vertex }, is_nearer)
+}
+
+// The textbook adds each vertex's distance to its potential. A round stops at the sink, so a vertex
+// that isn't settled counts as being as far as that. Only differences matter, so taking the sink's
+// distance off every potential leaves just the settled vertices to change.
+fn Search.update_potentials(edit self, sink_distance: i128) {
+  for vertex in @seen {
+    edit label = @labels[vertex]
+    if label.state == :settled { label.potential += label.distance - sink_distance }
+  }
+}
+
+// The arcs of the path that the last round found, from the sink back to the source.
+fn Search.path(self, network: Network, source: u32, sink: u32) -> List<u32> {
+  var arcs = List<u32>(), vertex = sink
+  while vertex != source {
+    arc = @labels[vertex].last_arc
+    arcs.push(arc)
+    vertex = network.arcs[network.arcs[arc].twin].to
+  }
+
+  arcs
+}

@@ -1,0 +1,42 @@
+fn link(from: u32, to: u32, cost: Int) -> Link { Link { from, to, cost } }
+
+// The cheapest path is 0, 1, 2, 3, and it leaves no way for a second one.
+fn trap() -> List<Link> {
+  [link(0, 1, 1), link(1, 2, 1), link(2, 3, 1), link(0, 2, 5), link(1, 3, 5)]
+}
+
+test "one unit takes the cheapest path" {
+  flow = cheapest_flow(4, trap(), 0, 3, 1)
+  expect flow.amount == 1 and flow.loads == [1, 1, 1, 0, 0]
+}
+
+test "a second unit undoes part of the first one's path" {
+  flow = cheapest_flow(4, trap(), 0, 3, 2)
+  expect flow.amount == 2 and flow.loads == [1, 0, 1, 1, 1]
+}
+
+test "a flow that falls short marks the near side of a smallest cut" {
+  flow = cheapest_flow(4, [link(0, 1, 1), link(0, 1, 1), link(1, 2, 1), link(2, 3, 1)], 0, 3, 2)
+  expect flow.amount == 1 and flow.is_reached == [true, true, false, false]
+}
+
+type Vertex = u32 where it < 5
+
+test "the potentials show that no flow is cheaper" (drawn: [(Vertex, Vertex, u8)], wanted: u8) {
+  links = drawn.map(((from, to, cost)) => link(from, to, cost))
+  flow = cheapest_flow(5, links, 0, 1, wanted)
+
+  var surplus = [0; 5]
+  for index, each_link in links {
+    load = Int(flow.loads[index])
+    surplus[each_link.from] -= load
+    surplus[each_link.to] += load
+    rise = flow.potentials[each_link.to] - flow.potentials[each_link.from]
+    expect if load == 0 { rise <= each_link.cost } else { load == 1 and rise >= each_link.cost }
+  }
+
+  expect surplus == [-flow.amount, flow.amount, 0, 0, 0]
+  if flow.amount < wanted {
+    expect links.count(it => flow.is_reached[it.from] and not flow.is_reached[it.to]) == flow.amount
+  }
+}

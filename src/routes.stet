@@ -1,0 +1,30 @@
+// What a caller asks for, and the routes that answer it.
+
+import ./graphs { Graph }
+
+// Asks for `count` routes that lead from one node to another.
+pub data Request { from: Int, to: Int, count: Int }
+
+pub type RequestError = no_such_node(Int) | same_ends | negative_count
+
+RequestError is Shown {
+  fn text(self) -> Text {
+    match self {
+      :no_such_node(node) => "node {node} isn't in the graph"
+      :same_ends => "the two ends are the same node"
+      :negative_count => "the number of routes is negative"
+    }
+  }
+}
+
+pub fn Request.validate(self, graph: Graph) fails RequestError {
+  if not 0 <= @from < graph.node_count { fail :no_such_node(@from) }
+  if not 0 <= @to < graph.node_count { fail :no_such_node(@to) }
+
+  // The only route from a node to itself is the empty one, and copies of it are no backup.
+  if @from == @to { fail :same_ends }
+  if @count < 0 { fail :negative_count }
+}
+
+// `nodes` includes both ends, and `edges[i]` leads from `nodes[i]` to `nodes[i + 1]`.
+pub data Route { nodes: List<Int>, edges: List<Int>, cost: Int }

@@ -1,0 +1,51 @@
+// Compares the package with the model on small graphs.
+
+import backup_routes { Edge, Graph, Request, independent }
+import random
+import ./model
+
+// Costs are drawn from a narrow range, or are all 0, so that ties and free cycles are common.
+fn random_graph(edit rng: random.Rng) -> Graph {
+  node_count = 2 + rng.below(6)
+  cost_limit = [1, 2, 4, 100][rng.below(4)]
+  one_way_share = rng.below(3)
+  var edges = List<Edge>()
+  for _ in 0..rng.below(14) {
+    edges.push(Edge {
+      from: rng.below(node_count),
+      to: rng.below(node_count),
+      cost: rng.below(cost_limit),
+      direction: if rng.below(2) < one_way_share { :one_way } else { :two_way },
+    })
+  }
+
+  Graph.new(node_count, edges)
+}
+
+fn random_request(edit rng: random.Rng, graph: Graph) -> Request {
+  from = rng.below(graph.node_count)
+  to = (from + 1 + rng.below(graph.node_count - 1)) % graph.node_count
+  Request { from, to, count: rng.below(5) }
+}
+
+fn check_independent(graph: Graph, request: Request) {
+  candidates = model.all_routes(graph, request)
+  least_cost = model.least_cost(candidates, request.count)
+  match independent(graph, request) {
+    some(routes) => {
+      expect routes.size == request.count and routes.all(route => candidates.has(route))
+      expect model.overlap(routes) == 0
+      expect least_cost == routes.sum(route => route.cost)
+      expect routes.map(route => route.cost).is_sorted()
+    }
+    none => expect least_cost is none
+  }
+}
+
+test "independent routes are the cheapest that the model finds" (seed: u32) {
+  var rng = random.new(seed)
+  for _ in 0..20 {
+    graph = random_graph(edit rng)
+    check_independent(graph, random_request(edit rng, graph))
+  }
+}

@@ -14,8 +14,10 @@ pub type GraphError = graphs.GraphError
 pub type Request = routes.Request
 pub type RequestError = routes.RequestError
 pub type Route = routes.Route
+pub type Separation = routes.Separation
 
-// Returns routes that share no edge and cost the least in total, with the cheapest first.
+// Returns routes that share nothing of the forbidden kind and cost the least in total, with the
+// cheapest first.
 pub fn independent(graph: Graph, request: Request) -> List<Route>? fails RequestError {
   request.validate(graph)
   search(graph, request)

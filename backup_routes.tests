@@ -1,3 +1,11 @@
+fn by_edges(from: Int, to: Int, count: Int) -> Request {
+  Request { from, to, count, separation: :edges }
+}
+
+fn by_nodes(from: Int, to: Int, count: Int) -> Request {
+  Request { from, to, count, separation: :nodes }
+}
+
 // The cheapest route is 0, 1, 2, 3, and it leaves no way for a backup.
 fn trap() -> Graph {
   cheapest = [Edge.two_way(0, 1, 1), Edge.two_way(1, 2, 1), Edge.two_way(2, 3, 1)]
@@ -5,12 +13,12 @@ fn trap() -> Graph {
 }
 
 test "one route is the cheapest path" {
-  expect independent(trap(), Request { from: 0, to: 3, count: 1 })
+  expect independent(trap(), by_edges(0, 3, 1))
     == [Route { nodes: [0, 1, 2, 3], edges: [0, 1, 2], cost: 3 }]
 }
 
 test "a pair is found where the cheapest route has no backup" {
-  expect independent(trap(), Request { from: 0, to: 3, count: 2 }) == [
+  expect independent(trap(), by_edges(0, 3, 2)) == [
     Route { nodes: [0, 1, 3], edges: [0, 4], cost: 5 },
     Route { nodes: [0, 2, 3], edges: [3, 2], cost: 6 },
   ]
@@ -18,14 +26,39 @@ test "a pair is found where the cheapest route has no backup" {
 
 test "a one-way edge is never crossed backward" {
   graph = Graph.new(2, [Edge.one_way(1, 0, 1), Edge.two_way(1, 0, 9)])
-  expect independent(graph, Request { from: 0, to: 1, count: 1 })
-    == [Route { nodes: [0, 1], edges: [1], cost: 9 }]
+  expect independent(graph, by_edges(0, 1, 1)) == [Route { nodes: [0, 1], edges: [1], cost: 9 }]
+}
+
+// Two cheap routes from 0 to 2 meet at node 1, and a dear one goes through node 3.
+fn hub() -> Graph {
+  Graph.new(4, [
+    Edge.two_way(0, 1, 1),
+    Edge.two_way(0, 1, 1),
+    Edge.two_way(1, 2, 1),
+    Edge.two_way(1, 2, 1),
+    Edge.two_way(0, 3, 10),
+    Edge.two_way(3, 2, 10),
+  ])
+}
+
+test "routes may meet at a node unless that's forbidden" {
+  expect independent(hub(), by_edges(0, 2, 2)) is some([a, b])
+    and a.nodes == [0, 1, 2]
+    and b.nodes == [0, 1, 2]
+  expect independent(hub(), by_nodes(0, 2, 2)) is some([a, b])
+    and a.nodes == [0, 1, 2]
+    and b.nodes == [0, 3, 2]
+}
+
+test "an edge between the two ends is only one route, though it has no intermediate node" {
+  graph = Graph.new(2, [Edge.two_way(0, 1, 1), Edge.two_way(0, 1, 8)])
+  expect independent(graph, by_nodes(0, 1, 2)) is some([a, b]) and a.edges == [0] and b.edges == [1]
 }
 
 test "a request that makes no sense fails" {
   outside = each(-1, 4, Int.max_value())
-  expect independent(trap(), Request { from: outside, to: 3, count: 2 }) fails :no_such_node(_)
-  expect independent(trap(), Request { from: 0, to: outside, count: 2 }) fails :no_such_node(_)
-  expect independent(trap(), Request { from: 1, to: 1, count: 2 }) fails :same_ends
-  expect independent(trap(), Request { from: 0, to: 3, count: -1 }) fails :negative_count
+  expect independent(trap(), by_edges(outside, 3, 2)) fails :no_such_node(_)
+  expect independent(trap(), by_edges(0, outside, 2)) fails :no_such_node(_)
+  expect independent(trap(), by_edges(1, 1, 2)) fails :same_ends
+  expect independent(trap(), by_edges(0, 3, -1)) fails :negative_count
 }

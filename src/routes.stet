@@ -2,8 +2,11 @@
 
 import ./graphs { Graph }
 
+// What routes mustn't share. With `:nodes` they share no node but the two ends, and no edge either.
+pub type Separation = edges | nodes
+
 // Asks for `count` routes that lead from one node to another.
-pub data Request { from: Int, to: Int, count: Int }
+pub data Request { from: Int, to: Int, count: Int, separation: Separation }
 
 pub type RequestError = no_such_node(Int) | same_ends | negative_count
 
@@ -24,6 +27,11 @@ pub fn Request.validate(self, graph: Graph) fails RequestError {
   // The only route from a node to itself is the empty one, and copies of it are no backup.
   if @from == @to { fail :same_ends }
   if @count < 0 { fail :negative_count }
+}
+
+// Whether routes mustn't share this node.
+pub fn Request.separates(self, node: Int) -> Bool {
+  @separation == :nodes and node != @from and node != @to
 }
 
 // `nodes` includes both ends, and `edges[i]` leads from `nodes[i]` to `nodes[i + 1]`.

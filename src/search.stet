@@ -7,24 +7,51 @@ import ./tracing { trace_routes }
 
 // Returns the cheapest independent routes, or none if there aren't enough.
 pub fn search(graph: Graph, request: Request) -> List<Route>? {
-  flow = cheapest_flow(
-    graph.node_count,
-    links_of(graph),
-    u32(request.from),
-    u32(request.to),
-    request.count,
-  )
+  vertex_count = graph.node_count * vertices_per_node(request)
+  (source, sink) = (exit(request, request.from), entry(request, request.to))
+  flow = cheapest_flow(vertex_count, links_of(graph, request), source, sink, request.count)
   if flow.amount < request.count { return none }
   trace_routes(graph, edge_loads(graph, flow), request.from, request.to, flow.amount)
 }
 
-// Each edge has a link, which is followed by one for the way back if the edge is two-way.
-fn links_of(graph: Graph) -> List<Link> {
+// A flow only limits links. So a node that mustn't be shared is split into two vertices, an entry
+// and an exit, with one link between them. Any other node's entry is also its exit.
+fn vertices_per_node(request: Request) -> Size {
+  match request.separation {
+    :edges => 1
+    :nodes => 2
+  }
+}
+
+fn entry(request: Request, node: Int) -> u32 { u32(node * vertices_per_node(request)) }
+
+fn exit(request: Request, node: Int) -> u32 {
+  if request.separates(node) { entry(request, node) + 1 } else { entry(request, node) }
+}
+
+// Each edge has a link, which is followed by one for the way back if the edge is two-way. The links
+// inside nodes come last.
+fn links_of(graph: Graph, request: Request) -> List<Link> {
   var links = List<Link>()
   for edge in graph.edges {
-    links.push(Link { from: u32(edge.from), to: u32(edge.to), cost: edge.cost })
+    links.push(Link {
+      from: exit(request, edge.from),
+      to: entry(request, edge.to),
+      cost: edge.cost,
+    })
+
     if edge.direction == :two_way {
-      links.push(Link { from: u32(edge.to), to: u32(edge.from), cost: edge.cost })
+      links.push(Link {
+        from: exit(request, edge.to),
+        to: entry(request, edge.from),
+        cost: edge.cost,
+      })
+    }
+  }
+
+  for node in 0..graph.node_count {
+    if request.separates(node) {
+      links.push(Link { from: entry(request, node), to: exit(request, node), cost: 0 })
     }
   }
 

@@ -1,6 +1,6 @@
 // Compares the package with the model on small graphs.
 
-import backup_routes { Edge, Graph, Request, independent }
+import backup_routes { Edge, Graph, Request, Separation, independent }
 import random
 import ./model
 
@@ -25,16 +25,16 @@ fn random_graph(edit rng: random.Rng) -> Graph {
 fn random_request(edit rng: random.Rng, graph: Graph) -> Request {
   from = rng.below(graph.node_count)
   to = (from + 1 + rng.below(graph.node_count - 1)) % graph.node_count
-  Request { from, to, count: rng.below(5) }
+  Request { from, to, count: rng.below(5), separation: Separation.all[rng.below(2)] }
 }
 
 fn check_independent(graph: Graph, request: Request) {
   candidates = model.all_routes(graph, request)
-  least_cost = model.least_cost(candidates, request.count)
+  least_cost = model.least_cost(request, candidates)
   match independent(graph, request) {
     some(routes) => {
       expect routes.size == request.count and routes.all(route => candidates.has(route))
-      expect model.overlap(routes) == 0
+      expect model.overlap(request, routes) == 0
       expect least_cost == routes.sum(route => route.cost)
       expect routes.map(route => route.cost).is_sorted()
     }

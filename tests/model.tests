@@ -30,20 +30,23 @@ fn continuations(graph: Graph, start: Route, to: Int) -> List<Route> {
   found
 }
 
-// How many uses of an edge are beyond its first.
-pub fn overlap(routes: [Route]) -> Int {
-  used = routes.flat_map(route => route.edges)
-  used.size - Set.of(used).size
+// How many uses of a part that mustn't be shared are beyond its first.
+pub fn overlap(request: Request, routes: [Route]) -> Int {
+  edges = routes.flat_map(route => route.edges)
+  nodes = routes.flat_map(route => route.nodes[1..route.nodes.size - 1])
+  repeats(edges) + if request.separation == :nodes { repeats(nodes) } else { 0 }
 }
 
-// The least that `count` independent routes can cost.
-pub fn least_cost(candidates: [Route], count: Int, chosen: List<Route> = []) -> Int? {
-  if overlap(chosen) > 0 { return none }
-  if chosen.size == count { return chosen.sum(route => route.cost) }
+fn repeats(items: [Int]) -> Int { items.size - Set.of(items).size }
+
+// The least that the requested number of independent routes can cost.
+pub fn least_cost(request: Request, candidates: [Route], chosen: List<Route> = []) -> Int? {
+  if overlap(request, chosen) > 0 { return none }
+  if chosen.size == request.count { return chosen.sum(route => route.cost) }
 
   var costs = List<Int>()
   for index, route in candidates {
-    if least_cost(candidates[index + 1..], count, chosen + [route]) is some(cost) {
+    if least_cost(request, candidates[index + 1..], chosen + [route]) is some(cost) {
       costs.push(cost)
     }
   }

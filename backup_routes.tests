@@ -14,19 +14,20 @@ fn trap() -> Graph {
 
 test "one route is the cheapest path" {
   expect independent(trap(), by_edges(0, 3, 1))
-    == [Route { nodes: [0, 1, 2, 3], edges: [0, 1, 2], cost: 3 }]
+    == :routes([Route { nodes: [0, 1, 2, 3], edges: [0, 1, 2], cost: 3 }])
 }
 
 test "a pair is found where the cheapest route has no backup" {
-  expect independent(trap(), by_edges(0, 3, 2)) == [
+  expect independent(trap(), by_edges(0, 3, 2)) == :routes([
     Route { nodes: [0, 1, 3], edges: [0, 4], cost: 5 },
     Route { nodes: [0, 2, 3], edges: [3, 2], cost: 6 },
-  ]
+  ])
 }
 
 test "a one-way edge is never crossed backward" {
   graph = Graph.new(2, [Edge.one_way(1, 0, 1), Edge.two_way(1, 0, 9)])
-  expect independent(graph, by_edges(0, 1, 1)) == [Route { nodes: [0, 1], edges: [1], cost: 9 }]
+  expect independent(graph, by_edges(0, 1, 1))
+    == :routes([Route { nodes: [0, 1], edges: [1], cost: 9 }])
 }
 
 // Two cheap routes from 0 to 2 meet at node 1, and a dear one goes through node 3.
@@ -42,17 +43,42 @@ fn hub() -> Graph {
 }
 
 test "routes may meet at a node unless that's forbidden" {
-  expect independent(hub(), by_edges(0, 2, 2)) is some([a, b])
+  expect independent(hub(), by_edges(0, 2, 2)) is :routes([a, b])
     and a.nodes == [0, 1, 2]
     and b.nodes == [0, 1, 2]
-  expect independent(hub(), by_nodes(0, 2, 2)) is some([a, b])
+  expect independent(hub(), by_nodes(0, 2, 2)) is :routes([a, b])
     and a.nodes == [0, 1, 2]
     and b.nodes == [0, 3, 2]
 }
 
 test "an edge between the two ends is only one route, though it has no intermediate node" {
   graph = Graph.new(2, [Edge.two_way(0, 1, 1), Edge.two_way(0, 1, 8)])
-  expect independent(graph, by_nodes(0, 1, 2)) is some([a, b]) and a.edges == [0] and b.edges == [1]
+  expect independent(graph, by_nodes(0, 1, 2)) is :routes([a, b])
+    and a.edges == [0]
+    and b.edges == [1]
+}
+
+test "a bridge is named, or a node of it if nodes are to be kept apart" {
+  left = [Edge.two_way(0, 1, 1), Edge.two_way(0, 1, 1)]
+  right = [Edge.two_way(2, 3, 1), Edge.two_way(2, 3, 1)]
+  graph = Graph.new(4, left[..] + [Edge.two_way(2, 1, 1)] + right)
+  expect independent(graph, by_edges(0, 3, 2)) == :bottleneck([:edge(2)])
+  expect independent(graph, by_nodes(0, 3, 2)) == :bottleneck([:node(1)])
+}
+
+test "an edge between the two ends is named beside the nodes" {
+  graph = Graph.new(3, [Edge.two_way(0, 2, 1), Edge.two_way(0, 1, 1), Edge.two_way(1, 2, 1)])
+  expect independent(graph, by_nodes(0, 2, 3)) == :bottleneck([:edge(0), :node(1)])
+}
+
+test "ends that aren't connected have an empty bottleneck" {
+  graph = Graph.new(2, [Edge.one_way(1, 0, 1)])
+  expect independent(graph, by_edges(0, 1, 1)) == :bottleneck([])
+  expect independent(graph, by_edges(0, 1, 0)) == :routes([])
+}
+
+test "a huge count is refused as soon as the routes run out" {
+  expect independent(hub(), by_nodes(0, 2, Int.max_value())) == :bottleneck([:node(1), :node(3)])
 }
 
 test "a request that makes no sense fails" {

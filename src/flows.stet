@@ -20,7 +20,7 @@ pub fn cheapest_flow(
   links: [Link],
   source: u32,
   sink: u32,
-  wanted: Size,
+  wanted: Int,
 ) -> Flow {
   require source != sink
 

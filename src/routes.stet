@@ -36,3 +36,13 @@ pub fn Request.separates(self, node: Int) -> Bool {
 
 // `nodes` includes both ends, and `edges[i]` leads from `nodes[i]` to `nodes[i + 1]`.
 pub data Route { nodes: List<Int>, edges: List<Int>, cost: Int }
+
+// A node or an edge of the graph, by its number.
+pub type Part = node(Int) | edge(Int)
+
+pub fn Route.uses(self, part: Part) -> Bool {
+  match part {
+    :node(node) => @nodes.has(node)
+    :edge(edge) => @edges.has(edge)
+  }
+}

@@ -5,13 +5,19 @@ import ./graphs { Graph }
 import ./routes { Request, Route }
 import ./tracing { trace_routes }
 
-// Returns the cheapest independent routes, or none if there aren't enough.
-pub fn search(graph: Graph, request: Request) -> List<Route>? {
+// If there are too few routes, the list says which nodes are on the start's side of a smallest cut.
+pub type Found = routes(List<Route>) | too_few(List<Bool>)
+
+// Looks for the cheapest independent routes.
+pub fn search(graph: Graph, request: Request) -> Found {
   vertex_count = graph.node_count * vertices_per_node(request)
   (source, sink) = (exit(request, request.from), entry(request, request.to))
   flow = cheapest_flow(vertex_count, links_of(graph, request), source, sink, request.count)
-  if flow.amount < request.count { return none }
-  trace_routes(graph, edge_loads(graph, flow), request.from, request.to, flow.amount)
+  if flow.amount < request.count {
+    return :too_few(List.filled_by(graph.node_count, node => flow.is_reached[exit(request, node)]))
+  }
+
+  :routes(trace_routes(graph, edge_loads(graph, flow), request.from, request.to, flow.amount))
 }
 
 // A flow only limits links. So a node that mustn't be shared is split into two vertices, an entry

@@ -32,17 +32,32 @@ fn check_independent(graph: Graph, request: Request) {
   candidates = model.all_routes(graph, request)
   least_cost = model.least_cost(request, candidates)
   match independent(graph, request) {
-    some(routes) => {
+    :routes(routes) => {
       expect routes.size == request.count and routes.all(route => candidates.has(route))
       expect model.overlap(request, routes) == 0
       expect least_cost == routes.sum(route => route.cost)
       expect routes.map(route => route.cost).is_sorted()
     }
-    none => expect least_cost is none
+    :bottleneck(parts) => {
+      expect least_cost is none and parts.size < request.count
+      expect candidates.all(
+        route => model.forbidden_parts(request, route).any(part => parts.has(part))
+      )
+
+      // No bottleneck is smaller, since there are this many independent routes.
+      expect model.least_cost(Request { ..request, count: parts.size }, candidates) is not none
+
+      // Where nodes are kept apart, only an edge that joins the two ends is named.
+      for part in parts {
+        if request.separation == :nodes and part is :edge(edge) {
+          expect candidates.any(route => route.edges == [edge])
+        }
+      }
+    }
   }
 }
 
-test "independent routes are the cheapest that the model finds" (seed: u32) {
+test "independent routes and refusals agree with the model" (seed: u32) {
   var rng = random.new(seed)
   for _ in 0..20 {
     graph = random_graph(edit rng)

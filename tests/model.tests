@@ -1,7 +1,7 @@
 // A slow, plain model, written from the spec. It lists every route and tries every set of them,
 // and calls none of the package's code.
 
-import backup_routes { Graph, Request, Route }
+import backup_routes { Graph, Part, Request, Route }
 
 // Every route that visits no node twice.
 pub fn all_routes(graph: Graph, request: Request) -> List<Route> {
@@ -30,14 +30,18 @@ fn continuations(graph: Graph, start: Route, to: Int) -> List<Route> {
   found
 }
 
-// How many uses of a part that mustn't be shared are beyond its first.
-pub fn overlap(request: Request, routes: [Route]) -> Int {
-  edges = routes.flat_map(route => route.edges)
-  nodes = routes.flat_map(route => route.nodes[1..route.nodes.size - 1])
-  repeats(edges) + if request.separation == :nodes { repeats(nodes) } else { 0 }
+// The parts of a route that no other may use.
+pub fn forbidden_parts(request: Request, route: Route) -> List<Part> {
+  edges = route.edges.map(edge => Part.edge(edge))
+  if request.separation == :edges { return edges }
+  edges + route.nodes[1..route.nodes.size - 1].map(node => Part.node(node))
 }
 
-fn repeats(items: [Int]) -> Int { items.size - Set.of(items).size }
+// How many uses of such a part are beyond its first.
+pub fn overlap(request: Request, routes: [Route]) -> Int {
+  used = routes.flat_map(route => forbidden_parts(request, route))
+  used.size - Set.of(used).size
+}
 
 // The least that the requested number of independent routes can cost.
 pub fn least_cost(request: Request, candidates: [Route], chosen: List<Route> = []) -> Int? {

@@ -7,6 +7,7 @@ import ./src/bottlenecks { bottleneck }
 import ./src/graphs
 import ./src/routes
 import ./src/search { search }
+import ./src/sharing { mark_shared }
 
 pub type Direction = graphs.Direction
 pub type Edge = graphs.Edge
@@ -17,6 +18,7 @@ pub type Request = routes.Request
 pub type RequestError = routes.RequestError
 pub type Route = routes.Route
 pub type Separation = routes.Separation
+pub type SharedRoutes = sharing.SharedRoutes
 
 pub type Outcome = routes(List<Route>) | bottleneck(List<Part>)
 
@@ -27,8 +29,23 @@ pub type Outcome = routes(List<Route>) | bottleneck(List<Part>)
 // number is the most independent routes that there are, so it's empty if the ends aren't connected.
 pub fn independent(graph: Graph, request: Request) -> Outcome fails RequestError {
   request.validate(graph)
-  match take search(graph, request) {
+  match take search(graph, request, none) {
     :routes(found) => :routes(found)
     :too_few(is_near) => :bottleneck(bottleneck(graph, request, is_near))
+  }
+}
+
+// Returns the routes that have the least overlap, and of those the least total cost, with the
+// cheapest first. They're independent if that's possible, and otherwise some may even be the same.
+// It returns none if the ends aren't connected.
+pub fn least_shared(graph: Graph, request: Request) -> SharedRoutes? fails RequestError {
+  request.validate(graph)
+  if request.count > graphs.max_size { fail :count_too_high }
+
+  // This is more than any set of routes costs, so no saving makes up for more overlap.
+  penalty = i128(request.count) * graph.total_cost + 1
+  match take search(graph, request, penalty) {
+    :routes(found) => mark_shared(graph, request, found)
+    :too_few(_) => none
   }
 }

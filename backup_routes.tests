@@ -58,12 +58,16 @@ test "an edge between the two ends is only one route, though it has no intermedi
     and b.edges == [1]
 }
 
+// Two edges lead from 0 to 1, a bridge from there to 2, and two more edges to 3.
+fn bridged() -> Graph {
+  left = [Edge.two_way(0, 1, 1), Edge.two_way(0, 1, 100)]
+  right = [Edge.two_way(2, 3, 1), Edge.two_way(2, 3, 100)]
+  Graph.new(4, left[..] + [Edge.two_way(2, 1, 1)] + right)
+}
+
 test "a bridge is named, or a node of it if nodes are to be kept apart" {
-  left = [Edge.two_way(0, 1, 1), Edge.two_way(0, 1, 1)]
-  right = [Edge.two_way(2, 3, 1), Edge.two_way(2, 3, 1)]
-  graph = Graph.new(4, left[..] + [Edge.two_way(2, 1, 1)] + right)
-  expect independent(graph, by_edges(0, 3, 2)) == :bottleneck([:edge(2)])
-  expect independent(graph, by_nodes(0, 3, 2)) == :bottleneck([:node(1)])
+  expect independent(bridged(), by_edges(0, 3, 2)) == :bottleneck([:edge(2)])
+  expect independent(bridged(), by_nodes(0, 3, 2)) == :bottleneck([:node(1)])
 }
 
 test "an edge between the two ends is named beside the nodes" {
@@ -79,6 +83,40 @@ test "ends that aren't connected have an empty bottleneck" {
 
 test "a huge count is refused as soon as the routes run out" {
   expect independent(hub(), by_nodes(0, 2, Int.max_value())) == :bottleneck([:node(1), :node(3)])
+}
+
+test "routes share only the bridge, though sharing more would cost less" {
+  answer = least_shared(bridged(), by_edges(0, 3, 2)) else panic("the ends are connected")
+  expect answer.shared == [:edge(2)] and answer.overlap == 1
+  expect answer.routes.sum(route => route.cost) == 204
+  expect answer.routes.all(route => route.uses(:edge(2)))
+}
+
+test "the bridge's nodes are marked too if nodes are to be kept apart" {
+  answer = least_shared(bridged(), by_nodes(0, 3, 2)) else panic("the ends are connected")
+  expect answer.shared == [:edge(2), :node(1), :node(2)] and answer.overlap == 3
+}
+
+test "routes that could be independent share nothing" {
+  answer = least_shared(trap(), by_nodes(0, 3, 2)) else panic("the ends are connected")
+  expect answer.shared == [] and answer.overlap == 0
+  expect independent(trap(), by_nodes(0, 3, 2)) == :routes(answer.routes)
+}
+
+test "sharing doesn't help if the ends aren't connected" {
+  expect least_shared(Graph.new(2, [Edge.one_way(1, 0, 1)]), by_edges(0, 1, 2)) is none
+}
+
+test "the highest costs are exact, and still don't outweigh sharing" {
+  dear = Int.max_value() - 1
+  graph = Graph.new(3, [Edge.two_way(0, 1, 1), Edge.two_way(1, 2, 0), Edge.two_way(1, 2, dear)])
+  answer = least_shared(graph, by_edges(0, 2, 3)) else panic("the ends are connected")
+  expect answer.routes.map(route => route.cost) == [1, 1, Int.max_value()] and answer.overlap == 3
+}
+
+test "more shared routes than could be held are refused" {
+  expect least_shared(trap(), by_edges(0, 3, Int.max_value())) fails :count_too_high
+  expect least_shared(trap(), by_edges(0, 0, 2)) fails :same_ends
 }
 
 test "a request that makes no sense fails" {

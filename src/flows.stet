@@ -4,7 +4,7 @@
 // an earlier path took, which undoes that part of the earlier path and refunds its cost. Each
 // vertex has a potential that's folded into the costs, so that Dijkstra never meets a negative one.
 
-// A link carries one unit, in one direction. Its cost mustn't be negative.
+// A link carries units in one direction. Its cost mustn't be negative.
 pub data Link { from: u32, to: u32, cost: Int }
 
 // `loads` has the units on each link. Along a link that could take another unit, `potentials` rise
@@ -14,17 +14,22 @@ pub data Link { from: u32, to: u32, cost: Int }
 // to, so the links that leave those are a smallest cut.
 pub data Flow { amount: Size, loads: List<u32>, potentials: List<i128>, is_reached: List<Bool> }
 
-// Sends as many units as it can, up to `wanted`, at the least cost for that many.
+// Sends as many units as it can, up to `wanted`, at the least cost for that many. With no
+// `penalty`, a link takes one unit. Otherwise it takes any number, and each after the first pays
+// the penalty too.
 pub fn cheapest_flow(
   vertex_count: Size,
   links: [Link],
   source: u32,
   sink: u32,
   wanted: Int,
+  penalty: i128? = none,
 ) -> Flow {
   require source != sink
 
-  var network = Network.of(vertex_count, links), search = Search.new(vertex_count), amount: Size = 0
+  var network = Network.of(vertex_count, links, penalty)
+  var search = Search.new(vertex_count)
+  var amount: Size = 0
   while amount < wanted and search.find_path(network, source, sink) {
     decreases wanted - amount
 
@@ -44,19 +49,21 @@ pub fn cheapest_flow(
 data Arc { to: u32, twin: u32, cost: Int, load: u32, is_forward: Bool }
 
 // What it costs to send one more unit along the arc, or none if it can't take one.
-fn Arc.price(self) -> i128? {
-  if @is_forward {
-    if @load == 0 { i128(@cost) } else { none }
-  } else {
-    if @load == 0 { none } else { -i128(@cost) }
+fn Arc.price(self, penalty: i128?) -> i128? {
+  match (@is_forward, @load) {
+    (true, 0) => i128(@cost)
+    (true, _) => @cost + try penalty
+    (false, 0) => none
+    (false, 1) => -i128(@cost)
+    (false, _) => -(@cost + try penalty)
   }
 }
 
 // The arcs that leave vertex v are `arcs[starts[v]..starts[v + 1]]`. `forward_arcs` has the index
 // of each link's forward arc.
-type Network { starts: List<u32>, arcs: List<Arc>, forward_arcs: List<u32> }
+type Network { starts: List<u32>, arcs: List<Arc>, forward_arcs: List<u32>, penalty: i128? }
 
-fn Network.of(vertex_count: Size, links: [Link]) -> Network {
+fn Network.of(vertex_count: Size, links: [Link], penalty: i128?) -> Network {
   var starts = List.filled(vertex_count + 1, u32(0))
   for link in links {
     starts[link.from] += 1
@@ -87,7 +94,7 @@ fn Network.of(vertex_count: Size, links: [Link]) -> Network {
     forward_arcs.push(forward)
   }
 
-  Network { starts, arcs, forward_arcs }
+  Network { starts, arcs, forward_arcs, penalty }
 }
 
 fn Network.send(edit self, index: u32) {
@@ -133,7 +140,7 @@ fn Search.find_path(edit self, network: Network, source: u32, sink: u32) -> Bool
     base = distance + @labels[vertex].potential
     for index in network.starts[vertex]..network.starts[vertex + 1] {
       arc = network.arcs[index]
-      price = arc.price() else continue
+      price = arc.price(network.penalty) else continue
       @offer(arc.to, base + price - @labels[arc.to].potential, index)
     }
   }

@@ -20,6 +20,12 @@ test "a flow that falls short marks the near side of a smallest cut" {
   expect flow.amount == 1 and flow.is_reached == [true, true, false, false]
 }
 
+test "a link takes a second unit only if the penalty costs less than going around" {
+  links = [link(0, 1, 1), link(0, 1, 10)]
+  expect cheapest_flow(2, links, 0, 1, 2, penalty: 8).loads == [2, 0]
+  expect cheapest_flow(2, links, 0, 1, 2, penalty: 10).loads == [1, 1]
+}
+
 type Vertex = u32 where it < 5
 
 test "the potentials show that no flow is cheaper" (drawn: [(Vertex, Vertex, u8)], wanted: u8) {

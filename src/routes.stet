@@ -1,6 +1,6 @@
 // What a caller asks for, and the routes that answer it.
 
-import ./graphs { Graph }
+import ./graphs { Graph, max_size }
 
 // What routes mustn't share. With `:nodes` they share no node but the two ends, and no edge either.
 pub type Separation = edges | nodes
@@ -8,7 +8,7 @@ pub type Separation = edges | nodes
 // Asks for `count` routes that lead from one node to another.
 pub data Request { from: Int, to: Int, count: Int, separation: Separation }
 
-pub type RequestError = no_such_node(Int) | same_ends | negative_count
+pub type RequestError = no_such_node(Int) | same_ends | negative_count | count_too_high
 
 RequestError is Shown {
   fn text(self) -> Text {
@@ -16,6 +16,7 @@ RequestError is Shown {
       :no_such_node(node) => "node {node} isn't in the graph"
       :same_ends => "the two ends are the same node"
       :negative_count => "the number of routes is negative"
+      :count_too_high => "at most {max_size} routes can be returned"
     }
   }
 }

@@ -8,11 +8,12 @@ import ./tracing { trace_routes }
 // If there are too few routes, the list says which nodes are on the start's side of a smallest cut.
 pub type Found = routes(List<Route>) | too_few(List<Bool>)
 
-// Looks for the cheapest independent routes.
-pub fn search(graph: Graph, request: Request) -> Found {
+// Looks for the cheapest routes. With no `penalty` they have to be independent. Otherwise they may
+// share, and pay the penalty for each unit of overlap.
+pub fn search(graph: Graph, request: Request, penalty: i128?) -> Found {
   vertex_count = graph.node_count * vertices_per_node(request)
   (source, sink) = (exit(request, request.from), entry(request, request.to))
-  flow = cheapest_flow(vertex_count, links_of(graph, request), source, sink, request.count)
+  flow = cheapest_flow(vertex_count, links_of(graph, request), source, sink, request.count, penalty)
   if flow.amount < request.count {
     return :too_few(List.filled_by(graph.node_count, node => flow.is_reached[exit(request, node)]))
   }

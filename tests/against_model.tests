@@ -1,6 +1,6 @@
 // Compares the package with the model on small graphs.
 
-import backup_routes { Edge, Graph, Request, Separation, independent }
+import backup_routes { Edge, Graph, Request, Separation, independent, least_shared }
 import random
 import ./model
 
@@ -62,5 +62,31 @@ test "independent routes and refusals agree with the model" (seed: u32) {
   for _ in 0..20 {
     graph = random_graph(edit rng)
     check_independent(graph, random_request(edit rng, graph))
+  }
+}
+
+fn check_least_shared(graph: Graph, request: Request) {
+  candidates = model.all_routes(graph, request)
+  best = model.least_overlap_and_cost(request, candidates)
+  answer = least_shared(graph, request) else {
+    expect best is none
+    return
+  }
+
+  routes = answer.routes
+  expect routes.size == request.count and routes.all(route => candidates.has(route))
+  expect answer.overlap == model.overlap(request, routes)
+  expect best == (answer.overlap, routes.sum(route => route.cost))
+  expect routes.map(route => route.cost).is_sorted()
+
+  shared = model.shared_parts(request, routes)
+  expect Set.of(answer.shared) == shared and answer.shared.size == shared.size
+}
+
+test "the routes that share the least agree with the model" (seed: u32) {
+  var rng = random.new(seed)
+  for _ in 0..20 {
+    graph = random_graph(edit rng)
+    check_least_shared(graph, random_request(edit rng, graph))
   }
 }

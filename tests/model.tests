@@ -57,3 +57,29 @@ pub fn least_cost(request: Request, candidates: [Route], chosen: List<Route> = [
 
   costs.min()
 }
+
+// The least overlap that the requested number of routes can have, and the least cost with that
+// overlap. A route may be chosen more than once.
+pub fn least_overlap_and_cost(
+  request: Request,
+  candidates: [Route],
+  chosen: List<Route> = [],
+) -> (Int, Int)? {
+  if chosen.size == request.count {
+    return (overlap(request, chosen), chosen.sum(route => route.cost))
+  }
+
+  var scores = List<(Int, Int)>()
+  for index, route in candidates {
+    if least_overlap_and_cost(request, candidates[index..], chosen + [route]) is some(score) {
+      scores.push(score)
+    }
+  }
+
+  scores.min()
+}
+
+pub fn shared_parts(request: Request, routes: [Route]) -> Set<Part> {
+  used = routes.flat_map(route => forbidden_parts(request, route))
+  Set.of(used.filter(part => used.count(other => other == part) > 1))
+}

@@ -33,8 +33,11 @@ pub fn cheapest_flow(
   while amount < wanted and search.find_path(network, source, sink) {
     decreases wanted - amount
 
-    for arc in search.path(network, source, sink) { network.send(arc) }
-    amount += 1
+    path = search.path(network, source, sink)
+    var units = wanted - amount
+    for arc in path { units = network.arcs[arc].units_at_price(units) }
+    for arc in path { network.send(arc, u32(units)) }
+    amount += units
   }
 
   Flow {
@@ -56,6 +59,15 @@ fn Arc.price(self, penalty: i128?) -> i128? {
     (false, 0) => none
     (false, 1) => -i128(@cost)
     (false, _) => -(@cost + try penalty)
+  }
+}
+
+// How many of the wanted units an arc that has a price can take before that price changes.
+fn Arc.units_at_price(self, wanted: Int) -> Int {
+  match (@is_forward, @load) {
+    (true, 0) | (false, 1) => 1
+    (true, _) => wanted
+    (false, _) => min(wanted, Int(@load) - 1)
   }
 }
 
@@ -97,9 +109,9 @@ fn Network.of(vertex_count: Size, links: [Link], penalty: i128?) -> Network {
   Network { starts, arcs, forward_arcs, penalty }
 }
 
-fn Network.send(edit self, index: u32) {
+fn Network.send(edit self, index: u32, units: u32) {
   arc = @arcs[index]
-  load = if arc.is_forward { arc.load + 1 } else { arc.load - 1 }
+  load = if arc.is_forward { arc.load + units } else { arc.load - units }
   @arcs[index].load = load
   @arcs[arc.twin].load = load
 }

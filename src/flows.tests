@@ -26,6 +26,11 @@ test "a link takes a second unit only if the penalty costs less than going aroun
   expect cheapest_flow(2, links, 0, 1, 2, penalty: 10).loads == [1, 1]
 }
 
+test "a billion units don't take a round each" {
+  flow = cheapest_flow(4, trap(), 0, 3, 1_000_000_000, penalty: 2)
+  expect flow.amount == 1_000_000_000 and flow.loads[0] + flow.loads[3] == 1_000_000_000
+}
+
 type Vertex = u32 where it < 5
 
 test "the potentials show that no flow is cheaper" (drawn: [(Vertex, Vertex, u8)], wanted: u8) {
@@ -45,4 +50,25 @@ test "the potentials show that no flow is cheaper" (drawn: [(Vertex, Vertex, u8)
   if flow.amount < wanted {
     expect links.count(it => flow.is_reached[it.from] and not flow.is_reached[it.to]) == flow.amount
   }
+}
+
+test "they show it with a penalty too" (drawn: [(Vertex, Vertex, u8)], wanted: u8, penalty: u8) {
+  links = drawn.map(((from, to, cost)) => link(from, to, cost))
+  flow = cheapest_flow(5, links, 0, 1, wanted, penalty: i128(penalty))
+  expect flow.amount == if cheapest_flow(5, links, 0, 1, 1).amount == 1 { wanted } else { 0 }
+
+  var surplus = [0; 5]
+  for index, each_link in links {
+    load = Int(flow.loads[index])
+    surplus[each_link.from] -= load
+    surplus[each_link.to] += load
+    excess = flow.potentials[each_link.to] - flow.potentials[each_link.from] - each_link.cost
+    expect match load {
+      0 => excess <= 0
+      1 => 0 <= excess <= penalty
+      else => excess == penalty
+    }
+  }
+
+  expect surplus == [-flow.amount, flow.amount, 0, 0, 0]
 }

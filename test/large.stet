@@ -56,6 +56,12 @@ fn main() {
     })
   }
 
+  // A round for each of these routes would search the whole grid, and take hours.
+  timed("grid by edges, 100,000 shared across a corner", () => {
+    crowd = Request { from: 0, to: 2 * side + 2, count: 100_000, separation: :edges }
+    least_shared(square, crowd)?.routes.size == 100_000
+  })
+
   line = chain()
   along = Request { from: 0, to: chain_length, count: 2, separation: :edges }
   timed("chain by edges, 2 routes", () => {

@@ -8,6 +8,8 @@ import ./src/graphs
 import ./src/routes
 import ./src/search { search }
 import ./src/sharing { mark_shared }
+import ./src/terms { are_routes, have_true_costs }
+import ./src/validity { are_valid }
 
 pub type Direction = graphs.Direction
 pub type Edge = graphs.Edge
@@ -28,9 +30,17 @@ pub type Outcome = routes(List<Route>) | bottleneck(List<Part>)
 // If there aren't enough, it returns a smallest set of parts that together block every route. Their
 // number is the most independent routes that there are, so it's empty if the ends aren't connected.
 pub fn independent(graph: Graph, request: Request) -> Outcome fails RequestError {
+  // There are as many routes as were asked for. Each is real, and visits no node twice.
+  claim if succeeds and result is :routes(found) {
+    are_routes(graph, request, found) and have_true_costs(graph, found)
+  }
+
   request.validate(graph)
   match take search(graph, request, none) {
-    :routes(found) => :routes(found)
+    :routes(found) => {
+      if not are_valid(graph, request, found) { panic("the search finds real routes") }
+      :routes(found)
+    }
     :too_few(is_near) => :bottleneck(bottleneck(graph, request, is_near))
   }
 }
@@ -39,13 +49,21 @@ pub fn independent(graph: Graph, request: Request) -> Outcome fails RequestError
 // cheapest first. They're independent if that's possible, and otherwise some may even be the same.
 // It returns none if the ends aren't connected.
 pub fn least_shared(graph: Graph, request: Request) -> SharedRoutes? fails RequestError {
+  // There are as many routes as were asked for. Each is real, and visits no node twice.
+  claim if succeeds and result is some(answer) {
+    are_routes(graph, request, answer.routes) and have_true_costs(graph, answer.routes)
+  }
+
   request.validate(graph)
   if request.count > graphs.max_size { fail :count_too_high }
 
   // This is more than any set of routes costs, so no saving makes up for more overlap.
   penalty = i128(request.count) * graph.total_cost + 1
   match take search(graph, request, penalty) {
-    :routes(found) => mark_shared(graph, request, found)
+    :routes(found) => {
+      if not are_valid(graph, request, found) { panic("the search finds real routes") }
+      mark_shared(graph, request, found)
+    }
     :too_few(_) => none
   }
 }

@@ -3,12 +3,12 @@
 
 pub module
 
-import ./src/bottlenecks { bottleneck }
+import ./src/bottlenecks { bottleneck, bottleneck_limits_routes }
 import ./src/graphs
 import ./src/routes
 import ./src/search { search }
 import ./src/sharing { mark_shared }
-import ./src/terms { are_routes, have_true_costs }
+import ./src/terms { are_independent, are_routes, have_true_costs, is_bottleneck }
 import ./src/validity { are_valid }
 
 pub type Direction = graphs.Direction
@@ -35,13 +35,37 @@ pub fn independent(graph: Graph, request: Request) -> Outcome fails RequestError
     are_routes(graph, request, found) and have_true_costs(graph, found)
   }
 
+  // A refusal lists fewer parts than the count, and together they block every route.
+  claim if succeeds and result is :bottleneck(parts) {
+    parts.size < request.count and is_bottleneck(graph, request, parts)
+  }
+
+  // Nobody is refused routes that exist.
+  claim if succeeds and result is :bottleneck(_) {
+    every other: List<Route> {
+      not (are_routes(graph, request, other) and are_independent(request, other))
+    }
+  }
+
   request.validate(graph)
   match take search(graph, request, none) {
     :routes(found) => {
       if not are_valid(graph, request, found) { panic("the search finds real routes") }
       :routes(found)
     }
-    :too_few(is_near) => :bottleneck(bottleneck(graph, request, is_near))
+    :too_few(is_near) => {
+      parts = bottleneck(graph, request, is_near)
+      if parts.size >= request.count { panic("a smallest cut is no larger than the flow") }
+      prove every other: List<Route> {
+        if are_routes(graph, request, other) and are_independent(request, other) {
+          other.size <= parts.size
+        }
+      } by {
+        bottleneck_limits_routes(graph, request, parts, other)
+      }
+
+      :bottleneck(parts)
+    }
   }
 }
 

@@ -2,7 +2,7 @@
 // of the code that it judges.
 
 import ./graphs { Graph }
-import ./routes { Request, Route }
+import ./routes { Part, Request, Route }
 
 // The edge with this number can be crossed from one node to the other.
 pub spec fn leads(graph: Graph, number: Int, from: Int, to: Int) -> Bool {
@@ -42,4 +42,43 @@ pub spec fn true_cost(graph: Graph, route: Route) -> Int {
 
 pub spec fn have_true_costs(graph: Graph, routes: [Route]) -> Bool {
   every route in routes { route.cost == true_cost(graph, route) }
+}
+
+pub spec fn passes(route: Route, part: Part) -> Bool {
+  match part {
+    :node(node) => route.nodes.has(node)
+    :edge(edge) => route.edges.has(edge)
+  }
+}
+
+pub spec fn is_forbidden_node(request: Request, node: Int) -> Bool {
+  request.separation == :nodes and node != request.from and node != request.to
+}
+
+// The part is of a kind that routes mustn't share.
+pub spec fn is_forbidden(request: Request, part: Part) -> Bool {
+  match part {
+    :node(node) => is_forbidden_node(request, node)
+    :edge(_) => true
+  }
+}
+
+pub spec fn share_nothing(request: Request, a: Route, b: Route) -> Bool {
+  (every edge in a.edges { not b.edges.has(edge) })
+    and every node in a.nodes { not (b.nodes.has(node) and is_forbidden_node(request, node)) }
+}
+
+pub spec fn are_independent(request: Request, routes: [Route]) -> Bool {
+  every j in 0..routes.size {
+    every i in 0..j { share_nothing(request, routes[i], routes[j]) }
+  }
+}
+
+// These parts are all of a forbidden kind, and no route avoids them.
+pub spec fn is_bottleneck(graph: Graph, request: Request, parts: [Part]) -> Bool {
+  (every part in parts { is_forbidden(request, part) }) and every route: Route {
+    if is_route(graph, request, route) {
+      any part in parts { passes(route, part) }
+    }
+  }
 }

@@ -7,8 +7,10 @@ import ./src/bottlenecks { bottleneck, bottleneck_limits_routes }
 import ./src/graphs
 import ./src/routes
 import ./src/search { search }
-import ./src/sharing { mark_shared }
-import ./src/terms { are_independent, are_routes, have_true_costs, is_bottleneck }
+import ./src/sharing { mark_shared, no_overlap_is_independence }
+import ./src/terms {
+  are_independent, are_routes, have_true_costs, is_bottleneck, is_shared, true_overlap,
+}
 import ./src/validity { are_valid }
 
 pub type Direction = graphs.Direction
@@ -35,6 +37,9 @@ pub fn independent(graph: Graph, request: Request) -> Outcome fails RequestError
     are_routes(graph, request, found) and have_true_costs(graph, found)
   }
 
+  // They share nothing of the forbidden kind.
+  claim if succeeds and result is :routes(found) { are_independent(request, found) }
+
   // A refusal lists fewer parts than the count, and together they block every route.
   claim if succeeds and result is :bottleneck(parts) {
     parts.size < request.count and is_bottleneck(graph, request, parts)
@@ -51,7 +56,13 @@ pub fn independent(graph: Graph, request: Request) -> Outcome fails RequestError
   match take search(graph, request, none) {
     :routes(found) => {
       if not are_valid(graph, request, found) { panic("the search finds real routes") }
-      :routes(found)
+      proof no_overlap_is_independence(graph, request, found)
+      marked = mark_shared(graph, request, found)
+      if marked.overlap > 0 {
+        panic("the search shares nothing unless it has a penalty to pay")
+      }
+
+      :routes(marked.routes)
     }
     :too_few(is_near) => {
       parts = bottleneck(graph, request, is_near)
@@ -76,6 +87,13 @@ pub fn least_shared(graph: Graph, request: Request) -> SharedRoutes? fails Reque
   // There are as many routes as were asked for. Each is real, and visits no node twice.
   claim if succeeds and result is some(answer) {
     are_routes(graph, request, answer.routes) and have_true_costs(graph, answer.routes)
+  }
+
+  // Every shared part is marked, nothing else is, and the overlap is counted right.
+  claim if succeeds and result is some(answer) {
+    answer.overlap == true_overlap(graph, request, answer.routes) and every part: Part {
+      answer.shared.has(part) == is_shared(request, answer.routes, part)
+    }
   }
 
   request.validate(graph)

@@ -1,7 +1,13 @@
 // Finds what a set of routes shares.
 
+part proofs/sharing
+
 import ./graphs { Graph }
 import ./routes { Part, Request, Route }
+import ./terms {
+  are_independent, are_routes, edge_overlap, edge_users, has_no_repeats, is_route, is_shared, leads,
+  node_overlap, node_users, share_nothing, true_overlap,
+}
 
 // `shared` has each part of the forbidden kind that more than one of the routes uses, edges first.
 // `overlap` counts each of those once for every route beyond the first, so it's 0 if the routes are
@@ -9,21 +15,52 @@ import ./routes { Part, Request, Route }
 pub data SharedRoutes { routes: List<Route>, shared: List<Part>, overlap: Int }
 
 pub fn mark_shared(graph: Graph, request: Request, take routes: List<Route>) -> SharedRoutes {
-  var edge_users = List.filled(graph.edges.size, 0), node_users = List.filled(graph.node_count, 0)
-  for route in routes {
-    for edge in route.edges { edge_users[edge] += 1 }
-    for node in route.nodes { node_users[node] += 1 }
+  proved require are_routes(graph, request, routes) and 0 <= request.from < graph.node_count
+  claim result.routes == old routes
+  claim result.overlap == true_overlap(graph, request, result.routes)
+  claim every part: Part {
+    result.shared.has(part) == is_shared(request, result.routes, part)
+  }
+
+  prove every route in routes {
+    is_selection(route.edges, graph.edges.size) and is_selection(route.nodes, graph.node_count)
+  } by {
+    route_is_selection(graph, request, route)
+  }
+
+  var on_edge = List.filled(graph.edges.size, 0), on_node = List.filled(graph.node_count, 0)
+  for at, route in routes {
+    invariant on_edge.size == graph.edges.size and on_node.size == graph.node_count
+    invariant every edge, users in on_edge { users == edge_users(routes[..at], edge) }
+    invariant every node, users in on_node { users == node_users(routes[..at], node) }
+
+    tally(edit on_edge, route.edges)
+    tally(edit on_node, route.nodes)
   }
 
   var shared = List<Part>(), overlap = 0
-  for edge, users in edge_users {
+  for edge, users in on_edge {
+    invariant overlap == range_list(0, edge).sum(done => edge_overlap(routes, done))
+    invariant every part: Part {
+      shared.has(part)
+        == (part is :edge(done) and 0 <= done < edge and is_shared(request, routes, part))
+    }
+
     if users > 1 {
       shared.push(:edge(edge))
       overlap += users - 1
     }
   }
 
-  for node, users in node_users {
+  spec of_edges = overlap
+  for node, users in on_node {
+    invariant overlap
+      == of_edges + range_list(0, node).sum(done => node_overlap(request, routes, done))
+    invariant every part: Part {
+      shared.has(part)
+        == (is_shared(request, routes, part) and not (part is :node(later) and later >= node))
+    }
+
     if users > 1 and request.separates(node) {
       shared.push(:node(node))
       overlap += users - 1
@@ -31,4 +68,17 @@ pub fn mark_shared(graph: Graph, request: Request, take routes: List<Route>) -> 
   }
 
   SharedRoutes { routes, shared, overlap }
+}
+
+fn tally(edit users: List<Int>, numbers: [Int]) {
+  proved require is_selection(numbers, users.size)
+  claim users.size == (old users).size
+  claim every i, count in users { count == (old users)[i] + Int(numbers.has(i)) }
+
+  for at, number in numbers {
+    invariant users.size == (old users).size
+    invariant every i, count in users { count == (old users)[i] + Int(numbers[..at].has(i)) }
+
+    users[number] += 1
+  }
 }

@@ -82,3 +82,31 @@ pub spec fn is_bottleneck(graph: Graph, request: Request, parts: [Part]) -> Bool
     }
   }
 }
+
+pub spec fn edge_users(routes: [Route], edge: Int) -> Int {
+  routes.count(route => route.edges.has(edge))
+}
+
+pub spec fn node_users(routes: [Route], node: Int) -> Int {
+  routes.count(route => route.nodes.has(node))
+}
+
+// More than one of the routes uses this part, and it's of a forbidden kind.
+pub spec fn is_shared(request: Request, routes: [Route], part: Part) -> Bool {
+  match part {
+    :node(node) => is_forbidden_node(request, node) and node_users(routes, node) > 1
+    :edge(edge) => edge_users(routes, edge) > 1
+  }
+}
+
+pub spec fn edge_overlap(routes: [Route], edge: Int) -> Int { max(edge_users(routes, edge) - 1, 0) }
+
+pub spec fn node_overlap(request: Request, routes: [Route], node: Int) -> Int {
+  if is_forbidden_node(request, node) { max(node_users(routes, node) - 1, 0) } else { 0 }
+}
+
+// Each part of a forbidden kind counts once for every route beyond the first that uses it.
+pub spec fn true_overlap(graph: Graph, request: Request, routes: [Route]) -> Int {
+  range_list(0, graph.edges.size).sum(edge => edge_overlap(routes, edge))
+    + range_list(0, graph.node_count).sum(node => node_overlap(request, routes, node))
+}

@@ -1,0 +1,82 @@
+// Lemmas about what routes share.
+
+part of sharing
+
+// The numbers are all different, and in `0..size`.
+pub spec fn is_selection(numbers: [Int], size: Int) -> Bool {
+  has_no_repeats(numbers) and every number in numbers { 0 <= number < size }
+}
+
+// A route that repeats no node can't repeat an edge either.
+pub proof fn route_is_selection(graph: Graph, request: Request, route: Route) {
+  require is_route(graph, request, route) and 0 <= request.from < graph.node_count
+  claim is_selection(route.edges, graph.edges.size) and is_selection(route.nodes, graph.node_count)
+
+  prove every i in 1..route.nodes.size {
+    leads(graph, route.edges[i - 1], route.nodes[i - 1], route.nodes[i])
+  }
+}
+
+pub proof fn no_overlap_is_independence(graph: Graph, request: Request, routes: [Route]) {
+  require are_routes(graph, request, routes) and 0 <= request.from < graph.node_count
+  claim true_overlap(graph, request, routes) >= 0
+  claim (true_overlap(graph, request, routes) == 0) == are_independent(request, routes)
+
+  prove every route in routes {
+    is_selection(route.edges, graph.edges.size) and is_selection(route.nodes, graph.node_count)
+  } by {
+    route_is_selection(graph, request, route)
+  }
+
+  prove every edge in 0..graph.edges.size {
+    (edge_users(routes, edge) <= 1) == every j in 0..routes.size {
+      every i in 0..j {
+        not (routes[i].edges.has(edge) and routes[j].edges.has(edge))
+      }
+    }
+  } by {
+    at_most_one(routes, route => route.edges.has(edge))
+  }
+
+  prove every node in 0..graph.node_count {
+    (node_users(routes, node) <= 1) == every j in 0..routes.size {
+      every i in 0..j {
+        not (routes[i].nodes.has(node) and routes[j].nodes.has(node))
+      }
+    }
+  } by {
+    at_most_one(routes, route => route.nodes.has(node))
+  }
+
+  if are_independent(request, routes) {
+    prove every edge in 0..graph.edges.size { edge_overlap(routes, edge) == 0 }
+    prove every node in 0..graph.node_count { node_overlap(request, routes, node) == 0 }
+  }
+
+  if true_overlap(graph, request, routes) == 0 {
+    zero_sum(graph.edges.size, edge => edge_overlap(routes, edge))
+    zero_sum(graph.node_count, node => node_overlap(request, routes, node))
+    prove every edge in 0..graph.edges.size { edge_overlap(routes, edge) == 0 }
+    prove every node in 0..graph.node_count { node_overlap(request, routes, node) == 0 }
+    prove every j in 0..routes.size {
+      every i in 0..j { share_nothing(request, routes[i], routes[j]) }
+    }
+  }
+}
+
+proof fn at_most_one(routes: [Route], is_user: fn(Route) -> Bool) {
+  claim (routes.count(is_user) <= 1) == every j in 0..routes.size {
+    every i in 0..j { not (is_user(routes[i]) and is_user(routes[j])) }
+  }
+}
+
+proof fn zero_sum(size: Int, term: fn(Int) -> Int) {
+  require size >= 0 and every i in 0..size { term(i) >= 0 }
+  decreases size
+  claim range_list(0, size).sum(term) >= 0
+  claim if range_list(0, size).sum(term) == 0 {
+    every i in 0..size { term(i) == 0 }
+  }
+
+  if size > 0 { zero_sum(size - 1, term) }
+}

@@ -40,6 +40,10 @@ pub spec fn true_cost(graph: Graph, route: Route) -> Int {
   route.edges.sum(edge => edge_cost(graph, edge))
 }
 
+pub spec fn total_cost(graph: Graph, routes: [Route]) -> Int {
+  routes.sum(route => true_cost(graph, route))
+}
+
 pub spec fn have_true_costs(graph: Graph, routes: [Route]) -> Bool {
   every route in routes { route.cost == true_cost(graph, route) }
 }

@@ -1,0 +1,169 @@
+// Why tolls give a lower bound.
+
+part of bounds
+
+spec data Tolls { heights: List<Height>, on_nodes: List<i128>, on_edges: List<i128>, highest: i128 }
+
+// Crossing the edge climbs no more than its cost, its toll and the toll of the node that it
+// reaches.
+spec fn covers(edge: Edge, toll: i128, heights: [Height], on_nodes: [i128]) -> Bool {
+  climb = height_of(heights, edge.to) - height_of(heights, edge.from)
+  climb <= edge.cost + toll + toll_at(on_nodes, edge.to)
+    and (edge.direction == :one_way or -climb <= edge.cost + toll + toll_at(on_nodes, edge.from))
+}
+
+spec fn height_of(heights: [Height], node: Int) -> i128 {
+  if 0 <= node < heights.size { heights[node].exit } else { 0 }
+}
+
+spec fn toll_at(tolls: [i128], number: Int) -> i128 {
+  if 0 <= number < tolls.size { tolls[number] } else { 0 }
+}
+
+spec fn are_enough(graph: Graph, request: Request, tolls: Tolls) -> Bool {
+  tolls.on_nodes.size == graph.node_count
+    and tolls.on_edges.size == graph.edges.size
+    and (every node, toll in tolls.on_nodes {
+      0 <= toll <= tolls.highest and (toll == 0 or is_forbidden_node(request, node))
+    })
+    and every edge, toll in tolls.on_edges {
+      0 <= toll <= tolls.highest and covers(graph.edges[edge], toll, tolls.heights, tolls.on_nodes)
+    }
+}
+
+spec fn paid(tolls: [i128], numbers: [Int]) -> Int { numbers.sum(number => toll_at(tolls, number)) }
+
+spec fn rise_of(request: Request, tolls: Tolls) -> Int {
+  height_of(tolls.heights, request.to) - height_of(tolls.heights, request.from)
+}
+
+// The first steps of a route pay for all that they climb.
+proof fn steps_pay(graph: Graph, request: Request, tolls: Tolls, route: Route, steps: Int) {
+  require are_enough(graph, request, tolls) and is_route(graph, request, route)
+  require 0 <= steps <= route.edges.size
+  decreases steps
+  claim height_of(tolls.heights, route.nodes[steps]) - height_of(tolls.heights, request.from)
+    <= route.edges[..steps].sum(edge => edge_cost(graph, edge))
+      + paid(tolls.on_edges, route.edges[..steps])
+      + paid(tolls.on_nodes, route.nodes[..steps + 1])
+
+  if steps > 0 {
+    steps_pay(graph, request, tolls, route, steps - 1)
+    edge = route.edges[steps - 1]
+    prove leads(graph, edge, route.nodes[steps - 1], route.nodes[steps])
+    prove covers(graph.edges[edge], tolls.on_edges[edge], tolls.heights, tolls.on_nodes)
+  }
+}
+
+// Every route pays for the whole rise.
+proof fn each_route_pays(graph: Graph, request: Request, tolls: Tolls, routes: [Route]) {
+  require are_enough(graph, request, tolls)
+    and every route in routes { is_route(graph, request, route) }
+  decreases routes.size
+  claim rise_of(request, tolls) * routes.size
+    <= total_cost(graph, routes)
+      + routes.sum(route => paid(tolls.on_edges, route.edges))
+      + routes.sum(route => paid(tolls.on_nodes, route.nodes))
+
+  if routes.last() is some(last) {
+    each_route_pays(graph, request, tolls, routes[..routes.size - 1])
+    steps_pay(graph, request, tolls, last, last.edges.size)
+  }
+}
+
+// What one route pays, added up by part and not by step.
+proof fn paid_by_part(tolls: [i128], numbers: [Int]) {
+  require is_selection(numbers, tolls.size)
+  decreases numbers.size
+  claim paid(tolls, numbers) == range_list(0, tolls.size)
+    .sum(part => if numbers.has(part) { toll_at(tolls, part) } else { 0 })
+
+  if numbers.last() is some(last) {
+    rest = numbers[..numbers.size - 1]
+    paid_by_part(tolls, rest)
+    sum_differs_at(
+      range_list(0, tolls.size),
+      last,
+      part => if numbers.has(part) { toll_at(tolls, part) } else { 0 },
+      part => if rest.has(part) { toll_at(tolls, part) } else { 0 },
+    )
+  }
+}
+
+// Together, the routes pay a part's toll once, and once more for each unit of its overlap.
+proof fn paid_together(
+  tolls: [i128],
+  highest: i128,
+  routes: [Route],
+  parts_of: fn(Route) -> List<Int>,
+  overlap_of: fn(Int) -> Int,
+) {
+  require every route in routes { is_selection(parts_of(route), tolls.size) }
+  require every part, toll in tolls {
+    0 <= toll <= highest
+      and overlap_of(part) >= 0
+      and (toll == 0 or routes.count(route => parts_of(route).has(part)) <= 1 + overlap_of(part))
+  }
+
+  claim routes.sum(route => paid(tolls, parts_of(route)))
+    <= tolls.sum() + highest * range_list(0, tolls.size).sum(overlap_of)
+
+  parts = range_list(0, tolls.size)
+  prove every route in routes {
+    paid(tolls, parts_of(route))
+      == parts.sum(part => if parts_of(route).has(part) { toll_at(tolls, part) } else { 0 })
+  } by {
+    paid_by_part(tolls, parts_of(route))
+  }
+
+  prove every part in parts {
+    toll_at(tolls, part) * routes.count(route => parts_of(route).has(part))
+      == routes.sum(route => if parts_of(route).has(part) { toll_at(tolls, part) } else { 0 })
+  }
+
+  sum_by_rows_or_columns(
+    routes,
+    parts,
+    (route, part) => if parts_of(route).has(part) { toll_at(tolls, part) } else { 0 },
+    route => paid(tolls, parts_of(route)),
+    part => toll_at(tolls, part) * routes.count(route => parts_of(route).has(part)),
+  )
+
+  sum_le(
+    parts,
+    part => toll_at(tolls, part) * routes.count(route => parts_of(route).has(part)),
+    part => toll_at(tolls, part) + highest * overlap_of(part),
+  )
+
+  sum_scaled(parts, highest, overlap_of, part => highest * overlap_of(part))
+  prove parts.sum(part => toll_at(tolls, part)) == tolls.sum()
+}
+
+proof fn routes_pay(graph: Graph, request: Request, tolls: Tolls, routes: [Route]) {
+  require are_enough(graph, request, tolls) and are_routes(graph, request, routes)
+  require 0 <= request.from < graph.node_count
+  claim rise_of(request, tolls) * request.count - tolls.on_nodes.sum() - tolls.on_edges.sum()
+    <= total_cost(graph, routes) + tolls.highest * true_overlap(graph, request, routes)
+
+  prove every route in routes {
+    is_selection(route.edges, graph.edges.size) and is_selection(route.nodes, graph.node_count)
+  } by {
+    route_is_selection(graph, request, route)
+  }
+
+  each_route_pays(graph, request, tolls, routes)
+  paid_together(
+    tolls.on_edges,
+    tolls.highest,
+    routes,
+    route => route.edges,
+    edge => edge_overlap(routes, edge),
+  )
+  paid_together(
+    tolls.on_nodes,
+    tolls.highest,
+    routes,
+    route => route.nodes,
+    node => node_overlap(request, routes, node),
+  )
+}

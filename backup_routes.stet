@@ -5,11 +5,13 @@ pub module
 
 import ./src/bottlenecks { bottleneck, bottleneck_limits_routes }
 import ./src/graphs
+import ./src/optimality { check_cheapest }
 import ./src/routes
 import ./src/search { search }
 import ./src/sharing { mark_shared, no_overlap_is_independence }
 import ./src/terms {
-  are_independent, are_routes, have_true_costs, is_bottleneck, is_shared, true_overlap,
+  are_cheapest, are_independent, are_routes, have_true_costs, is_bottleneck, is_shared,
+  true_overlap,
 }
 import ./src/validity { are_valid }
 
@@ -40,6 +42,9 @@ pub fn independent(graph: Graph, request: Request) -> Outcome fails RequestError
   // They share nothing of the forbidden kind.
   claim if succeeds and result is :routes(found) { are_independent(request, found) }
 
+  // No other such set costs less in total.
+  claim if succeeds and result is :routes(found) { are_cheapest(graph, request, found) }
+
   // A refusal lists fewer parts than the count, and together they block every route.
   claim if succeeds and result is :bottleneck(parts) {
     parts.size < request.count and is_bottleneck(graph, request, parts)
@@ -54,12 +59,16 @@ pub fn independent(graph: Graph, request: Request) -> Outcome fails RequestError
 
   request.validate(graph)
   match take search(graph, request, none) {
-    :routes(found) => {
+    :routes(found, heights) => {
       if not are_valid(graph, request, found) { panic("the search finds real routes") }
       proof no_overlap_is_independence(graph, request, found)
       marked = mark_shared(graph, request, found)
       if marked.overlap > 0 {
         panic("the search shares nothing unless it has a penalty to pay")
+      }
+
+      if not check_cheapest(graph, request, marked.routes, heights) {
+        panic("the search finds the cheapest routes")
       }
 
       :routes(marked.routes)
@@ -102,7 +111,7 @@ pub fn least_shared(graph: Graph, request: Request) -> SharedRoutes? fails Reque
   // This is more than any set of routes costs, so no saving makes up for more overlap.
   penalty = i128(request.count) * graph.total_cost + 1
   match take search(graph, request, penalty) {
-    :routes(found) => {
+    :routes(found, _) => {
       if not are_valid(graph, request, found) { panic("the search finds real routes") }
       mark_shared(graph, request, found)
     }

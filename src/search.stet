@@ -1,12 +1,14 @@
 // Turns a request into a flow problem, and reads the answer from the flow.
 
+import ./bounds { Height }
 import ./flows { Flow, Link, cheapest_flow }
 import ./graphs { Graph }
 import ./routes { Request, Route }
 import ./tracing { trace_routes }
 
-// If there are too few routes, the list says which nodes are on the start's side of a smallest cut.
-pub type Found = routes(List<Route>) | too_few(List<Bool>)
+// Routes come with a height for each node, from which it can be checked that they're the cheapest.
+// If there are too few, the list says which nodes are on the start's side of a smallest cut.
+pub type Found = routes(List<Route>, List<Height>) | too_few(List<Bool>)
 
 // Looks for the cheapest routes. With no `penalty` they have to be independent. Otherwise they may
 // share, and pay the penalty for each unit of overlap.
@@ -18,7 +20,13 @@ pub fn search(graph: Graph, request: Request, penalty: i128?) -> Found {
     return :too_few(List.filled_by(graph.node_count, node => flow.is_reached[exit(request, node)]))
   }
 
-  :routes(trace_routes(graph, edge_loads(graph, flow), request.from, request.to, flow.amount))
+  routes = trace_routes(graph, edge_loads(graph, flow), request.from, request.to, flow.amount)
+  heights = List.filled_by(graph.node_count, node => Height {
+    entry: flow.potentials[entry(request, node)],
+    exit: flow.potentials[exit(request, node)],
+  })
+
+  :routes(routes, heights)
 }
 
 // A flow only limits links. So a node that mustn't be shared is split into two vertices, an entry

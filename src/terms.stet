@@ -114,3 +114,12 @@ pub spec fn true_overlap(graph: Graph, request: Request, routes: [Route]) -> Int
   range_list(0, graph.edges.size).sum(edge => edge_overlap(routes, edge))
     + range_list(0, graph.node_count).sum(node => node_overlap(request, routes, node))
 }
+
+// No independent routes cost less in total than these.
+pub spec fn are_cheapest(graph: Graph, request: Request, routes: [Route]) -> Bool {
+  every other: List<Route> {
+    if are_routes(graph, request, other) and are_independent(request, other) {
+      total_cost(graph, routes) <= total_cost(graph, other)
+    }
+  }
+}

@@ -5,13 +5,13 @@ pub module
 
 import ./src/bottlenecks { bottleneck, bottleneck_limits_routes }
 import ./src/graphs
-import ./src/optimality { check_cheapest }
+import ./src/optimality { check_cheapest, check_least_shared, sharing_penalty }
 import ./src/routes
 import ./src/search { search }
 import ./src/sharing { mark_shared, no_overlap_is_independence }
 import ./src/terms {
-  are_cheapest, are_independent, are_routes, have_true_costs, is_bottleneck, is_shared,
-  true_overlap,
+  are_cheapest, are_independent, are_least_shared, is_route, are_routes, have_true_costs,
+  is_bottleneck, is_shared, true_overlap,
 }
 import ./src/validity { are_valid }
 
@@ -105,16 +105,33 @@ pub fn least_shared(graph: Graph, request: Request) -> SharedRoutes? fails Reque
     }
   }
 
+  // No other routes share less, and none that share as little cost less.
+  claim if succeeds and result is some(answer) { are_least_shared(graph, request, answer.routes) }
+
+  // It only gives up if there's no route at all.
+  claim if succeeds and result is none {
+    every route: Route { not is_route(graph, request, route) }
+  }
+
   request.validate(graph)
   if request.count > graphs.max_size { fail :count_too_high }
 
-  // This is more than any set of routes costs, so no saving makes up for more overlap.
-  penalty = i128(request.count) * graph.total_cost + 1
-  match take search(graph, request, penalty) {
-    :routes(found, _) => {
+  match take search(graph, request, sharing_penalty(graph, request)) {
+    :routes(found, heights) => {
       if not are_valid(graph, request, found) { panic("the search finds real routes") }
-      mark_shared(graph, request, found)
+      answer = mark_shared(graph, request, found)
+      if not check_least_shared(graph, request, answer, heights) {
+        panic("the search finds the routes that share the least")
+      }
+
+      answer
     }
-    :too_few(_) => none
+    :too_few(is_near) => {
+      if not bottleneck(graph, request, is_near).is_empty() {
+        panic("one route is enough when routes may share")
+      }
+
+      none
+    }
   }
 }

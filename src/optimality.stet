@@ -1,11 +1,12 @@
 // Checks that no other routes are better than those which the search found.
 
-import ./bounds { Height, holds, lower_bound }
+import ./bounds { Height, costs_at_most_all_edges, lower_bound }
 import ./graphs { Graph }
 import ./routes { Request, Route }
-import ./sharing { no_overlap_is_independence }
+import ./sharing { SharedRoutes, no_overlap_is_independence }
 import ./terms {
-  are_cheapest, are_independent, are_routes, have_true_costs, total_cost, true_overlap,
+  are_cheapest, are_independent, are_least_shared, is_no_worse, are_routes, have_true_costs,
+  total_cost, true_overlap,
 }
 
 pub fn check_cheapest(graph: Graph, request: Request, routes: [Route], heights: [Height]) -> Bool {
@@ -22,6 +23,39 @@ pub fn check_cheapest(graph: Graph, request: Request, routes: [Route], heights: 
   }
 
   combined_cost(graph, routes) <= bound.cost
+}
+
+// What the search pays for each unit of overlap. It's more than any set of routes costs, so no
+// saving makes up for sharing more.
+pub fn sharing_penalty(graph: Graph, request: Request) -> i128 {
+  i128(request.count) * graph.total_cost + 1
+}
+
+pub fn check_least_shared(
+  graph: Graph,
+  request: Request,
+  answer: SharedRoutes,
+  heights: [Height],
+) -> Bool {
+  proved require are_routes(graph, request, answer.routes) and have_true_costs(graph, answer.routes)
+  proved require answer.overlap == true_overlap(graph, request, answer.routes)
+  claim if result { are_least_shared(graph, request, answer.routes) }
+
+  bound = lower_bound(graph, request, heights)
+  penalty = sharing_penalty(graph, request)
+  if bound.highest_toll > penalty { return false }
+  if combined_cost(graph, answer.routes) + penalty * answer.overlap > bound.cost { return false }
+
+  prove every other: List<Route> {
+    if are_routes(graph, request, other) { is_no_worse(graph, request, answer.routes, other) }
+  } by {
+    no_overlap_is_independence(graph, request, other)
+    costs_at_most_all_edges(graph, request, answer.routes)
+    costs_at_most_all_edges(graph, request, other)
+    prove bound.cost <= total_cost(graph, other) + penalty * true_overlap(graph, request, other)
+  }
+
+  true
 }
 
 fn combined_cost(graph: Graph, routes: [Route]) -> i128 {

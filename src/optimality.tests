@@ -22,3 +22,20 @@ test "the cheapest pair is accepted, given the right heights" {
 test "no heights make a dearer pair pass" (rise: i8) {
   expect not check_cheapest(parallel(), pair, along([0, 2]), rising_by(rise))
 }
+
+fn passes_as_least_shared(edges: [Int], overlap: Int, rise: i128) -> Bool {
+  four = Request { ..pair, count: 4 }
+  answer = SharedRoutes { routes: along(edges), shared: [], overlap }
+  check_least_shared(parallel(), four, answer, rising_by(rise))
+}
+
+test "four routes are best when they use each edge, and the cheapest twice" {
+  // The penalty is 33, and the fourth route pays that on top of its edge.
+  expect passes_as_least_shared([0, 0, 1, 2], 1, 34)
+}
+
+test "no heights make a dearer set pass, or a cheaper one that shares more" {
+  rise = each(-10..100)
+  expect not passes_as_least_shared([0, 1, 1, 2], 1, rise)
+  expect not passes_as_least_shared([0, 0, 0, 1], 2, rise)
+}

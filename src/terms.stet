@@ -123,3 +123,15 @@ pub spec fn are_cheapest(graph: Graph, request: Request, routes: [Route]) -> Boo
     }
   }
 }
+
+// No other routes have less overlap than these, and none that have as little cost less in total.
+pub spec fn are_least_shared(graph: Graph, request: Request, routes: [Route]) -> Bool {
+  every other: List<Route> {
+    if are_routes(graph, request, other) { is_no_worse(graph, request, routes, other) }
+  }
+}
+
+pub spec fn is_no_worse(graph: Graph, request: Request, routes: [Route], other: [Route]) -> Bool {
+  (ours, theirs) = (true_overlap(graph, request, routes), true_overlap(graph, request, other))
+  ours < theirs or (ours == theirs and total_cost(graph, routes) <= total_cost(graph, other))
+}

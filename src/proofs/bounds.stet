@@ -167,3 +167,32 @@ proof fn routes_pay(graph: Graph, request: Request, tolls: Tolls, routes: [Route
     node => node_overlap(request, routes, node),
   )
 }
+
+// A route crosses each edge at most once.
+pub proof fn costs_at_most_all_edges(graph: Graph, request: Request, routes: [Route]) {
+  require are_routes(graph, request, routes) and 0 <= request.from < graph.node_count
+  claim 0 <= total_cost(graph, routes) <= request.count * graph.total_cost
+
+  prove every route in routes { 0 <= true_cost(graph, route) <= graph.total_cost } by {
+    route_is_selection(graph, request, route)
+    selection_costs_less(graph, route.edges)
+  }
+
+  sum_bounds(routes, route => true_cost(graph, route), 0, graph.total_cost)
+}
+
+proof fn selection_costs_less(graph: Graph, edges: [Int]) {
+  require is_selection(edges, graph.edges.size)
+  claim 0 <= edges.sum(edge => edge_cost(graph, edge)) <= graph.total_cost
+
+  costs = graph.edges.map(edge => i128(edge.cost))
+  paid_by_part(costs, edges)
+  prove paid(costs, edges) == edges.sum(edge => edge_cost(graph, edge))
+  sum_le(
+    range_list(0, costs.size),
+    edge => if edges.has(edge) { toll_at(costs, edge) } else { 0 },
+    edge => toll_at(costs, edge),
+  )
+  prove range_list(0, costs.size).sum(edge => toll_at(costs, edge)) == costs.sum()
+  prove costs.sum() == graph.total_cost
+}

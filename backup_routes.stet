@@ -10,8 +10,8 @@ import ./src/routes
 import ./src/search { search }
 import ./src/sharing { mark_shared, no_overlap_is_independence }
 import ./src/terms {
-  are_cheapest, are_independent, are_least_shared, is_route, are_routes, have_true_costs,
-  is_bottleneck, is_shared, true_overlap,
+  are_cheapest, are_independent, are_least_shared, are_routes, have_true_costs, is_bottleneck,
+  is_route, is_shared, makes_sense, true_overlap,
 }
 import ./src/validity { are_valid }
 
@@ -34,6 +34,9 @@ pub type Outcome = routes(List<Route>) | bottleneck(List<Part>)
 // If there aren't enough, it returns a smallest set of parts that together block every route. Their
 // number is the most independent routes that there are, so it's empty if the ends aren't connected.
 pub fn independent(graph: Graph, request: Request) -> Outcome fails RequestError {
+  // It fails only for a request that makes no sense.
+  claim succeeds == makes_sense(graph, request)
+
   // There are as many routes as were asked for. Each is real, and visits no node twice.
   claim if succeeds and result is :routes(found) {
     are_routes(graph, request, found) and have_true_costs(graph, found)
@@ -93,6 +96,9 @@ pub fn independent(graph: Graph, request: Request) -> Outcome fails RequestError
 // cheapest first. They're independent if that's possible, and otherwise some may even be the same.
 // It returns none if the ends aren't connected.
 pub fn least_shared(graph: Graph, request: Request) -> SharedRoutes? fails RequestError {
+  // It fails only for a request that makes no sense, or for more routes than could be held.
+  claim succeeds == (makes_sense(graph, request) and request.count <= graphs.max_size)
+
   // There are as many routes as were asked for. Each is real, and visits no node twice.
   claim if succeeds and result is some(answer) {
     are_routes(graph, request, answer.routes) and have_true_costs(graph, answer.routes)

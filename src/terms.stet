@@ -4,6 +4,14 @@
 import ./graphs { Graph }
 import ./routes { Part, Request, Route }
 
+// The ends are two different nodes of the graph, and the count isn't negative.
+pub spec fn makes_sense(graph: Graph, request: Request) -> Bool {
+  0 <= request.from < graph.node_count
+    and 0 <= request.to < graph.node_count
+    and request.from != request.to
+    and request.count >= 0
+}
+
 // The edge with this number can be crossed from one node to the other.
 pub spec fn leads(graph: Graph, number: Int, from: Int, to: Int) -> Bool {
   graph.edges.get(number) is some(edge)

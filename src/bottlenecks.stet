@@ -82,13 +82,7 @@ proof fn meets_a_gate(
 
   (near, far) = (route.nodes[at], route.nodes[at + 1])
   prove leads(graph, route.edges[at], near, far)
-  if is_near[far] {
-    meets_a_gate(graph, request, is_near, parts, route, at + 1)
-  } else {
-    prove is_gated(graph, request, is_near, parts, route.edges[at])
-    prove parts.has(gate(request, route.edges[at], near, far))
-    prove passes(route, gate(request, route.edges[at], near, far))
-  }
+  if is_near[far] { meets_a_gate(graph, request, is_near, parts, route, at + 1) }
 }
 
 // Independent routes each need a part of the bottleneck to themselves.
@@ -101,12 +95,6 @@ pub proof fn bottleneck_limits_routes(
   require is_bottleneck(graph, request, parts)
   require are_routes(graph, request, routes) and are_independent(request, routes)
   claim routes.size <= parts.size
-
-  prove every route in routes {
-    0 <= first_met(parts, route) < parts.size and passes(route, parts[first_met(parts, route)])
-  }
-
-  prove routes.all_distinct(route => first_met(parts, route))
 
   pigeonhole_in_range(routes, route => first_met(parts, route), 0, parts.size)
 }

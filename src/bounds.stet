@@ -58,7 +58,8 @@ pub fn lower_bound(graph: Graph, request: Request, heights: [Height]) -> Bound {
     invariant edge_tolls.size == index
       and all_tolls == node_tolls.sum() + edge_tolls.sum()
       and highest_toll >= 0
-    invariant every toll in node_tolls { toll <= highest_toll }
+
+    // No step along an edge that's done climbs more than it pays.
     invariant every i, toll in edge_tolls {
       0 <= toll <= highest_toll and covers(graph.edges[i], toll, heights, node_tolls)
     }

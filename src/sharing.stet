@@ -75,10 +75,5 @@ fn tally(edit users: List<Int>, numbers: [Int]) {
   claim users.size == (old users).size
   claim every i, count in users { count == (old users)[i] + Int(numbers.has(i)) }
 
-  for at, number in numbers {
-    invariant users.size == (old users).size
-    invariant every i, count in users { count == (old users)[i] + Int(numbers[..at].has(i)) }
-
-    users[number] += 1
-  }
+  for number in numbers { users[number] += 1 }
 }

@@ -24,11 +24,6 @@ fn is_valid(graph: Graph, request: Request, route: Route) -> Bool {
 
   var cost: i128 = 0
   for at, number in route.edges {
-    invariant cost == route.edges[..at].sum(edge => edge_cost(graph, edge))
-    invariant every i in 0..at {
-      leads(graph, route.edges[i], route.nodes[i], route.nodes[i + 1])
-    }
-
     edge = graph.edges.get(number) else return false
     (from, to) = (route.nodes[at], route.nodes[at + 1])
     is_forward = edge.from == from and edge.to == to
@@ -44,9 +39,7 @@ fn are_all_different(nodes: [Int]) -> Bool {
   claim if result { has_no_repeats(nodes) }
 
   var seen = Set<Int>()
-  for at, node in nodes {
-    invariant has_no_repeats(nodes[..at]) and every i in 0..at { seen.has(nodes[i]) }
-
+  for node in nodes {
     if seen.has(node) { return false }
     seen.add(node)
   }

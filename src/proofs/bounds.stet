@@ -47,12 +47,7 @@ proof fn steps_pay(graph: Graph, request: Request, tolls: Tolls, route: Route, s
       + paid(tolls.on_edges, route.edges[..steps])
       + paid(tolls.on_nodes, route.nodes[..steps + 1])
 
-  if steps > 0 {
-    steps_pay(graph, request, tolls, route, steps - 1)
-    edge = route.edges[steps - 1]
-    prove leads(graph, edge, route.nodes[steps - 1], route.nodes[steps])
-    prove covers(graph.edges[edge], tolls.on_edges[edge], tolls.heights, tolls.on_nodes)
-  }
+  if steps > 0 { steps_pay(graph, request, tolls, route, steps - 1) }
 }
 
 // Every route pays for the whole rise.
@@ -116,11 +111,6 @@ proof fn paid_together(
     paid_by_part(tolls, parts_of(route))
   }
 
-  prove every part in parts {
-    toll_at(tolls, part) * routes.count(route => parts_of(route).has(part))
-      == routes.sum(route => if parts_of(route).has(part) { toll_at(tolls, part) } else { 0 })
-  }
-
   sum_by_rows_or_columns(
     routes,
     parts,
@@ -136,7 +126,6 @@ proof fn paid_together(
   )
 
   sum_scaled(parts, highest, overlap_of, part => highest * overlap_of(part))
-  prove parts.sum(part => toll_at(tolls, part)) == tolls.sum()
 }
 
 proof fn routes_pay(graph: Graph, request: Request, tolls: Tolls, routes: [Route]) {
@@ -144,12 +133,6 @@ proof fn routes_pay(graph: Graph, request: Request, tolls: Tolls, routes: [Route
   require 0 <= request.from < graph.node_count
   claim rise_of(request, tolls) * request.count - tolls.on_nodes.sum() - tolls.on_edges.sum()
     <= total_cost(graph, routes) + tolls.highest * true_overlap(graph, request, routes)
-
-  prove every route in routes {
-    is_selection(route.edges, graph.edges.size) and is_selection(route.nodes, graph.node_count)
-  } by {
-    route_is_selection(graph, request, route)
-  }
 
   each_route_pays(graph, request, tolls, routes)
   paid_together(
@@ -174,7 +157,6 @@ pub proof fn costs_at_most_all_edges(graph: Graph, request: Request, routes: [Ro
   claim 0 <= total_cost(graph, routes) <= request.count * graph.total_cost
 
   prove every route in routes { 0 <= true_cost(graph, route) <= graph.total_cost } by {
-    route_is_selection(graph, request, route)
     selection_costs_less(graph, route.edges)
   }
 
@@ -187,12 +169,5 @@ proof fn selection_costs_less(graph: Graph, edges: [Int]) {
 
   costs = graph.edges.map(edge => i128(edge.cost))
   paid_by_part(costs, edges)
-  prove paid(costs, edges) == edges.sum(edge => edge_cost(graph, edge))
-  sum_le(
-    range_list(0, costs.size),
-    edge => if edges.has(edge) { toll_at(costs, edge) } else { 0 },
-    edge => toll_at(costs, edge),
-  )
-  prove range_list(0, costs.size).sum(edge => toll_at(costs, edge)) == costs.sum()
   prove costs.sum() == graph.total_cost
 }

@@ -11,10 +11,6 @@ pub spec fn is_selection(numbers: [Int], size: Int) -> Bool {
 pub proof fn route_is_selection(graph: Graph, request: Request, route: Route) {
   require is_route(graph, request, route) and 0 <= request.from < graph.node_count
   claim is_selection(route.edges, graph.edges.size) and is_selection(route.nodes, graph.node_count)
-
-  prove every i in 1..route.nodes.size {
-    leads(graph, route.edges[i - 1], route.nodes[i - 1], route.nodes[i])
-  }
 }
 
 pub proof fn no_overlap_is_independence(graph: Graph, request: Request, routes: [Route]) {
@@ -24,8 +20,6 @@ pub proof fn no_overlap_is_independence(graph: Graph, request: Request, routes: 
 
   prove every route in routes {
     is_selection(route.edges, graph.edges.size) and is_selection(route.nodes, graph.node_count)
-  } by {
-    route_is_selection(graph, request, route)
   }
 
   prove every edge in 0..graph.edges.size {
@@ -45,19 +39,17 @@ pub proof fn no_overlap_is_independence(graph: Graph, request: Request, routes: 
       }
     }
   } by {
+    // The same goes for nodes as for edges.
     at_most_one(routes, route => route.nodes.has(node))
   }
 
   if are_independent(request, routes) {
-    prove every edge in 0..graph.edges.size { edge_overlap(routes, edge) == 0 }
     prove every node in 0..graph.node_count { node_overlap(request, routes, node) == 0 }
   }
 
   if true_overlap(graph, request, routes) == 0 {
     zero_sum(graph.edges.size, edge => edge_overlap(routes, edge))
     zero_sum(graph.node_count, node => node_overlap(request, routes, node))
-    prove every edge in 0..graph.edges.size { edge_overlap(routes, edge) == 0 }
-    prove every node in 0..graph.node_count { node_overlap(request, routes, node) == 0 }
     prove every j in 0..routes.size {
       every i in 0..j { share_nothing(request, routes[i], routes[j]) }
     }

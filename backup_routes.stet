@@ -60,7 +60,7 @@ pub fn independent(graph: Graph, request: Request) -> Outcome fails RequestError
     }
   }
 
-  request.validate(graph)
+  routes.validate(request, graph)
   match take search(graph, request, none) {
     :routes(found, heights) => {
       if not are_valid(graph, request, found) { panic("the search finds real routes") }
@@ -119,7 +119,7 @@ pub fn least_shared(graph: Graph, request: Request) -> SharedRoutes? fails Reque
     every route: Route { not is_route(graph, request, route) }
   }
 
-  request.validate(graph)
+  routes.validate(request, graph)
   if request.count > graphs.max_size { fail :count_too_high }
 
   match take search(graph, request, sharing_penalty(graph, request)) {

@@ -97,6 +97,12 @@ test "the bridge's nodes are marked too if nodes are to be kept apart" {
   expect answer.shared == [:edge(2), :node(1), :node(2)] and answer.overlap == 3
 }
 
+test "a route uses its own nodes and edges, and no others" {
+  route = Route { nodes: [0, 1, 3], edges: [0, 4], cost: 5 }
+  expect route.uses(:node(1)) and route.uses(:edge(4))
+  expect not route.uses(:node(4)) and not route.uses(:edge(1))
+}
+
 test "routes that could be independent share nothing" {
   answer = least_shared(trap(), by_nodes(0, 3, 2)) else panic("the ends are connected")
   expect answer.shared == [] and answer.overlap == 0

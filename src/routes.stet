@@ -21,17 +21,17 @@ RequestError is Shown {
   }
 }
 
-pub fn Request.validate(self, graph: Graph) fails RequestError {
-  if not 0 <= @from < graph.node_count { fail :no_such_node(@from) }
-  if not 0 <= @to < graph.node_count { fail :no_such_node(@to) }
+pub fn validate(request: Request, graph: Graph) fails RequestError {
+  if not 0 <= request.from < graph.node_count { fail :no_such_node(request.from) }
+  if not 0 <= request.to < graph.node_count { fail :no_such_node(request.to) }
 
   // The only route from a node to itself is the empty one, and copies of it are no backup.
-  if @from == @to { fail :same_ends }
-  if @count < 0 { fail :negative_count }
+  if request.from == request.to { fail :same_ends }
+  if request.count < 0 { fail :negative_count }
 }
 
 // Whether routes mustn't share this node.
-pub fn Request.separates(self, node: Int) -> Bool {
+internal fn Request.separates(self, node: Int) -> Bool {
   @separation == :nodes and node != @from and node != @to
 }
 

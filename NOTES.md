@@ -11,3 +11,9 @@
 4. A refusal lists fewer edges or nodes than the count that I asked for, and together they block every route. So I'm never refused when the routes exist.
 5. When I accept sharing, no other set of routes shares less, and none that shares as little costs less.
 6. Every shared part is marked, and nothing else is.
+
+## Other rules that a user would notice
+- A count of 0 gives no routes, and is never refused, even if the ends aren't connected.
+- If several sets of routes or several bottlenecks are equally good, which one is returned isn't promised, but the same graph and request always give the same one.
+- With node separation, a bottleneck names an edge only if it joins the two ends directly. With edge separation, it names only edges.
+- `shared` lists edges and then nodes, each in order of their numbers. With edge separation, a node where routes meet isn't marked.

@@ -120,6 +120,29 @@ test "the highest costs are exact, and still don't outweigh sharing" {
   expect answer.routes.map(route => route.cost) == [1, 1, Int.max_value()] and answer.overlap == 3
 }
 
+// The trap again, with costs that add up to the largest Int.
+fn dear_trap() -> Graph {
+  half = Int.max_value() / 2
+  cheapest = [Edge.two_way(0, 1, 1), Edge.two_way(1, 2, 1), Edge.two_way(2, 3, 1)]
+  Graph.new(4, cheapest[..] + [Edge.two_way(0, 2, half), Edge.two_way(1, 3, half - 2)])
+}
+
+test "the cheapest route is undone at the highest costs, with nodes kept apart" {
+  half = Int.max_value() / 2
+  expect dear_trap().total_cost == Int.max_value()
+  expect independent(dear_trap(), by_nodes(0, 3, 2)) == :routes([
+    Route { nodes: [0, 1, 3], edges: [0, 4], cost: half - 1 },
+    Route { nodes: [0, 2, 3], edges: [3, 2], cost: half + 1 },
+  ])
+}
+
+test "a crowd of routes at the highest costs takes the cheaper side" {
+  answer = least_shared(dear_trap(), by_nodes(0, 3, 50_000)) else panic("the ends are connected")
+  expect answer.routes.count(route => route.edges == [0, 4]) == 49_999
+  expect answer.routes[49_999].edges == [3, 2]
+  expect answer.shared == [:edge(0), :edge(4), :node(1)] and answer.overlap == 3 * 49_998
+}
+
 test "more shared routes than could be held are refused" {
   expect least_shared(trap(), by_edges(0, 3, Int.max_value())) fails :count_too_high
   expect least_shared(trap(), by_edges(0, 0, 2)) fails :same_ends

@@ -31,6 +31,16 @@ test "a billion units don't take a round each" {
   expect flow.amount == 1_000_000_000 and flow.loads[0] + flow.loads[3] == 1_000_000_000
 }
 
+test "the most units cross a long chain at the highest cost and penalty" {
+  (units, length) = (1 << 29, 1000)
+  cost = Int.max_value() / length
+  penalty = i128(units) * Int.max_value() + 1
+  links = List.filled_by(length, at => link(u32(at), u32(at + 1), cost))
+  flow = cheapest_flow(length + 1, links, 0, u32(length), units, penalty)
+  expect flow.amount == units and flow.loads.all(load => load == units)
+  expect flow.potentials[length] - flow.potentials[0] == (cost + penalty) * length
+}
+
 type Vertex = u32 where it < 5
 
 test "the potentials show that no flow is cheaper" (drawn: [(Vertex, Vertex, u8)], wanted: u8) {

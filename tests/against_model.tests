@@ -35,7 +35,7 @@ fn check_independent(graph: Graph, request: Request) {
     :routes(routes) => {
       expect routes.size == request.count and routes.all(route => candidates.has(route))
       expect model.overlap(request, routes) == 0
-      expect least_cost == routes.sum(route => route.cost)
+      expect least_cost == model.total_cost(routes)
       expect routes.map(route => route.cost).is_sorted()
     }
     :bottleneck(parts) => {
@@ -76,7 +76,7 @@ fn check_least_shared(graph: Graph, request: Request) {
   routes = answer.routes
   expect routes.size == request.count and routes.all(route => candidates.has(route))
   expect answer.overlap == model.overlap(request, routes)
-  expect best == (answer.overlap, routes.sum(route => route.cost))
+  expect best == (answer.overlap, model.total_cost(routes))
   expect routes.map(route => route.cost).is_sorted()
 
   shared = model.shared_parts(request, routes)
@@ -88,5 +88,30 @@ test "the routes that share the least agree with the model" (seed: u32) {
   for _ in 0..20 {
     graph = random_graph(edit rng)
     check_least_shared(graph, random_request(edit rng, graph))
+  }
+}
+
+// Shares out what's left of the largest Int among a few edges, or among many. The rest stay cheap,
+// so a difference of 1 may decide between routes that each cost about 2^63.
+fn with_highest_total(edit rng: random.Rng, graph: Graph) -> Graph {
+  if graph.edges.is_empty() { return graph }
+
+  var edges = copy graph.edges
+  (room, shares) = (Int.max_value() - graph.total_cost, 1 + rng.below(2 * edges.size))
+  for _ in 0..shares { edges[rng.below(graph.edges.size)].cost += room / shares }
+  edges[0].cost += room % shares
+  Graph.new(graph.node_count, edges)
+}
+
+test "both calls agree with the model when the costs add up to the limit" (seed: u32) {
+  var rng = random.new(seed)
+  for _ in 0..10 {
+    cheap = random_graph(edit rng)
+    graph = with_highest_total(edit rng, cheap)
+    expect graph.edges.is_empty() or graph.total_cost == Int.max_value()
+
+    request = random_request(edit rng, graph)
+    check_independent(graph, request)
+    check_least_shared(graph, request)
   }
 }

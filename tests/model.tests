@@ -43,12 +43,15 @@ pub fn overlap(request: Request, routes: [Route]) -> Int {
   used.size - Set.of(used).size
 }
 
-// The least that the requested number of independent routes can cost.
-pub fn least_cost(request: Request, candidates: [Route], chosen: List<Route> = []) -> Int? {
-  if overlap(request, chosen) > 0 { return none }
-  if chosen.size == request.count { return chosen.sum(route => route.cost) }
+// Routes that share an edge each pay for it, so together they may cost more than an Int holds.
+pub fn total_cost(routes: [Route]) -> i128 { routes.sum(route => i128(route.cost)) }
 
-  var costs = List<Int>()
+// The least that the requested number of independent routes can cost.
+pub fn least_cost(request: Request, candidates: [Route], chosen: List<Route> = []) -> i128? {
+  if overlap(request, chosen) > 0 { return none }
+  if chosen.size == request.count { return total_cost(chosen) }
+
+  var costs = List<i128>()
   for index, route in candidates {
     if least_cost(request, candidates[index + 1..], chosen + [route]) is some(cost) {
       costs.push(cost)
@@ -64,12 +67,10 @@ pub fn least_overlap_and_cost(
   request: Request,
   candidates: [Route],
   chosen: List<Route> = [],
-) -> (Int, Int)? {
-  if chosen.size == request.count {
-    return (overlap(request, chosen), chosen.sum(route => route.cost))
-  }
+) -> (Int, i128)? {
+  if chosen.size == request.count { return (overlap(request, chosen), total_cost(chosen)) }
 
-  var scores = List<(Int, Int)>()
+  var scores = List<(Int, i128)>()
   for index, route in candidates {
     if least_overlap_and_cost(request, candidates[index..], chosen + [route]) is some(score) {
       scores.push(score)

@@ -46,11 +46,25 @@ pub type Graph {
     0 <= edge.from < @node_count and 0 <= edge.to < @node_count and edge.cost >= 0
   }
   claim @total_cost == @edges.sum(edge => edge.cost)
+  claim @node_count <= max_size and @edges.size <= max_size
 
 // Builds a graph on the nodes `0..node_count`. An edge's number is its index in `edges`. Parallel
 // edges, loops and costs of 0 are all allowed.
 pub fn Graph.new(node_count: Int, edges: [Edge]) -> Graph fails GraphError {
+  claim never panics
+  claim terminates
+
+  // It accepts every graph within the limits that README.md gives, and no other.
+  claim succeeds
+    == (0 <= node_count <= 1 << 29
+      and edges.size <= 1 << 29
+      and (every edge in edges { joins_nodes(edge, node_count) and edge.cost >= 0 })
+      and edges.sum(edge => edge.cost) < 1 << 63)
+
   claim if succeeds { result.node_count == node_count and result.edges == edges }
+
+  // A refusal gives a true reason.
+  claim if fails error { is_true_of(error, node_count, edges) }
 
   if node_count < 0 { fail :negative_node_count }
   if node_count > max_size or edges.size > max_size { fail :too_large }
@@ -65,4 +79,18 @@ pub fn Graph.new(node_count: Int, edges: [Edge]) -> Graph fails GraphError {
   }
 
   Graph { node_count, edges, total_cost }
+}
+
+spec fn joins_nodes(edge: Edge, node_count: Int) -> Bool {
+  0 <= edge.from < node_count and 0 <= edge.to < node_count
+}
+
+spec fn is_true_of(error: GraphError, node_count: Int, edges: [Edge]) -> Bool {
+  match error {
+    :negative_node_count => node_count < 0
+    :too_large => node_count > 1 << 29 or edges.size > 1 << 29
+    :no_such_node(index) => edges.get(index) is some(edge) and not joins_nodes(edge, node_count)
+    :negative_cost(index) => edges.get(index) is some(edge) and edge.cost < 0
+    :costs_too_high => any end in 0..=edges.size { edges[..end].sum(edge => edge.cost) >= 1 << 63 }
+  }
 }

@@ -10,8 +10,8 @@ import ./src/routes
 import ./src/search { search }
 import ./src/sharing { mark_shared, no_overlap_is_independence }
 import ./src/terms {
-  are_cheapest, are_independent, are_least_shared, are_routes, have_true_costs, is_bottleneck,
-  is_route, is_shared, makes_sense, true_overlap,
+  are_cheapest, are_cheapest_first, are_in_order, are_independent, are_least_shared, are_routes,
+  have_true_costs, is_bottleneck, is_route, is_shared, makes_sense, true_overlap,
 }
 import ./src/validity { are_valid }
 
@@ -47,6 +47,9 @@ pub fn independent(graph: Graph, request: Request) -> Outcome fails RequestError
 
   // No other such set costs less in total.
   claim if succeeds and result is :routes(found) { are_cheapest(graph, request, found) }
+
+  // The cheapest comes first.
+  claim if succeeds and result is :routes(found) { are_cheapest_first(found) }
 
   // A refusal lists fewer parts than the count, and together they block every route.
   claim if succeeds and result is :bottleneck(parts) {
@@ -109,6 +112,11 @@ pub fn least_shared(graph: Graph, request: Request) -> SharedRoutes? fails Reque
     answer.overlap == true_overlap(graph, request, answer.routes) and every part: Part {
       answer.shared.has(part) == is_shared(request, answer.routes, part)
     }
+  }
+
+  // The cheapest route comes first, and the shared parts are in order, with none there twice.
+  claim if succeeds and result is some(answer) {
+    are_cheapest_first(answer.routes) and are_in_order(answer.shared)
   }
 
   // No other routes share less, and none that share as little cost less.

@@ -5,8 +5,8 @@ part proofs/sharing
 import ./graphs { Graph }
 import ./routes { Part, Request, Route }
 import ./terms {
-  are_independent, are_routes, edge_overlap, edge_users, has_no_repeats, is_route, is_shared, leads,
-  node_overlap, node_users, share_nothing, true_overlap,
+  are_in_order, are_independent, are_routes, edge_overlap, edge_users, has_no_repeats, is_route,
+  is_shared, leads, node_overlap, node_users, share_nothing, true_overlap,
 }
 
 // `shared` has each part of the forbidden kind that more than one of the routes uses, edges first.
@@ -21,6 +21,8 @@ pub fn mark_shared(graph: Graph, request: Request, take routes: List<Route>) -> 
   claim every part: Part {
     result.shared.has(part) == is_shared(request, result.routes, part)
   }
+
+  claim are_in_order(result.shared)
 
   prove every route in routes {
     is_selection(route.edges, graph.edges.size) and is_selection(route.nodes, graph.node_count)
@@ -40,6 +42,7 @@ pub fn mark_shared(graph: Graph, request: Request, take routes: List<Route>) -> 
 
   var shared = List<Part>(), overlap = 0
   for edge, users in on_edge {
+    invariant are_in_order(shared)
     invariant overlap == range_list(0, edge).sum(done => edge_overlap(routes, done))
     invariant every part: Part {
       shared.has(part)
@@ -54,6 +57,7 @@ pub fn mark_shared(graph: Graph, request: Request, take routes: List<Route>) -> 
 
   spec of_edges = overlap
   for node, users in on_node {
+    invariant are_in_order(shared)
     invariant overlap
       == of_edges + range_list(0, node).sum(done => node_overlap(request, routes, done))
     invariant every part: Part {

@@ -56,6 +56,12 @@ pub spec fn have_true_costs(graph: Graph, routes: [Route]) -> Bool {
   every route in routes { route.cost == true_cost(graph, route) }
 }
 
+pub spec fn are_cheapest_first(routes: [Route]) -> Bool {
+  every j in 0..routes.size {
+    every i in 0..j { routes[i].cost <= routes[j].cost }
+  }
+}
+
 pub spec fn passes(route: Route, part: Part) -> Bool {
   match part {
     :node(node) => route.nodes.has(node)
@@ -108,6 +114,21 @@ pub spec fn is_shared(request: Request, routes: [Route], part: Part) -> Bool {
   match part {
     :node(node) => is_forbidden_node(request, node) and node_users(routes, node) > 1
     :edge(edge) => edge_users(routes, edge) > 1
+  }
+}
+
+// Edges come before nodes, and each kind is in order of its numbers. So no part is there twice.
+pub spec fn are_in_order(parts: [Part]) -> Bool {
+  every j in 0..parts.size {
+    every i in 0..j { comes_before(parts[i], parts[j]) }
+  }
+}
+
+spec fn comes_before(a: Part, b: Part) -> Bool {
+  match (a, b) {
+    (:edge(first), :edge(second)) | (:node(first), :node(second)) => first < second
+    (:edge(_), :node(_)) => true
+    (:node(_), :edge(_)) => false
   }
 }
 

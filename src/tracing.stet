@@ -2,12 +2,15 @@
 
 import ./graphs { Graph }
 import ./routes { Route }
+import ./terms { are_cheapest_first }
 
 data Step { edge: Int, to: Int }
 
 // Returns `count` routes, cheapest first. `loads` has the units on each edge, and is negative where
 // they cross it from its `to` to its `from`. Those have to add up to a flow of `count` units.
 pub fn trace_routes(graph: Graph, loads: [Int], from: Int, to: Int, count: Size) -> List<Route> {
+  claim are_cheapest_first(result)
+
   var exits = Map<Int, List<Step>>()
   for index, edge in graph.edges {
     (tail, head) = if loads[index] > 0 { (edge.from, edge.to) } else { (edge.to, edge.from) }

@@ -78,9 +78,7 @@ fn check_least_shared(graph: Graph, request: Request) {
   expect answer.overlap == model.overlap(request, routes)
   expect best == (answer.overlap, model.total_cost(routes))
   expect routes.map(route => route.cost).is_sorted()
-
-  shared = model.shared_parts(request, routes)
-  expect Set.of(answer.shared) == shared and answer.shared.size == shared.size
+  expect answer.shared == model.shared_parts(graph, request, routes)
 }
 
 test "the routes that share the least agree with the model" (seed: u32) {

@@ -80,7 +80,10 @@ pub fn least_overlap_and_cost(
   scores.min()
 }
 
-pub fn shared_parts(request: Request, routes: [Route]) -> Set<Part> {
+// Edges and then nodes, each in order of their numbers.
+pub fn shared_parts(graph: Graph, request: Request, routes: [Route]) -> List<Part> {
+  parts = List.filled_by(graph.edges.size, edge => Part.edge(edge))
+    + List.filled_by(graph.node_count, node => Part.node(node))
   used = routes.flat_map(route => forbidden_parts(request, route))
-  Set.of(used.filter(part => used.count(other => other == part) > 1))
+  parts.filter(part => used.count(other => other == part) > 1)
 }

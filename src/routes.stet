@@ -1,6 +1,7 @@
 // What a caller asks for, and the routes that answer it.
 
 import ./graphs { Graph, max_size }
+import ./terms { passes }
 
 // What routes mustn't share. With `:nodes` they share no node but the two ends, and no edge either.
 pub type Separation = edges | nodes
@@ -42,6 +43,8 @@ pub data Route { nodes: List<Int>, edges: List<Int>, cost: Int }
 pub type Part = node(Int) | edge(Int)
 
 pub fn Route.uses(self, part: Part) -> Bool {
+  claim result == passes(self, part)
+
   match part {
     :node(node) => @nodes.has(node)
     :edge(edge) => @edges.has(edge)

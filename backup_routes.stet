@@ -11,7 +11,8 @@ import ./src/search { search }
 import ./src/sharing { mark_shared, no_overlap_is_independence }
 import ./src/terms {
   are_cheapest, are_cheapest_first, are_in_order, are_independent, are_least_shared, are_routes,
-  have_true_costs, is_bottleneck, is_route, is_shared, makes_sense, true_overlap,
+  has_independent_routes, have_true_costs, is_bottleneck, is_route, is_shared, makes_sense,
+  may_be_blamed, names_each_once, true_overlap,
 }
 import ./src/validity { are_valid }
 
@@ -63,36 +64,76 @@ pub fn independent(graph: Graph, request: Request) -> Outcome fails RequestError
     }
   }
 
+  // It names each part once, and with node separation no edge but one that joins the two ends.
+  claim if succeeds and result is :bottleneck(parts) {
+    names_each_once(parts) and every part in parts { may_be_blamed(graph, request, part) }
+  }
+
+  // Its size is the most independent routes that there are.
+  claim if succeeds and result is :bottleneck(parts) {
+    has_independent_routes(graph, request, parts.size) and every count: Int {
+      if has_independent_routes(graph, request, count) { count <= parts.size }
+    }
+  }
+
+  // No bottleneck is smaller.
+  claim if succeeds and result is :bottleneck(parts) {
+    every other: List<Part> {
+      if is_bottleneck(graph, request, other) { parts.size <= other.size }
+    }
+  }
+
   routes.validate(request, graph)
   match take search(graph, request, none) {
     :routes(found, heights) => {
-      if not are_valid(graph, request, found) { panic("the search finds real routes") }
-      proof no_overlap_is_independence(graph, request, found)
-      marked = mark_shared(graph, request, found)
-      if marked.overlap > 0 {
-        panic("the search shares nothing unless it has a penalty to pay")
-      }
-
-      if not check_cheapest(graph, request, marked.routes, heights) {
+      checked = check_independent(graph, request, found)
+      if not check_cheapest(graph, request, checked, heights) {
         panic("the search finds the cheapest routes")
       }
 
-      :routes(marked.routes)
+      :routes(checked)
     }
-    :too_few(is_near) => {
+    :too_few(found, is_near) => {
       parts = bottleneck(graph, request, is_near)
       if parts.size >= request.count { panic("a smallest cut is no larger than the flow") }
+
+      // A route for each part shows that the bottleneck is as small as it can be.
+      _witnesses = check_independent(graph, Request { ..request, count: parts.size }, found)
       prove every other: List<Route> {
-        if are_routes(graph, request, other) and are_independent(request, other) {
+        if (every route in other { is_route(graph, request, route) })
+            and are_independent(request, other) {
           other.size <= parts.size
         }
       } by {
         bottleneck_limits_routes(graph, request, parts, other)
       }
 
+      prove every other: List<Part> {
+        if is_bottleneck(graph, request, other) { parts.size <= other.size }
+      } by {
+        bottleneck_limits_routes(graph, request, other, _witnesses)
+      }
+
       :bottleneck(parts)
     }
   }
+}
+
+// Returns the routes that it's given, once it has checked that they're real and independent.
+fn check_independent(graph: Graph, request: Request, take found: List<Route>) -> List<Route> {
+  proved require makes_sense(graph, request)
+  claim result == old found
+  claim are_routes(graph, request, result) and have_true_costs(graph, result)
+  claim are_independent(request, result)
+
+  if not are_valid(graph, request, found) { panic("the search finds real routes") }
+  proof no_overlap_is_independence(graph, request, found)
+  marked = mark_shared(graph, request, found)
+  if marked.overlap > 0 {
+    panic("the search shares nothing unless it has a penalty to pay")
+  }
+
+  marked.routes
 }
 
 // Returns the routes that have the least overlap, and of those the least total cost, with the
@@ -122,9 +163,9 @@ pub fn least_shared(graph: Graph, request: Request) -> SharedRoutes? fails Reque
   // No other routes share less, and none that share as little cost less.
   claim if succeeds and result is some(answer) { are_least_shared(graph, request, answer.routes) }
 
-  // It only gives up if there's no route at all.
+  // It only gives up if a route is wanted and there's none at all.
   claim if succeeds and result is none {
-    every route: Route { not is_route(graph, request, route) }
+    request.count > 0 and every route: Route { not is_route(graph, request, route) }
   }
 
   routes.validate(request, graph)
@@ -140,7 +181,7 @@ pub fn least_shared(graph: Graph, request: Request) -> SharedRoutes? fails Reque
 
       answer
     }
-    :too_few(is_near) => {
+    :too_few(_, is_near) => {
       if not bottleneck(graph, request, is_near).is_empty() {
         panic("one route is enough when routes may share")
       }

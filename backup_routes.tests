@@ -111,6 +111,8 @@ test "routes that could be independent share nothing" {
 
 test "sharing doesn't help if the ends aren't connected" {
   expect least_shared(Graph.new(2, [Edge.one_way(1, 0, 1)]), by_edges(0, 1, 2)) is none
+  expect least_shared(Graph.new(2, []), by_nodes(0, 1, 0))
+    == SharedRoutes { routes: [], shared: [], overlap: 0 }
 }
 
 test "the highest costs are exact, and still don't outweigh sharing" {

@@ -2,18 +2,25 @@
 
 import ./graphs { Graph }
 import ./routes { Part, Request, Route }
-import ./terms { are_independent, are_routes, is_bottleneck, is_forbidden, is_route, leads, passes }
+import ./terms {
+  are_independent, is_bottleneck, is_forbidden, is_route, leads, may_be_blamed, names_each_once,
+  passes,
+}
 
 // `is_near` divides the nodes into two sides, with one end on each. Returns a part for each way
 // across. However the sides were chosen, those parts block every route.
 pub fn bottleneck(graph: Graph, request: Request, is_near: [Bool]) -> List<Part> {
   require is_near.size == graph.node_count
   require is_near.get(request.from) == true and is_near.get(request.to) == false
-  claim is_bottleneck(graph, request, result)
+  claim is_bottleneck(graph, request, result) and names_each_once(result)
+  claim every part in result { may_be_blamed(graph, request, part) }
 
   var parts = Set<Part>()
   for index, edge in graph.edges {
-    invariant every part in parts { is_forbidden(request, part) }
+    invariant every part in parts {
+      is_forbidden(request, part) and may_be_blamed(graph, request, part)
+    }
+
     invariant every done in 0..index { is_gated(graph, request, is_near, parts.keys(), done) }
 
     if is_near[edge.from] and not is_near[edge.to] {
@@ -93,7 +100,8 @@ pub proof fn bottleneck_limits_routes(
   routes: [Route],
 ) {
   require is_bottleneck(graph, request, parts)
-  require are_routes(graph, request, routes) and are_independent(request, routes)
+  require every route in routes { is_route(graph, request, route) }
+  require are_independent(request, routes)
   claim routes.size <= parts.size
 
   pigeonhole_in_range(routes, route => first_met(parts, route), 0, parts.size)

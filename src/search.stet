@@ -7,8 +7,9 @@ import ./routes { Request, Route }
 import ./tracing { trace_routes }
 
 // Routes come with a height for each node, from which it can be checked that they're the cheapest.
-// If there are too few, the list says which nodes are on the start's side of a smallest cut.
-pub type Found = routes(List<Route>, List<Height>) | too_few(List<Bool>)
+// If there are too few, those that there are come with a list that says which nodes are on the
+// start's side of a smallest cut.
+pub type Found = routes(List<Route>, List<Height>) | too_few(List<Route>, List<Bool>)
 
 // Looks for the cheapest routes. With no `penalty` they have to be independent. Otherwise they may
 // share, and pay the penalty for each unit of overlap.
@@ -16,11 +17,12 @@ pub fn search(graph: Graph, request: Request, penalty: i128?) -> Found {
   vertex_count = graph.node_count * vertices_per_node(request)
   (source, sink) = (exit(request, request.from), entry(request, request.to))
   flow = cheapest_flow(vertex_count, links_of(graph, request), source, sink, request.count, penalty)
+  routes = trace_routes(graph, edge_loads(graph, flow), request.from, request.to, flow.amount)
   if flow.amount < request.count {
-    return :too_few(List.filled_by(graph.node_count, node => flow.is_reached[exit(request, node)]))
+    is_near = List.filled_by(graph.node_count, node => flow.is_reached[exit(request, node)])
+    return :too_few(routes, is_near)
   }
 
-  routes = trace_routes(graph, edge_loads(graph, flow), request.from, request.to, flow.amount)
   heights = List.filled_by(graph.node_count, node => Height {
     entry: flow.potentials[entry(request, node)],
     exit: flow.potentials[exit(request, node)],

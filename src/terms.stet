@@ -101,6 +101,30 @@ pub spec fn is_bottleneck(graph: Graph, request: Request, parts: [Part]) -> Bool
   }
 }
 
+pub spec fn names_each_once(parts: [Part]) -> Bool {
+  every j in 0..parts.size {
+    every i in 0..j { parts[i] != parts[j] }
+  }
+}
+
+// The part is in the graph. If it's an edge and nodes are kept apart, it joins the two ends.
+pub spec fn may_be_blamed(graph: Graph, request: Request, part: Part) -> Bool {
+  match part {
+    :node(node) => 0 <= node < graph.node_count
+    :edge(edge) => 0 <= edge < graph.edges.size
+      and (request.separation == :edges or leads(graph, edge, request.from, request.to))
+  }
+}
+
+// There are this many independent routes between the request's ends.
+pub spec fn has_independent_routes(graph: Graph, request: Request, count: Int) -> Bool {
+  any routes: List<Route> {
+    routes.size == count
+      and (every route in routes { is_route(graph, request, route) })
+      and are_independent(request, routes)
+  }
+}
+
 pub spec fn edge_users(routes: [Route], edge: Int) -> Int {
   routes.count(route => route.edges.has(edge))
 }

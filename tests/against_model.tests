@@ -40,6 +40,7 @@ fn check_independent(graph: Graph, request: Request) {
     }
     :bottleneck(parts) => {
       expect least_cost is none and parts.size < request.count
+      expect Set.of(parts).size == parts.size
       expect candidates.all(
         route => model.forbidden_parts(request, route).any(part => parts.has(part))
       )

@@ -9,6 +9,7 @@
 
 part proofs/bounds
 
+import big { Integer }
 import ./graphs { Edge, Graph }
 import ./routes { Request, Route }
 import ./sharing { is_selection, route_is_selection }
@@ -21,13 +22,13 @@ import ./terms {
 pub data Height { entry: i128, exit: i128 }
 
 // Independent routes cost at least `cost`. Others can save up to `highest_toll` on that for each
-// unit of their overlap.
-pub data Bound { cost: i128, highest_toll: i128 }
+// unit of their overlap. With the most routes and the highest costs, `cost` takes over 128 bits.
+pub data Bound { cost: Integer, highest_toll: i128 }
 
 pub spec fn holds(graph: Graph, request: Request, bound: Bound) -> Bool {
   every routes: List<Route> {
     if are_routes(graph, request, routes) {
-      bound.cost
+      bound.cost.value()
         <= total_cost(graph, routes) + bound.highest_toll * true_overlap(graph, request, routes)
     }
   }
@@ -73,11 +74,12 @@ pub fn lower_bound(graph: Graph, request: Request, heights: [Height]) -> Bound {
   }
 
   rise = heights[request.to].exit - heights[request.from].exit
-  cost = rise * request.count - all_tolls
+  cost = Integer.from_i128(rise).mul_int(request.count).sub(Integer.from_i128(all_tolls))
   spec tolls = Tolls { heights, on_nodes: node_tolls, on_edges: edge_tolls, highest: highest_toll }
   prove every routes: List<Route> {
     if are_routes(graph, request, routes) {
-      cost <= total_cost(graph, routes) + highest_toll * true_overlap(graph, request, routes)
+      cost.value()
+        <= total_cost(graph, routes) + highest_toll * true_overlap(graph, request, routes)
     }
   } by {
     routes_pay(graph, request, tolls, routes)

@@ -1,5 +1,6 @@
 // Checks that no other routes are better than those which the search found.
 
+import big { Integer }
 import ./bounds { Height, costs_at_most_all_edges, lower_bound }
 import ./graphs { Graph }
 import ./routes { Request, Route }
@@ -16,13 +17,13 @@ pub fn check_cheapest(graph: Graph, request: Request, routes: [Route], heights: 
   bound = lower_bound(graph, request, heights)
   prove every other: List<Route> {
     if are_routes(graph, request, other) and are_independent(request, other) {
-      bound.cost <= total_cost(graph, other)
+      bound.cost.value() <= total_cost(graph, other)
     }
   } by {
     no_overlap_is_independence(graph, request, other)
   }
 
-  combined_cost(graph, routes) <= bound.cost
+  combined_cost(graph, routes).compare(bound.cost) <= 0
 }
 
 // What the search pays for each unit of overlap. It's more than any set of routes costs, so no
@@ -44,7 +45,8 @@ pub fn check_least_shared(
   bound = lower_bound(graph, request, heights)
   penalty = sharing_penalty(graph, request)
   if bound.highest_toll > penalty { return false }
-  if combined_cost(graph, answer.routes) + penalty * answer.overlap > bound.cost { return false }
+  penalties = Integer.from_i128(penalty).mul_int(answer.overlap)
+  if combined_cost(graph, answer.routes).add(penalties).compare(bound.cost) > 0 { return false }
 
   prove every other: List<Route> {
     if are_routes(graph, request, other) { is_no_worse(graph, request, answer.routes, other) }
@@ -52,14 +54,15 @@ pub fn check_least_shared(
     no_overlap_is_independence(graph, request, other)
     costs_at_most_all_edges(graph, request, answer.routes)
     costs_at_most_all_edges(graph, request, other)
-    prove bound.cost <= total_cost(graph, other) + penalty * true_overlap(graph, request, other)
+    prove bound.cost.value()
+      <= total_cost(graph, other) + penalty * true_overlap(graph, request, other)
   }
 
   true
 }
 
-fn combined_cost(graph: Graph, routes: [Route]) -> i128 {
-  claim if have_true_costs(graph, routes) { result == total_cost(graph, routes) }
+fn combined_cost(graph: Graph, routes: [Route]) -> Integer {
+  claim if have_true_costs(graph, routes) { result.value() == total_cost(graph, routes) }
 
-  routes.sum(route => i128(route.cost))
+  Integer.from_i128(routes.sum(route => i128(route.cost)))
 }

@@ -4,8 +4,21 @@
 // an earlier path took, which undoes that part of the earlier path and refunds its cost. Each
 // vertex has a potential that's folded into the costs, so that Dijkstra never meets a negative one.
 
+part proofs/network
+
+// With no more than these, a vertex's or an arc's number fits in 32 bits.
+const max_vertices = 1 << 30
+const max_links = 3 << 29
+
 // A link carries units in one direction. Its cost mustn't be negative.
 pub data Link { from: u32, to: u32, cost: Int }
+
+// The links join vertices that are there, have no negative cost, and aren't too many.
+pub spec fn fit_in(links: [Link], vertex_count: Int) -> Bool {
+  0 <= vertex_count <= max_vertices and links.size <= max_links and every link in links {
+    link.from < vertex_count and link.to < vertex_count and link.cost >= 0
+  }
+}
 
 // `loads` has the units on each link. Along a link that could take another unit, `potentials` rise
 // by no more than that unit would cost, and along a loaded one by at least what its last unit did.
@@ -49,7 +62,15 @@ pub fn cheapest_flow(
 }
 
 // A link is stored as two arcs, which are each other's `twin` and have the same cost and load.
-data Arc { to: u32, twin: u32, cost: Int, load: u32, is_forward: Bool }
+data Arc {
+  to: u32 = 0,
+  twin: u32 = 0,
+  cost: Int = 0,
+  load: u32 = 0,
+  is_forward: Bool = false,
+  from: ProofOnly<u32> = proof_only(0),
+  link: ProofOnly<Int> = proof_only(-1),
+}
 
 // What it costs to send one more unit along the arc, or none if it can't take one.
 fn Arc.price(self, penalty: i128?) -> i128? {
@@ -76,37 +97,100 @@ fn Arc.units_at_price(self, wanted: Int) -> Int {
 type Network { starts: List<u32>, arcs: List<Arc>, forward_arcs: List<u32>, penalty: i128? }
 
 fn Network.of(vertex_count: Size, links: [Link], penalty: i128?) -> Network {
-  var starts = List.filled(vertex_count + 1, u32(0))
-  for link in links {
-    starts[link.from] += 1
-    starts[link.to] += 1
-  }
+  proved require fit_in(links, vertex_count)
+  claim never panics
+  claim terminates
+  claim result.vertex_count() == vertex_count and result.penalty == penalty
+  claim result.is_indexed() and result.stores(links)
+  claim every arc in result.arcs { arc.load == 0 }
 
-  // Each entry becomes the end of its vertex's arcs, and moves down to their start as they're
-  // placed.
-  for vertex in 1..=vertex_count { starts[vertex] += starts[vertex - 1] }
-
-  var arcs =
-    List.filled(2 * links.size, Arc { to: 0, twin: 0, cost: 0, load: 0, is_forward: false })
+  proof ranges_fill_arcs(links, vertex_count)
+  var starts = ends_of_arcs(vertex_count, links)
+  var arcs = List.filled(2 * links.size, Arc {})
   var forward_arcs = List<u32>()
-  for link in links {
+  for number, link in links {
+    invariant starts.size == vertex_count + 1 and arcs.size == 2 * links.size
+    invariant forward_arcs.size == number and lead_to_links(forward_arcs, arcs)
+    invariant every vertex, start in starts {
+      start == first_arc(links, vertex) + degree(links[number..], vertex)
+        and start <= first_arc(links, vertex + 1)
+    }
+
+    invariant every vertex in 0..vertex_count {
+      every index in Int(starts[vertex])..first_arc(links, vertex + 1) {
+        arcs[index].link >= 0 and arcs[index].from == vertex
+      }
+    }
+
+    invariant every index, arc in arcs {
+      arc.load == 0
+        and if arc.link >= 0 {
+          is_half_of_link(arcs, forward_arcs, links, index)
+            and starts[arc.from] <= index < first_arc(links, arc.from + 1)
+        }
+    }
+
+    prove every vertex in 0..=vertex_count {
+      degree(links[number..], vertex)
+        == degree(links[number + 1..], vertex) + Int(link.from == vertex) + Int(link.to == vertex)
+    }
+
     starts[link.from] -= 1
     forward = starts[link.from]
     starts[link.to] -= 1
     backward = starts[link.to]
-    arcs[forward] = Arc { to: link.to, twin: backward, cost: link.cost, load: 0, is_forward: true }
-    arcs[backward] = Arc {
-      to: link.from,
-      twin: forward,
-      cost: link.cost,
-      load: 0,
-      is_forward: false,
+    prove first_arc(links, link.from) <= forward < first_arc(links, link.from + 1)
+    prove first_arc(links, link.to) <= backward < first_arc(links, link.to + 1)
+    prove forward != backward and arcs[forward].link < 0 and arcs[backward].link < 0
+    arc = Arc { cost: link.cost, link: proof_only(number) }
+    arcs[forward] = Arc {
+      ..arc,
+      from: proof_only(link.from),
+      to: link.to,
+      twin: backward,
+      is_forward: true,
     }
 
+    arcs[backward] = Arc { ..arc, from: proof_only(link.to), to: link.from, twin: forward }
     forward_arcs.push(forward)
   }
 
+  prove every vertex, start in starts { start == first_arc(links, vertex) }
+  prove every index, arc in arcs {
+    arc.from == owner(links, vertex_count, index) and arc.link >= 0
+  }
+
   Network { starts, arcs, forward_arcs, penalty }
+}
+
+// Where each vertex's arcs end. An entry then moves down to their start as they're placed.
+fn ends_of_arcs(vertex_count: Size, links: [Link]) -> List<u32> {
+  proved require fit_in(links, vertex_count)
+  claim never panics
+  claim terminates
+  claim result.size == vertex_count + 1
+  claim every vertex, end in result { end == first_arc(links, vertex + 1) }
+
+  proof ranges_fill_arcs(links, vertex_count)
+  var ends = List.filled(vertex_count + 1, u32(0))
+  for number, link in links {
+    invariant ends.size == vertex_count + 1
+    invariant every vertex, end in ends { end == degree(links[..number], vertex) }
+
+    ends[link.from] += 1
+    ends[link.to] += 1
+  }
+
+  for done in 0..vertex_count {
+    invariant ends.size == vertex_count + 1
+    invariant every vertex, end in ends {
+      end == if vertex <= done { first_arc(links, vertex + 1) } else { degree(links, vertex) }
+    }
+
+    ends[done + 1] += ends[done]
+  }
+
+  ends
 }
 
 fn Network.send(edit self, index: u32, units: u32) {

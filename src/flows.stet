@@ -4,7 +4,7 @@
 // an earlier path took, which undoes that part of the earlier path and refunds its cost. Each
 // vertex has a potential that's folded into the costs, so that Dijkstra never meets a negative one.
 
-part proofs/network
+part proofs/network, proofs/rounds
 
 // With no more than these, a vertex's or an arc's number fits in 32 bits.
 const max_vertices = 1 << 30
@@ -19,6 +19,9 @@ pub spec fn fit_in(links: [Link], vertex_count: Int) -> Bool {
     link.from < vertex_count and link.to < vertex_count and link.cost >= 0
   }
 }
+
+// With a penalty no higher than this, no distance overflows.
+pub spec fn is_affordable(penalty: i128?) -> Bool { 0 <= (penalty else 0) <= 1 << 92 }
 
 // `loads` has the units on each link. Along a link that could take another unit, `potentials` rise
 // by no more than that unit would cost, and along a loaded one by at least what its last unit did.
@@ -74,6 +77,9 @@ data Arc {
 
 // What it costs to send one more unit along the arc, or none if it can't take one.
 fn Arc.price(self, penalty: i128?) -> i128? {
+  claim (result is not none) == is_open(self, penalty)
+  claim if result is some(price) { price == price_of(self, penalty) }
+
   match (@is_forward, @load) {
     (true, 0) => i128(@cost)
     (true, _) => @cost + try penalty
@@ -203,8 +209,16 @@ fn Network.send(edit self, index: u32, units: u32) {
 type State = unseen | queued | settled
 
 // Only `potential` carries over from one round to the next. The others describe the best path found
-// to the vertex, unless it's unseen.
-data Label { potential: i128 = 0, distance: i128 = 0, last_arc: u32 = 0, state: State = :unseen }
+// to the vertex, unless it's unseen. `depth` counts that path's arcs, and `place` is the vertex's
+// index in `seen`.
+data Label {
+  potential: i128 = 0,
+  distance: i128 = 0,
+  last_arc: u32 = 0,
+  state: State = :unseen,
+  depth: ProofOnly<Int> = proof_only(0),
+  place: ProofOnly<Int> = proof_only(0),
+}
 
 data Queued { distance: i128, vertex: u32 }
 
@@ -220,43 +234,189 @@ fn Search.new(vertex_count: Size) -> Search {
 
 // Runs one round, and says whether it reached the sink.
 fn Search.find_path(edit self, network: Network, source: u32, sink: u32) -> Bool {
-  for vertex in @seen { @labels[vertex].state = :unseen }
-  @seen.clear()
-  @queue.clear()
+  proved require network.can_be_searched(source, sink)
+  proved require @has_fair_potentials(network, source, sink) and @lists_seen()
+  claim never panics
+  claim terminates
+  claim @has_fair_potentials(network, source, sink) and @lists_seen()
+  claim if result { @has_found(network, source, sink) } else { @is_stuck(network, source, sink) }
 
-  @offer(source, 0, 0)
-  while @queue.pop(is_nearer) is some(Queued { distance, vertex }) {
-    if @labels[vertex].state == :settled { continue }
-    @labels[vertex].state = :settled
+  @reset()
+  @offer(source, 0, 0, proof_only(0))
+  spec var frontier = 0
+  while not @queue.is_empty() {
+    decreases (@labels.size - @settled_count(), @queue.size)
+    invariant @has_fair_potentials(network, source, sink) and @lists_seen() and @has_queue()
+    invariant @is_divided_at(frontier) and @label(sink).state != :settled
+    invariant @has_paths(network, source, @settled_count())
+    invariant every arc in network.arcs {
+      if @label(arc.from).state == :settled { @has_tried(arc, network.penalty) }
+    }
+
+    vertex = @settle_nearest() else continue
+    spec frontier = @labels[vertex].distance
     if vertex == sink {
-      @update_potentials(distance)
+      @update_potentials(network, source, sink)
       return true
     }
 
-    base = distance + @labels[vertex].potential
-    for index in network.starts[vertex]..network.starts[vertex + 1] {
-      arc = network.arcs[index]
-      price = arc.price(network.penalty) else continue
-      @offer(arc.to, base + price - @labels[arc.to].potential, index)
-    }
+    @try_arcs(network, vertex, proof_only(source), proof_only(sink))
   }
 
   false
 }
 
+// Forgets the last round's paths.
+fn Search.reset(edit self) {
+  proved require @lists_seen()
+  claim never panics
+  claim terminates
+  claim have_same_potentials(@labels, old @labels) and @seen.size == 0 and @queue.size == 0
+  claim every label in @labels { label.state == :unseen }
+
+  for done, vertex in @seen {
+    invariant have_same_potentials(@labels, old @labels)
+    invariant every other, label in @labels {
+      label.state == :unseen or (done <= label.place < @seen.size and @seen[label.place] == other)
+    }
+
+    @labels[vertex].state = :unseen
+  }
+
+  @seen.clear()
+  @queue.clear()
+}
+
+// Takes the first item off the queue, and settles its vertex. It returns none if that was already
+// settled by a shorter path.
+inline fn Search.settle_nearest(edit self) -> u32? {
+  proved require @has_queue() and @queue.size > 0
+  claim never panics
+  claim terminates
+  claim @has_queue() and @queue.size < old @queue.size and @seen == old @seen
+  claim if result is none { identical(@labels, old @labels) }
+  claim if result is some(vertex) {
+    (old self).label(vertex).state == :queued
+      and identical(@labels, (old @labels).with_item_at(vertex, Label {
+        ..(old self).label(vertex),
+        state: :settled,
+      }))
+      and every label in old @labels {
+        if label.state == :queued { @label(vertex).distance <= label.distance }
+      }
+  }
+
+  Queued { vertex, .. } = try @queue.pop(is_nearer)
+  if @labels[vertex].state == :settled { return none }
+  @labels[vertex].state = :settled
+  vertex
+}
+
+// Offers a path along each open arc that leaves a vertex which has just been settled.
+inline fn Search.try_arcs(
+  edit self,
+  network: Network,
+  vertex: u32,
+  source: ProofOnly<u32>,
+  sink: ProofOnly<u32>,
+) {
+  spec before = old self
+  spec here = before.label(vertex)
+  proved require network.can_be_searched(source, sink)
+  proved require @has_fair_potentials(network, source, sink) and @lists_seen() and @has_queue()
+  proved require here.state == :settled and @is_divided_at(here.distance)
+  proved require here.depth < @settled_count() and @has_paths(network, source, @settled_count())
+  claim never panics
+  claim terminates
+  claim @lists_seen() and @has_queue() and @is_divided_at(here.distance)
+  claim @settled_count() == before.settled_count() and @has_paths(network, source, @settled_count())
+  claim @only_improves(before)
+  claim every arc in network.arcs {
+    if arc.from == vertex { @has_tried(arc, network.penalty) }
+  }
+
+  base = @labels[vertex].distance + @labels[vertex].potential
+  for index in network.starts[vertex]..network.starts[vertex + 1] {
+    invariant @lists_seen() and @has_queue() and @is_divided_at(here.distance)
+    invariant @only_improves(before) and @settled_count() == before.settled_count()
+    invariant @has_paths(network, source, before.settled_count())
+    invariant every done in Int(network.starts[vertex])..Int(index) {
+      @has_tried(network.arcs[done], network.penalty)
+    }
+
+    arc = network.arcs[index]
+    price = arc.price(network.penalty) else continue
+    prove arc.from == vertex and @length(arc, network.penalty) >= 0
+    @offer(arc.to, base + price - @labels[arc.to].potential, index, proof_only(here.depth + 1))
+  }
+}
+
 // Keeps a path to the vertex if it's the best so far.
-inline fn Search.offer(edit self, vertex: u32, distance: i128, last_arc: u32) {
+inline fn Search.offer(
+  edit self,
+  vertex: u32,
+  distance: i128,
+  last_arc: u32,
+  depth: ProofOnly<Int>,
+) {
+  spec before = (old self).label(vertex)
+  proved require vertex < @labels.size and @lists_seen() and @has_queue()
+  claim never panics
+  claim terminates
+  claim @lists_seen() and @has_queue()
+  claim if before.state != :unseen and before.distance <= distance {
+    identical(@labels, old @labels)
+  } else {
+    identical(@labels, (old @labels).with_item_at(vertex, Label {
+      ..before,
+      distance,
+      last_arc,
+      state: :queued,
+      depth,
+      place: @label(vertex).place,
+    }))
+  }
+
   edit label = @labels[vertex]
-  if label.state == :unseen { @seen.push(vertex) } else if label.distance <= distance { return }
-  label = Label { potential: label.potential, distance, last_arc, state: :queued }
+  if label.state == :unseen {
+    label.place = proof_only(@seen.size)
+    @seen.push(vertex)
+  } else if label.distance <= distance {
+    return
+  }
+
+  label = Label { ..label, distance, last_arc, state: :queued, depth }
   @queue.push(Queued { distance, vertex }, is_nearer)
 }
 
 // The textbook adds each vertex's distance to its potential. A round stops at the sink, so a vertex
 // that isn't settled counts as being as far as that. Only differences matter, so taking the sink's
 // distance off every potential leaves just the settled vertices to change.
-fn Search.update_potentials(edit self, sink_distance: i128) {
-  for vertex in @seen {
+fn Search.update_potentials(edit self, network: Network, source: u32, sink: u32) {
+  proved require network.can_be_searched(source, sink)
+  proved require @has_fair_potentials(network, source, sink) and @lists_seen()
+  proved require @label(sink).state == :settled and @is_divided_at(@label(sink).distance)
+  proved require @has_paths(network, source, max_vertices)
+  proved require every arc in network.arcs {
+    if @label(arc.from).state == :settled and arc.from != sink { @has_tried(arc, network.penalty) }
+  }
+
+  claim never panics
+  claim terminates
+  claim @has_fair_potentials(network, source, sink) and @lists_seen()
+  claim @has_found(network, source, sink)
+
+  sink_distance = @labels[sink].distance
+  for done, vertex in @seen {
+    invariant @labels.size == old @labels.size
+    invariant every other, label in @labels {
+      before = (old @labels)[other]
+      is_moved = before.state == :settled and before.place < done
+      identical(Label { ..label, potential: before.potential }, before)
+        and label.potential
+          == before.potential + if is_moved { before.distance - sink_distance } else { 0 }
+    }
+
     edit label = @labels[vertex]
     if label.state == :settled { label.potential += label.distance - sink_distance }
   }

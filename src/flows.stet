@@ -4,7 +4,7 @@
 // an earlier path took, which undoes that part of the earlier path and refunds its cost. Each
 // vertex has a potential that's folded into the costs, so that Dijkstra never meets a negative one.
 
-part proofs/network, proofs/rounds
+part proofs/network, proofs/rounds, proofs/flows
 
 // With no more than these, a vertex's or an arc's number fits in 32 bits.
 const max_vertices = 1 << 30
@@ -42,26 +42,125 @@ pub fn cheapest_flow(
   penalty: i128? = none,
 ) -> Flow {
   require source != sink
+  proved require fit_in(links, vertex_count) and source < vertex_count and sink < vertex_count
+  proved require wanted >= 0 and is_affordable(penalty) and (penalty is none or wanted < 1 << 32)
+  claim never panics
+  claim terminates
+  claim result.amount <= wanted and result.amount < 1 << 32
+  claim is_conserved(links, result.loads, vertex_count, source, sink, result.amount)
+  claim result.potentials.size == vertex_count and result.is_cheapest(links, penalty)
+  claim result.is_reached.size == vertex_count
+  claim if result.amount < wanted { result.is_blocked(links, source, sink, penalty) }
 
   var network = Network.of(vertex_count, links, penalty)
   var search = Search.new(vertex_count)
   var amount: Size = 0
-  while amount < wanted and search.find_path(network, source, sink) {
+  prove every vertex in 0..vertex_count { surplus(links, network.loads(), vertex) == 0 } by {
+    surplus_is_limited(links, network.loads(), 0, vertex)
+  }
+
+  while amount < wanted {
     decreases wanted - amount
+    invariant network.can_be_searched(source, sink) and network.stores(links)
+    invariant network.vertex_count() == vertex_count and network.penalty == penalty
+    invariant search.has_fair_potentials(network, source, sink) and search.lists_seen()
+    invariant amount <= wanted and amount < 1 << 32 and has_loads_in_range(network, amount)
+    invariant is_conserved(links, network.loads(), vertex_count, source, sink, amount)
+
+    if not search.find_path(network, source, sink) {
+      proof stuck_at_a_cut(search, network, links, source, sink)
+      break
+    }
 
     path = search.path(network, source, sink)
-    var units = wanted - amount
-    for arc in path { units = network.arcs[arc].units_at_price(units) }
-    for arc in path { network.send(arc, u32(units)) }
+    units = network.units_along(path, wanted - amount)
+    proof if penalty is none { surplus_is_limited(links, network.loads(), 1, sink) }
+    network.send_along(path, u32(units), proof_only(Round { search, links, source, sink, amount }))
     amount += units
   }
 
+  proof loads_are_right(search, network, links, source, sink, amount)
+  loads = network.forward_arcs.map(arc => network.arcs[arc].load)
+  prove loads == network.loads()
   Flow {
     amount,
-    loads: network.forward_arcs.map(arc => network.arcs[arc].load),
+    loads,
     potentials: search.labels.map(label => label.potential),
     is_reached: search.labels.map(label => label.state == :settled),
   }
+}
+
+// What a link's load adds to a vertex.
+pub spec fn gain(links: [Link], loads: [u32], number: Int, vertex: Int) -> Int {
+  link = links.get(number) else return 0
+  load = Int(loads.get(number) else 0)
+  (if link.to == vertex { load } else { 0 }) - (if link.from == vertex { load } else { 0 })
+}
+
+pub spec fn surplus(links: [Link], loads: [u32], vertex: Int) -> Int {
+  range_list(0, links.size).sum(number => gain(links, loads, number, vertex))
+}
+
+// The loads carry `amount` units from the source to the sink, and leave none anywhere else.
+pub spec fn is_conserved(
+  links: [Link],
+  loads: [u32],
+  vertex_count: Int,
+  source: Int,
+  sink: Int,
+  amount: Int,
+) -> Bool {
+  loads.size == links.size and every vertex in 0..vertex_count {
+    surplus(links, loads, vertex)
+      == (if vertex == sink { amount } else { 0 }) - (if vertex == source { amount } else { 0 })
+  }
+}
+
+// `excess` is how much more the potentials rise along a link than it costs.
+pub spec fn is_right_load(load: Int, excess: Int, penalty: i128?) -> Bool {
+  match penalty {
+    none => if load == 0 { excess <= 0 } else { load == 1 and excess >= 0 }
+    some(extra) => if load == 0 {
+      excess <= 0
+    } else if load == 1 {
+      0 <= excess <= extra
+    } else {
+      excess == extra
+    }
+  }
+}
+
+pub spec fn Flow.potential(self, vertex: Int) -> Int { @potentials.get(vertex) else 0 }
+
+// Every link has the load that the potentials call for, and those are far from overflowing.
+pub spec fn Flow.is_cheapest(self, links: [Link], penalty: i128?) -> Bool {
+  (every potential in @potentials {
+    -(if penalty is none { 1 << 93 } else { 1 << 123 }) <= potential <= 0
+  })
+    and @loads.size == links.size
+    and every number, link in links {
+      is_right_load(
+        @loads[number],
+        @potential(link.to) - @potential(link.from) - link.cost,
+        penalty,
+      )
+    }
+}
+
+// A link that leaves the reached vertices can take no more, and one that enters them is empty.
+pub spec fn is_full_if_cut(load: Int, starts_near: Bool, ends_near: Bool, penalty: i128?) -> Bool {
+  starts_near == ends_near or if starts_near { load == 1 and penalty is none } else { load == 0 }
+}
+
+pub spec fn Flow.reaches(self, vertex: Int) -> Bool { @is_reached.get(vertex) else false }
+
+pub spec fn Flow.is_blocked(self, links: [Link], source: Int, sink: Int, penalty: i128?) -> Bool {
+  @reaches(source)
+    and not @reaches(sink)
+    and @loads.size == links.size
+    and every number, link in links {
+      is_full_if_cut(@loads[number], @reaches(link.from), @reaches(link.to), penalty)
+    }
 }
 
 // A link is stored as two arcs, which are each other's `twin` and have the same cost and load.
@@ -199,7 +298,96 @@ fn ends_of_arcs(vertex_count: Size, links: [Link]) -> List<u32> {
   ends
 }
 
-fn Network.send(edit self, index: u32, units: u32) {
+// How many of the wanted units the path can take before its price changes.
+fn Network.units_along(self, path: [u32], wanted: Int) -> Int {
+  proved require wanted > 0
+    and every index in path { index < @arcs.size and is_open(@arcs[index], @penalty) }
+  claim never panics
+  claim terminates
+  claim 1 <= result <= wanted and every index in path { has_room(@arcs[index], result) }
+  claim if @penalty is none and path.size > 0 { result == 1 }
+
+  var units = wanted
+  for step, index in path {
+    invariant 1 <= units <= wanted and every done in 0..step { has_room(@arcs[path[done]], units) }
+    invariant if @penalty is none and step > 0 { units == 1 }
+
+    units = @arcs[index].units_at_price(units)
+  }
+
+  units
+}
+
+fn Network.send_along(edit self, path: [u32], units: u32, round: ProofOnly<Round>) {
+  spec before = old self
+  spec search = round.search
+  spec links = round.links
+  spec source = round.source
+  spec sink = round.sink
+  proved require @can_be_searched(source, sink) and @stores(links)
+  proved require search.has_fair_potentials(self, source, sink)
+    and search.is_path(self, path, source, sink)
+  proved require has_loads_in_range(self, round.amount) and round.amount + units < 1 << 32
+  proved require units >= 1 and every index in path { has_room(@arc(index), units) }
+  proved require is_conserved(links, @loads(), @vertex_count(), source, sink, round.amount)
+  claim never panics
+  claim terminates
+  claim @can_be_searched(source, sink) and @stores(links) and @has_shape_of(before)
+  claim search.has_fair_potentials(self, source, sink)
+    and has_loads_in_range(self, round.amount + units)
+  claim is_conserved(links, @loads(), @vertex_count(), source, sink, round.amount + units)
+
+  for step, index in path {
+    invariant @stores(links) and @has_shape_of(before)
+    invariant has_loads_in_range(self, round.amount + units)
+    invariant every arc in @arcs {
+      if is_open(arc, @penalty) { search.length(arc, @penalty) >= 0 }
+    }
+
+    invariant every later in step..path.size {
+      @arc(path[later]).load == before.arc(path[later]).load
+    }
+
+    invariant every vertex in 0..before.vertex_count() {
+      surplus(links, @loads(), vertex)
+        == surplus(links, before.loads(), vertex)
+          + (if vertex == sink { Int(units) } else { 0 })
+          - (if vertex == before.stop(path, sink, step) { Int(units) } else { 0 })
+    }
+
+    prove is_half_of_link(@arcs, @forward_arcs, links, index)
+      and is_half_of_link(@arcs, @forward_arcs, links, @arc(index).twin)
+    prove every later in step + 1..path.size {
+      path[later] != index and path[later] != @arc(index).twin
+    }
+
+    @send(index, units, proof_only(links))
+  }
+}
+
+inline fn Network.send(edit self, index: u32, units: u32, links: ProofOnly<List<Link>>) {
+  spec before = old self
+  spec sent = before.arc(index)
+  spec new_load = if sent.is_forward { sent.load + units } else { sent.load - units }
+  proved require @stores(links) and index < @arcs.size and 0 <= new_load < 1 << 32
+  claim never panics
+  claim terminates
+  claim @stores(links) and @has_shape_of(before)
+  claim every other, arc in @arcs {
+    arc.load == if other == index or other == sent.twin { new_load } else { before.arc(other).load }
+  }
+
+  claim every vertex: Int {
+    surplus(links, @loads(), vertex)
+      == surplus(links, before.loads(), vertex)
+        + (if vertex == sent.to { Int(units) } else { 0 })
+        - (if vertex == sent.from { Int(units) } else { 0 })
+  } by {
+    surplus_changes(links, before.loads(), @loads(), sent.link, vertex)
+  }
+
+  prove is_half_of_link(@arcs, @forward_arcs, links, index)
+    and is_half_of_link(@arcs, @forward_arcs, links, sent.twin)
   arc = @arcs[index]
   load = if arc.is_forward { arc.load + units } else { arc.load - units }
   @arcs[index].load = load
@@ -424,8 +612,18 @@ fn Search.update_potentials(edit self, network: Network, source: u32, sink: u32)
 
 // The arcs of the path that the last round found, from the sink back to the source.
 fn Search.path(self, network: Network, source: u32, sink: u32) -> List<u32> {
+  proved require network.can_be_searched(source, sink) and @labels.size == network.vertex_count()
+  proved require @has_found(network, source, sink)
+  claim never panics
+  claim terminates
+  claim @is_path(network, result, source, sink)
+
   var arcs = List<u32>(), vertex = sink
   while vertex != source {
+    decreases @label(vertex).depth
+    invariant @is_path(network, arcs, vertex, sink) and @label(vertex).state == :settled
+    invariant @label(vertex).depth == @label(sink).depth - arcs.size
+
     arc = @labels[vertex].last_arc
     arcs.push(arc)
     vertex = network.arcs[network.arcs[arc].twin].to

@@ -163,7 +163,7 @@ pub proof fn costs_at_most_all_edges(graph: Graph, request: Request, routes: [Ro
   sum_bounds(routes, route => true_cost(graph, route), 0, graph.total_cost)
 }
 
-proof fn selection_costs_less(graph: Graph, edges: [Int]) {
+pub proof fn selection_costs_less(graph: Graph, edges: [Int]) {
   require is_selection(edges, graph.edges.size)
   claim 0 <= edges.sum(edge => edge_cost(graph, edge)) <= graph.total_cost
 

@@ -12,8 +12,17 @@ import ./terms {
 pub fn bottleneck(graph: Graph, request: Request, is_near: [Bool]) -> List<Part> {
   require is_near.size == graph.node_count
   require is_near.get(request.from) == true and is_near.get(request.to) == false
+  claim never panics
+  claim terminates
   claim is_bottleneck(graph, request, result) and names_each_once(result)
   claim every part in result { may_be_blamed(graph, request, part) }
+
+  // It has nothing but the gates.
+  claim every other: List<Part> {
+    if has_every_gate(graph, request, is_near, other) { result.size <= other.size }
+  } by {
+    pigeonhole(result, part => part, other)
+  }
 
   var parts = Set<Part>()
   for index, edge in graph.edges {
@@ -22,7 +31,14 @@ pub fn bottleneck(graph: Graph, request: Request, is_near: [Bool]) -> List<Part>
     }
 
     invariant every done in 0..index { is_gated(graph, request, is_near, parts.keys(), done) }
+    invariant every other: List<Part> {
+      if has_every_gate(graph, request, is_near, other) {
+        every part in parts { other.has(part) }
+      }
+    }
 
+    prove leads(graph, index, edge.from, edge.to)
+    prove edge.direction == :one_way or leads(graph, index, edge.to, edge.from)
     if is_near[edge.from] and not is_near[edge.to] {
       parts.add(gate(request, index, edge.from, edge.to))
     } else if edge.direction == :two_way and is_near[edge.to] and not is_near[edge.from] {
@@ -44,7 +60,7 @@ pub fn bottleneck(graph: Graph, request: Request, is_near: [Bool]) -> List<Part>
 
 // The part to blame for a way across. A node that mustn't be shared comes before the edge, since it
 // may block other ways across as well.
-fn gate(request: Request, edge: Int, near: Int, far: Int) -> Part {
+pub fn gate(request: Request, edge: Int, near: Int, far: Int) -> Part {
   if request.separates(far) {
     :node(far)
   } else if request.separates(near) {
@@ -54,8 +70,12 @@ fn gate(request: Request, edge: Int, near: Int, far: Int) -> Part {
   }
 }
 
+pub spec fn has_every_gate(graph: Graph, request: Request, is_near: [Bool], parts: [Part]) -> Bool {
+  every number in 0..graph.edges.size { is_gated(graph, request, is_near, parts, number) }
+}
+
 // If the edge is a way across, then its gate is among the parts.
-spec fn is_gated(
+pub spec fn is_gated(
   graph: Graph,
   request: Request,
   is_near: [Bool],
@@ -81,7 +101,7 @@ proof fn meets_a_gate(
   at: Int,
 ) {
   require is_near.size == graph.node_count and is_near.get(request.to) == false
-  require every number in 0..graph.edges.size { is_gated(graph, request, is_near, parts, number) }
+  require has_every_gate(graph, request, is_near, parts)
   require is_route(graph, request, route)
   require 0 <= at <= route.edges.size and is_near.get(route.nodes[at]) == true
   decreases route.edges.size - at

@@ -37,7 +37,16 @@ pub spec fn holds(graph: Graph, request: Request, bound: Bound) -> Bool {
 pub fn lower_bound(graph: Graph, request: Request, heights: [Height]) -> Bound {
   require heights.size == graph.node_count
   require 0 <= request.from < graph.node_count and 0 <= request.to < graph.node_count
+  proved require are_moderate(graph, request, heights)
+  claim never panics
+  claim terminates
   claim holds(graph, request, result)
+
+  // It's the best bound that these heights give.
+  claim result.cost.value() == climbs_less_tolls(graph, request, heights)
+  claim every limit: i128 {
+    if has_tolls_up_to(graph, request, heights, limit) { result.highest_toll <= limit }
+  }
 
   var node_tolls = List<i128>()
   var edge_tolls = List<i128>()
@@ -45,6 +54,13 @@ pub fn lower_bound(graph: Graph, request: Request, heights: [Height]) -> Bound {
   var highest_toll: i128 = 0
   for node, height in heights {
     invariant node_tolls.size == node and all_tolls == node_tolls.sum() and highest_toll >= 0
+    invariant all_tolls == range_list(0, node).sum(done => node_toll(request, heights, done))
+    invariant 0 <= all_tolls <= node * (1 << 93)
+    invariant every i, toll in node_tolls { toll == node_toll(request, heights, i) }
+    invariant every limit: i128 {
+      if has_tolls_up_to(graph, request, heights, limit) { highest_toll <= limit }
+    }
+
     invariant every i, toll in node_tolls {
       0 <= toll <= highest_toll and (toll == 0 or is_forbidden_node(request, i))
     }
@@ -55,10 +71,17 @@ pub fn lower_bound(graph: Graph, request: Request, heights: [Height]) -> Bound {
     highest_toll = max(highest_toll, toll)
   }
 
+  spec of_nodes = all_tolls
   for index, edge in graph.edges {
     invariant edge_tolls.size == index
       and all_tolls == node_tolls.sum() + edge_tolls.sum()
       and highest_toll >= 0
+    invariant all_tolls
+      == of_nodes + range_list(0, index).sum(done => edge_toll(graph, request, heights, done))
+    invariant 0 <= all_tolls <= (graph.node_count + index) * (1 << 93)
+    invariant every limit: i128 {
+      if has_tolls_up_to(graph, request, heights, limit) { highest_toll <= limit }
+    }
 
     // No step along an edge that's done climbs more than it pays.
     invariant every i, toll in edge_tolls {
@@ -68,6 +91,7 @@ pub fn lower_bound(graph: Graph, request: Request, heights: [Height]) -> Bound {
     climb = heights[edge.to].exit - heights[edge.from].exit
     var toll = max(climb - edge.cost - node_tolls[edge.to], 0)
     if edge.direction == :two_way { toll = max(toll, -climb - edge.cost - node_tolls[edge.from]) }
+    prove toll == edge_toll(graph, request, heights, index)
     edge_tolls.push(toll)
     all_tolls += toll
     highest_toll = max(highest_toll, toll)
@@ -86,4 +110,38 @@ pub fn lower_bound(graph: Graph, request: Request, heights: [Height]) -> Bound {
   }
 
   Bound { cost, highest_toll }
+}
+
+pub spec fn node_toll(request: Request, heights: [Height], node: Int) -> Int {
+  height = heights.get(node) else return 0
+  if is_forbidden_node(request, node) { max(height.exit - height.entry, 0) } else { 0 }
+}
+
+pub spec fn edge_toll(graph: Graph, request: Request, heights: [Height], number: Int) -> Int {
+  edge = graph.edges.get(number) else return 0
+  climb = height_of(heights, edge.to) - height_of(heights, edge.from)
+  ahead = max(climb - edge.cost - node_toll(request, heights, edge.to), 0)
+  back = -climb - edge.cost - node_toll(request, heights, edge.from)
+  if edge.direction == :two_way { max(ahead, back) } else { ahead }
+}
+
+pub spec fn climbs_less_tolls(graph: Graph, request: Request, heights: [Height]) -> Int {
+  (height_of(heights, request.to) - height_of(heights, request.from)) * request.count
+    - range_list(0, graph.node_count).sum(node => node_toll(request, heights, node))
+    - range_list(0, graph.edges.size).sum(edge => edge_toll(graph, request, heights, edge))
+}
+
+pub spec fn has_tolls_up_to(graph: Graph, request: Request, heights: [Height], limit: Int) -> Bool {
+  limit >= 0
+    and (every node in 0..graph.node_count { node_toll(request, heights, node) <= limit })
+    and every edge in 0..graph.edges.size { edge_toll(graph, request, heights, edge) <= limit }
+}
+
+// There's a height for each node, and nothing that's worked out from them overflows.
+pub spec fn are_moderate(graph: Graph, request: Request, heights: [Height]) -> Bool {
+  heights.size == graph.node_count
+    and (every height in heights {
+      -(1 << 123) <= height.entry <= 0 and -(1 << 123) <= height.exit <= 0
+    })
+    and has_tolls_up_to(graph, request, heights, 1 << 93)
 }

@@ -1,18 +1,24 @@
 // Checks that no other routes are better than those which the search found.
 
 import big { Integer }
-import ./bounds { Height, costs_at_most_all_edges, lower_bound }
+import ./bounds {
+  Height, are_moderate, climbs_less_tolls, costs_at_most_all_edges, has_tolls_up_to, lower_bound,
+}
 import ./graphs { Graph }
 import ./routes { Request, Route }
 import ./sharing { SharedRoutes, no_overlap_is_independence }
 import ./terms {
   are_cheapest, are_independent, are_least_shared, is_no_worse, are_routes, have_true_costs,
-  total_cost, true_overlap,
+  makes_sense, total_cost, true_overlap,
 }
 
 pub fn check_cheapest(graph: Graph, request: Request, routes: [Route], heights: [Height]) -> Bool {
   proved require have_true_costs(graph, routes)
+  proved require makes_sense(graph, request) and are_moderate(graph, request, heights)
+  claim never panics
+  claim terminates
   claim if result { are_cheapest(graph, request, routes) }
+  claim if total_cost(graph, routes) <= climbs_less_tolls(graph, request, heights) { result }
 
   bound = lower_bound(graph, request, heights)
   prove every other: List<Route> {
@@ -29,6 +35,10 @@ pub fn check_cheapest(graph: Graph, request: Request, routes: [Route], heights: 
 // What the search pays for each unit of overlap. It's more than any set of routes costs, so no
 // saving makes up for sharing more.
 pub fn sharing_penalty(graph: Graph, request: Request) -> i128 {
+  claim never panics
+  claim result == request.count * graph.total_cost + 1
+  claim if 0 <= request.count <= 1 << 29 { 1 <= result <= 1 << 92 }
+
   i128(request.count) * graph.total_cost + 1
 }
 
@@ -40,7 +50,13 @@ pub fn check_least_shared(
 ) -> Bool {
   proved require are_routes(graph, request, answer.routes) and have_true_costs(graph, answer.routes)
   proved require answer.overlap == true_overlap(graph, request, answer.routes)
+  proved require makes_sense(graph, request) and are_moderate(graph, request, heights)
+  claim never panics
+  claim terminates
   claim if result { are_least_shared(graph, request, answer.routes) }
+  claim if meet_the_bound(graph, request, answer.routes, heights, sharing_penalty(graph, request)) {
+    result
+  }
 
   bound = lower_bound(graph, request, heights)
   penalty = sharing_penalty(graph, request)
@@ -61,7 +77,22 @@ pub fn check_least_shared(
   true
 }
 
+// With the penalty for their overlap, the routes cost no more than the heights say that any must.
+pub spec fn meet_the_bound(
+  graph: Graph,
+  request: Request,
+  routes: [Route],
+  heights: [Height],
+  penalty: Int,
+) -> Bool {
+  has_tolls_up_to(graph, request, heights, penalty)
+    and total_cost(graph, routes) + penalty * true_overlap(graph, request, routes)
+      <= climbs_less_tolls(graph, request, heights)
+}
+
 fn combined_cost(graph: Graph, routes: [Route]) -> Integer {
+  claim never panics
+  claim terminates
   claim if have_true_costs(graph, routes) { result.value() == total_cost(graph, routes) }
 
   Integer.from_i128(routes.sum(route => i128(route.cost)))

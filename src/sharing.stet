@@ -16,6 +16,9 @@ pub data SharedRoutes { routes: List<Route>, shared: List<Part>, overlap: Int }
 
 pub fn mark_shared(graph: Graph, request: Request, take routes: List<Route>) -> SharedRoutes {
   proved require are_routes(graph, request, routes) and 0 <= request.from < graph.node_count
+  proved require routes.size < 1 << 32
+  claim never panics
+  claim terminates
   claim result.routes == old routes
   claim result.overlap == true_overlap(graph, request, result.routes)
   claim every part: Part {
@@ -43,6 +46,7 @@ pub fn mark_shared(graph: Graph, request: Request, take routes: List<Route>) -> 
   var shared = List<Part>(), overlap = 0
   for edge, users in on_edge {
     invariant are_in_order(shared)
+    invariant 0 <= overlap <= edge * (1 << 32)
     invariant overlap == range_list(0, edge).sum(done => edge_overlap(routes, done))
     invariant every part: Part {
       shared.has(part)
@@ -58,6 +62,7 @@ pub fn mark_shared(graph: Graph, request: Request, take routes: List<Route>) -> 
   spec of_edges = overlap
   for node, users in on_node {
     invariant are_in_order(shared)
+    invariant 0 <= overlap <= (graph.edges.size + node) * (1 << 32)
     invariant overlap
       == of_edges + range_list(0, node).sum(done => node_overlap(request, routes, done))
     invariant every part: Part {
@@ -75,9 +80,16 @@ pub fn mark_shared(graph: Graph, request: Request, take routes: List<Route>) -> 
 }
 
 fn tally(edit users: List<Int>, numbers: [Int]) {
-  proved require is_selection(numbers, users.size)
+  proved require is_selection(numbers, users.size) and every count in users { count < 1 << 32 }
+  claim never panics
+  claim terminates
   claim users.size == (old users).size
   claim every i, count in users { count == (old users)[i] + Int(numbers.has(i)) }
 
-  for number in numbers { users[number] += 1 }
+  for done, number in numbers {
+    invariant users.size == (old users).size
+    invariant every i, count in users { count == (old users)[i] + Int(numbers[..done].has(i)) }
+
+    users[number] += 1
+  }
 }

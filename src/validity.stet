@@ -7,17 +7,17 @@ import ./terms {
 }
 
 pub fn are_valid(graph: Graph, request: Request, routes: [Route]) -> Bool {
-  claim if result {
-    are_routes(graph, request, routes) and have_true_costs(graph, routes)
-  }
+  claim never panics
+  claim terminates
+  claim result == (are_routes(graph, request, routes) and have_true_costs(graph, routes))
 
   routes.size == request.count and routes.all(route => is_valid(graph, request, route))
 }
 
 fn is_valid(graph: Graph, request: Request, route: Route) -> Bool {
-  claim if result {
-    is_route(graph, request, route) and route.cost == true_cost(graph, route)
-  }
+  claim never panics
+  claim terminates
+  claim result == (is_route(graph, request, route) and route.cost == true_cost(graph, route))
 
   if route.nodes.size != route.edges.size + 1 { return false }
   if route.nodes[0] != request.from or route.nodes[route.edges.size] != request.to { return false }
@@ -36,10 +36,15 @@ fn is_valid(graph: Graph, request: Request, route: Route) -> Bool {
 }
 
 fn are_all_different(nodes: [Int]) -> Bool {
-  claim if result { has_no_repeats(nodes) }
+  claim never panics
+  claim terminates
+  claim result == has_no_repeats(nodes)
 
   var seen = Set<Int>()
-  for node in nodes {
+  for at, node in nodes {
+    invariant has_no_repeats(nodes[..at])
+      and every other: Int { seen.has(other) == nodes[..at].has(other) }
+
     if seen.has(node) { return false }
     seen.add(node)
   }

@@ -1,10 +1,13 @@
 // Turns a request into a flow problem, and reads the answer from the flow.
 
+part proofs/links
+
 import ./bounds { Height }
-import ./flows { Flow, Link, cheapest_flow }
-import ./graphs { Graph }
+import ./flows { Flow, Link, cheapest_flow, fit_in, gain, is_conserved, surplus }
+import ./graphs { Edge, Graph }
 import ./routes { Request, Route }
-import ./tracing { trace_routes }
+import ./terms { is_forbidden_node, makes_sense }
+import ./tracing { are_loads, leaving, net, net_outflow, outflow, trace_routes, units_on }
 
 // Routes come with a height for each node, from which it can be checked that they're the cheapest.
 // If there are too few, those that there are come with a list that says which nodes are on the
@@ -14,10 +17,27 @@ pub type Found = routes(List<Route>, List<Height>) | too_few(List<Route>, List<B
 // Looks for the cheapest routes. With no `penalty` they have to be independent. Otherwise they may
 // share, and pay the penalty for each unit of overlap.
 pub fn search(graph: Graph, request: Request, penalty: i128?) -> Found {
+  proved require makes_sense(graph, request)
+  proved require penalty is none or (1 <= (penalty else 0) <= 1 << 92 and request.count <= 1 << 29)
+  claim never panics
+  claim terminates
+
   vertex_count = graph.node_count * vertices_per_node(request)
   (source, sink) = (exit(request, request.from), entry(request, request.to))
-  flow = cheapest_flow(vertex_count, links_of(graph, request), source, sink, request.count, penalty)
-  routes = trace_routes(graph, edge_loads(graph, flow), request.from, request.to, flow.amount)
+  links = links_of(graph, request)
+  flow = cheapest_flow(vertex_count, links, source, sink, request.count, penalty)
+  spec solved = Solved { graph, request, penalty, links, flow }
+  prove solved.is_flow()
+  loads = edge_loads(graph, flow, proof_only(solved))
+  prove every node in 0..graph.node_count {
+    net_outflow(graph, loads, node)
+      == (if node == request.from { flow.amount } else { 0 })
+        - (if node == request.to { flow.amount } else { 0 })
+  } by {
+    node_is_balanced(solved, loads, node)
+  }
+
+  routes = trace_routes(graph, loads, request.from, request.to, flow.amount)
   if flow.amount < request.count {
     is_near = List.filled_by(graph.node_count, node => flow.is_reached[exit(request, node)])
     return :too_few(routes, is_near)
@@ -49,8 +69,16 @@ fn exit(request: Request, node: Int) -> u32 {
 // Each edge has a link, which is followed by one for the way back if the edge is two-way. The links
 // inside nodes come last.
 fn links_of(graph: Graph, request: Request) -> List<Link> {
+  claim never panics
+  claim terminates
+  claim are_links_of(graph, request, result)
+
   var links = List<Link>()
-  for edge in graph.edges {
+  for number, edge in graph.edges {
+    invariant fit_in(links, entry_of(request, graph.node_count))
+      and links.size == edge_link(graph, number)
+    invariant every done in 0..number { has_edge_links(graph, request, links, done) }
+
     links.push(Link {
       from: exit(request, edge.from),
       to: entry(request, edge.to),
@@ -67,6 +95,11 @@ fn links_of(graph: Graph, request: Request) -> List<Link> {
   }
 
   for node in 0..graph.node_count {
+    invariant fit_in(links, entry_of(request, graph.node_count))
+      and links.size == node_link(graph, request, node)
+    invariant every edge in 0..graph.edges.size { has_edge_links(graph, request, links, edge) }
+    invariant every done in 0..node { has_node_link(graph, request, links, done) }
+
     if request.separates(node) {
       links.push(Link { from: entry(request, node), to: exit(request, node), cost: 0 })
     }
@@ -77,9 +110,20 @@ fn links_of(graph: Graph, request: Request) -> List<Link> {
 
 // The flow may cross a two-way edge both ways if it costs nothing. Those units cancel out here,
 // or their routes would share the edge.
-fn edge_loads(graph: Graph, flow: Flow) -> List<Int> {
+fn edge_loads(graph: Graph, flow: Flow, solved: ProofOnly<Solved>) -> List<Int> {
+  proved require solved.is_flow()
+    and identical(solved.graph, graph)
+    and identical(solved.flow, flow)
+  claim never panics
+  claim terminates
+  claim solved.nets_to(result) and are_loads(graph, result)
+
   var loads = List<Int>(), link = 0
-  for edge in graph.edges {
+  for number, edge in graph.edges {
+    invariant link == edge_link(graph, number) and loads.size == number
+    invariant every done, load in loads { load == solved.ahead(done) - solved.back(done) }
+
+    prove has_edge_links(graph, solved.request, solved.links, number)
     match edge.direction {
       :one_way => {
         loads.push(flow.loads[link])

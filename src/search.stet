@@ -1,12 +1,18 @@
 // Turns a request into a flow problem, and reads the answer from the flow.
 
-part proofs/links
+part proofs/links, proofs/cuts, proofs/prices
 
-import ./bounds { Height }
-import ./flows { Flow, Link, cheapest_flow, fit_in, gain, is_conserved, surplus }
+import ./bottlenecks { gate, has_every_gate, is_gated }
+import ./bounds {
+  Height, are_moderate, climbs_less_tolls, cost_by_edges, edge_toll, has_tolls_up_to, node_toll,
+}
+import ./flows { Flow, Link, cheapest_flow, fit_in, gain, is_conserved, is_right_load, surplus }
 import ./graphs { Edge, Graph }
-import ./routes { Request, Route }
-import ./terms { is_forbidden_node, makes_sense }
+import ./routes { Part, Request, Route }
+import ./terms {
+  are_cheapest_first, edge_cost, edge_overlap, edge_users, have_true_costs, is_forbidden_node,
+  is_route, makes_sense, node_overlap, node_users, total_cost, true_overlap,
+}
 import ./tracing { are_loads, leaving, net, net_outflow, outflow, trace_routes, units_on }
 
 // Routes come with a height for each node, from which it can be checked that they're the cheapest.
@@ -21,6 +27,36 @@ pub fn search(graph: Graph, request: Request, penalty: i128?) -> Found {
   proved require penalty is none or (1 <= (penalty else 0) <= 1 << 92 and request.count <= 1 << 29)
   claim never panics
   claim terminates
+
+  // Whatever routes it finds are real, and share nothing unless there's a penalty.
+  claim if result is :routes(found, _) | :too_few(found, _) {
+    found.size < 1 << 32
+      and (every route in found { is_route(graph, request, route) })
+      and have_true_costs(graph, found)
+      and are_cheapest_first(found)
+      and (penalty is not none or true_overlap(graph, request, found) == 0)
+  }
+
+  // If there are enough, they meet the bound that the heights give.
+  claim if result is :routes(found, heights) {
+    found.size == request.count
+      and are_moderate(graph, request, heights)
+      and (penalty is none or has_tolls_up_to(graph, request, heights, penalty else 0))
+      and total_cost(graph, found) + (penalty else 0) * true_overlap(graph, request, found)
+        <= climbs_less_tolls(graph, request, heights)
+  }
+
+  // Otherwise the two sides have no more gates between them than there are routes.
+  claim if result is :too_few(found, is_near) {
+    found.size < request.count
+      and (penalty is none or found.size == 0)
+      and is_near.size == graph.node_count
+      and is_near[request.from]
+      and not is_near[request.to]
+      and any gates: List<Part> {
+        gates.size == found.size and has_every_gate(graph, request, is_near, gates)
+      }
+  }
 
   vertex_count = graph.node_count * vertices_per_node(request)
   (source, sink) = (exit(request, request.from), entry(request, request.to))
@@ -38,8 +74,18 @@ pub fn search(graph: Graph, request: Request, penalty: i128?) -> Found {
   }
 
   routes = trace_routes(graph, loads, request.from, request.to, flow.amount)
+  prove every node in 0..graph.node_count {
+    if is_forbidden_node(request, node) { outflow(graph, loads, node) <= solved.through(node) }
+  } by {
+    outflow_comes_through(solved, loads, node)
+  }
+
+  prove solved.carries(routes)
+  proof routes_meet_the_bound(solved, routes, solved.heights())
   if flow.amount < request.count {
     is_near = List.filled_by(graph.node_count, node => flow.is_reached[exit(request, node)])
+    proof cut_is_small(solved)
+    proof cut_has_every_gate(solved, is_near)
     return :too_few(routes, is_near)
   }
 
@@ -48,6 +94,7 @@ pub fn search(graph: Graph, request: Request, penalty: i128?) -> Found {
     exit: flow.potentials[exit(request, node)],
   })
 
+  prove heights == solved.heights()
   :routes(routes, heights)
 }
 

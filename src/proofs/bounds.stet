@@ -171,3 +171,28 @@ pub proof fn selection_costs_less(graph: Graph, edges: [Int]) {
   paid_by_part(costs, edges)
   prove costs.sum() == graph.total_cost
 }
+
+// What routes cost, added up by edge and not by route.
+pub proof fn cost_by_edges(graph: Graph, request: Request, routes: [Route]) {
+  require 0 <= request.from < graph.node_count
+    and every route in routes { is_route(graph, request, route) }
+  claim total_cost(graph, routes) == range_list(0, graph.edges.size)
+    .sum(edge => edge_users(routes, edge) * edge_cost(graph, edge))
+
+  (edges, costs) = (range_list(0, graph.edges.size), graph.edges.map(edge => i128(edge.cost)))
+  prove every route in routes {
+    true_cost(graph, route)
+      == edges.sum(edge => if route.edges.has(edge) { edge_cost(graph, edge) } else { 0 })
+  } by {
+    route_is_selection(graph, request, route)
+    paid_by_part(costs, route.edges)
+  }
+
+  sum_by_rows_or_columns(
+    routes,
+    edges,
+    (route, edge) => if route.edges.has(edge) { edge_cost(graph, edge) } else { 0 },
+    route => true_cost(graph, route),
+    edge => edge_users(routes, edge) * edge_cost(graph, edge),
+  )
+}

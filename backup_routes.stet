@@ -35,6 +35,10 @@ pub type Outcome = routes(List<Route>) | bottleneck(List<Part>)
 // If there aren't enough, it returns a smallest set of parts that together block every route. Their
 // number is the most independent routes that there are, so it's empty if the ends aren't connected.
 pub fn independent(graph: Graph, request: Request) -> Outcome fails RequestError {
+  // Every call ends, and none panics. So a request that makes sense always gets an answer.
+  claim terminates
+  claim never panics
+
   // It fails only for a request that makes no sense.
   claim succeeds == makes_sense(graph, request)
 
@@ -98,6 +102,9 @@ pub fn independent(graph: Graph, request: Request) -> Outcome fails RequestError
       if parts.size >= request.count { panic("a smallest cut is no larger than the flow") }
 
       // A route for each part shows that the bottleneck is as small as it can be.
+      proof no_overlap_is_independence(graph, Request { ..request, count: found.size }, found)
+      proof bottleneck_limits_routes(graph, request, parts, found)
+      prove parts.size == found.size
       _witnesses = check_independent(graph, Request { ..request, count: parts.size }, found)
       prove every other: List<Route> {
         if (every route in other { is_route(graph, request, route) })
@@ -121,7 +128,7 @@ pub fn independent(graph: Graph, request: Request) -> Outcome fails RequestError
 
 // Returns the routes that it's given, once it has checked that they're real and independent.
 fn check_independent(graph: Graph, request: Request, take found: List<Route>) -> List<Route> {
-  proved require makes_sense(graph, request)
+  proved require makes_sense(graph, request) and found.size < 1 << 32
   claim result == old found
   claim are_routes(graph, request, result) and have_true_costs(graph, result)
   claim are_independent(request, result)
@@ -140,6 +147,10 @@ fn check_independent(graph: Graph, request: Request, take found: List<Route>) ->
 // cheapest first. They're independent if that's possible, and otherwise some may even be the same.
 // It returns none if the ends aren't connected.
 pub fn least_shared(graph: Graph, request: Request) -> SharedRoutes? fails RequestError {
+  // Every call ends, and none panics. So a request that makes sense always gets an answer.
+  claim terminates
+  claim never panics
+
   // It fails only for a request that makes no sense, or for more routes than could be held.
   claim succeeds == (makes_sense(graph, request) and request.count <= graphs.max_size)
 

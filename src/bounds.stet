@@ -54,12 +54,8 @@ pub fn lower_bound(graph: Graph, request: Request, heights: [Height]) -> Bound {
   var highest_toll: i128 = 0
   for node, height in heights {
     invariant node_tolls.size == node and all_tolls == node_tolls.sum() and highest_toll >= 0
-    invariant all_tolls == range_list(0, node).sum(done => node_toll(request, heights, done))
     invariant 0 <= all_tolls <= node * (1 << 93)
     invariant every i, toll in node_tolls { toll == node_toll(request, heights, i) }
-    invariant every limit: i128 {
-      if has_tolls_up_to(graph, request, heights, limit) { highest_toll <= limit }
-    }
 
     invariant every i, toll in node_tolls {
       0 <= toll <= highest_toll and (toll == 0 or is_forbidden_node(request, i))
@@ -79,9 +75,6 @@ pub fn lower_bound(graph: Graph, request: Request, heights: [Height]) -> Bound {
     invariant all_tolls
       == of_nodes + range_list(0, index).sum(done => edge_toll(graph, request, heights, done))
     invariant 0 <= all_tolls <= (graph.node_count + index) * (1 << 93)
-    invariant every limit: i128 {
-      if has_tolls_up_to(graph, request, heights, limit) { highest_toll <= limit }
-    }
 
     // No step along an edge that's done climbs more than it pays.
     invariant every i, toll in edge_tolls {
@@ -91,7 +84,6 @@ pub fn lower_bound(graph: Graph, request: Request, heights: [Height]) -> Bound {
     climb = heights[edge.to].exit - heights[edge.from].exit
     var toll = max(climb - edge.cost - node_tolls[edge.to], 0)
     if edge.direction == :two_way { toll = max(toll, -climb - edge.cost - node_tolls[edge.from]) }
-    prove toll == edge_toll(graph, request, heights, index)
     edge_tolls.push(toll)
     all_tolls += toll
     highest_toll = max(highest_toll, toll)

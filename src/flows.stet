@@ -62,9 +62,10 @@ pub fn cheapest_flow(
   while amount < wanted {
     decreases wanted - amount
     invariant network.can_be_searched(source, sink) and network.stores(links)
-    invariant network.vertex_count() == vertex_count and network.penalty == penalty
     invariant search.has_fair_potentials(network, source, sink) and search.lists_seen()
     invariant amount <= wanted and amount < 1 << 32 and has_loads_in_range(network, amount)
+
+    // What's been sent so far is a flow in its own right.
     invariant is_conserved(links, network.loads(), vertex_count, source, sink, amount)
 
     if not search.find_path(network, source, sink) {
@@ -279,7 +280,6 @@ fn ends_of_arcs(vertex_count: Size, links: [Link]) -> List<u32> {
   proof ranges_fill_arcs(links, vertex_count)
   var ends = List.filled(vertex_count + 1, u32(0))
   for number, link in links {
-    invariant ends.size == vertex_count + 1
     invariant every vertex, end in ends { end == degree(links[..number], vertex) }
 
     ends[link.from] += 1
@@ -287,7 +287,6 @@ fn ends_of_arcs(vertex_count: Size, links: [Link]) -> List<u32> {
   }
 
   for done in 0..vertex_count {
-    invariant ends.size == vertex_count + 1
     invariant every vertex, end in ends {
       end == if vertex <= done { first_arc(links, vertex + 1) } else { degree(links, vertex) }
     }
@@ -308,13 +307,7 @@ fn Network.units_along(self, path: [u32], wanted: Int) -> Int {
   claim if @penalty is none and path.size > 0 { result == 1 }
 
   var units = wanted
-  for step, index in path {
-    invariant 1 <= units <= wanted and every done in 0..step { has_room(@arcs[path[done]], units) }
-    invariant if @penalty is none and step > 0 { units == 1 }
-
-    units = @arcs[index].units_at_price(units)
-  }
-
+  for index in path { units = @arcs[index].units_at_price(units) }
   units
 }
 
@@ -338,11 +331,7 @@ fn Network.send_along(edit self, path: [u32], units: u32, round: ProofOnly<Round
   claim is_conserved(links, @loads(), @vertex_count(), source, sink, round.amount + units)
 
   for step, index in path {
-    invariant @stores(links) and @has_shape_of(before)
     invariant has_loads_in_range(self, round.amount + units)
-    invariant every arc in @arcs {
-      if is_open(arc, @penalty) { search.length(arc, @penalty) >= 0 }
-    }
 
     invariant every later in step..path.size {
       @arc(path[later]).load == before.arc(path[later]).load
@@ -355,8 +344,7 @@ fn Network.send_along(edit self, path: [u32], units: u32, round: ProofOnly<Round
           - (if vertex == before.stop(path, sink, step) { Int(units) } else { 0 })
     }
 
-    prove is_half_of_link(@arcs, @forward_arcs, links, index)
-      and is_half_of_link(@arcs, @forward_arcs, links, @arc(index).twin)
+    // A path never comes back to a link, so the rest of it still has room.
     prove every later in step + 1..path.size {
       path[later] != index and path[later] != @arc(index).twin
     }
@@ -386,8 +374,6 @@ inline fn Network.send(edit self, index: u32, units: u32, links: ProofOnly<List<
     surplus_changes(links, before.loads(), @loads(), sent.link, vertex)
   }
 
-  prove is_half_of_link(@arcs, @forward_arcs, links, index)
-    and is_half_of_link(@arcs, @forward_arcs, links, sent.twin)
   arc = @arcs[index]
   load = if arc.is_forward { arc.load + units } else { arc.load - units }
   @arcs[index].load = load
@@ -462,15 +448,7 @@ fn Search.reset(edit self) {
   claim have_same_potentials(@labels, old @labels) and @seen.size == 0 and @queue.size == 0
   claim every label in @labels { label.state == :unseen }
 
-  for done, vertex in @seen {
-    invariant have_same_potentials(@labels, old @labels)
-    invariant every other, label in @labels {
-      label.state == :unseen or (done <= label.place < @seen.size and @seen[label.place] == other)
-    }
-
-    @labels[vertex].state = :unseen
-  }
-
+  for vertex in @seen { @labels[vertex].state = :unseen }
   @seen.clear()
   @queue.clear()
 }
@@ -596,7 +574,6 @@ fn Search.update_potentials(edit self, network: Network, source: u32, sink: u32)
 
   sink_distance = @labels[sink].distance
   for done, vertex in @seen {
-    invariant @labels.size == old @labels.size
     invariant every other, label in @labels {
       before = (old @labels)[other]
       is_moved = before.state == :settled and before.place < done
@@ -622,7 +599,6 @@ fn Search.path(self, network: Network, source: u32, sink: u32) -> List<u32> {
   while vertex != source {
     decreases @label(vertex).depth
     invariant @is_path(network, arcs, vertex, sink) and @label(vertex).state == :settled
-    invariant @label(vertex).depth == @label(sink).depth - arcs.size
 
     arc = @labels[vertex].last_arc
     arcs.push(arc)

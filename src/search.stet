@@ -144,8 +144,6 @@ fn links_of(graph: Graph, request: Request) -> List<Link> {
   for node in 0..graph.node_count {
     invariant fit_in(links, entry_of(request, graph.node_count))
       and links.size == node_link(graph, request, node)
-    invariant every edge in 0..graph.edges.size { has_edge_links(graph, request, links, edge) }
-    invariant every done in 0..node { has_node_link(graph, request, links, done) }
 
     if request.separates(node) {
       links.push(Link { from: entry(request, node), to: exit(request, node), cost: 0 })
@@ -168,9 +166,7 @@ fn edge_loads(graph: Graph, flow: Flow, solved: ProofOnly<Solved>) -> List<Int> 
   var loads = List<Int>(), link = 0
   for number, edge in graph.edges {
     invariant link == edge_link(graph, number) and loads.size == number
-    invariant every done, load in loads { load == solved.ahead(done) - solved.back(done) }
 
-    prove has_edge_links(graph, solved.request, solved.links, number)
     match edge.direction {
       :one_way => {
         loads.push(flow.loads[link])

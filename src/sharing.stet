@@ -87,7 +87,6 @@ fn tally(edit users: List<Int>, numbers: [Int]) {
   claim every i, count in users { count == (old users)[i] + Int(numbers.has(i)) }
 
   for done, number in numbers {
-    invariant users.size == (old users).size
     invariant every i, count in users { count == (old users)[i] + Int(numbers[..done].has(i)) }
 
     users[number] += 1

@@ -42,10 +42,10 @@ pub fn trace_routes(graph: Graph, loads: [Int], from: Int, to: Int, count: Size)
 
   var routes = List<Route>()
   for done in 0..count {
+    // The steps that remain are a flow of the units that remain.
     invariant are_exits(graph, loads, exits)
       and carry(graph, loads, exits, from, from, to, count - done)
     invariant routes.size == done and have_true_costs(graph, routes)
-    invariant every route in routes { is_route(graph, between(from, to), route) }
     invariant every edge in 0..graph.edges.size {
       edge_users(routes, edge) + units_left(graph, loads, exits, edge) <= units_on(loads, edge)
     }
@@ -189,8 +189,6 @@ fn cost_of(graph: Graph, edges: [Int]) -> Int {
 
   var cost = 0
   for done, edge in edges {
-    invariant cost == edges[..done].sum(number => edge_cost(graph, number))
-
     proof selection_costs_less(graph, edges[..done + 1])
     cost += graph.edges[edge].cost
   }

@@ -169,7 +169,6 @@ pub proof fn selection_costs_less(graph: Graph, edges: [Int]) {
 
   costs = graph.edges.map(edge => i128(edge.cost))
   paid_by_part(costs, edges)
-  prove costs.sum() == graph.total_cost
 }
 
 // What routes cost, added up by edge and not by route.

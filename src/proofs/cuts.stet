@@ -68,23 +68,14 @@ proof fn cut_is_small(solved: Solved) {
   prove every edge in 0..graph.edges.size {
     solved.edge_gates(edge).size == solved.edge_climb(vertex => solved.side(vertex), edge)
       and (solved.penalty is none or solved.edge_gates(edge).size == 0)
-  } by {
-    prove has_edge_links(graph, request, solved.links, edge)
   }
 
   prove every node in 0..graph.node_count {
     solved.node_gates(node).size == solved.node_climb(vertex => solved.side(vertex), node)
       and (solved.penalty is none or solved.node_gates(node).size == 0)
-  } by {
-    prove has_node_link(graph, request, solved.links, node)
   }
 
   parts_climb(solved, vertex => solved.side(vertex))
-  sum_same(
-    edges,
-    edge => solved.edge_gates(edge).size,
-    edge => solved.edge_climb(vertex => solved.side(vertex), edge),
-  )
   sum_same(
     nodes,
     node => solved.node_gates(node).size,

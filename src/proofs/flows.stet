@@ -73,8 +73,6 @@ proof fn surplus_changes(links: [Link], before: [u32], after: [u32], number: Int
 proof fn surplus_is_limited(links: [Link], loads: [u32], most: Int, vertex: Int) {
   require most >= 0 and every load in loads { load <= most }
   claim -most * links.size <= surplus(links, loads, vertex) <= most * links.size
-
-  sum_bounds(range_list(0, links.size), number => gain(links, loads, number, vertex), -most, most)
 }
 
 // What holds of a link's two arcs says what its load has to be.
@@ -91,19 +89,6 @@ proof fn loads_are_right(
     and has_loads_in_range(network, most)
   require search.has_fair_potentials(network, source, sink)
   claim search.fits(links, network.loads(), network.penalty, most)
-
-  prove every number, link in links {
-    rise = search.label(link.to).potential - search.label(link.from).potential
-    is_right_load(network.loads()[number], rise - link.cost, network.penalty)
-  } by {
-    prove is_half_of_link(network.arcs, network.forward_arcs, links, network.forward_arcs[number])
-    prove is_half_of_link(
-      network.arcs,
-      network.forward_arcs,
-      links,
-      network.arc(network.forward_arcs[number]).twin,
-    )
-  }
 }
 
 proof fn stuck_at_a_cut(search: Search, network: Network, links: [Link], source: u32, sink: u32) {
@@ -115,14 +100,6 @@ proof fn stuck_at_a_cut(search: Search, network: Network, links: [Link], source:
       search.label(link.from).state == :settled,
       search.label(link.to).state == :settled,
       network.penalty,
-    )
-  } by {
-    prove is_half_of_link(network.arcs, network.forward_arcs, links, network.forward_arcs[number])
-    prove is_half_of_link(
-      network.arcs,
-      network.forward_arcs,
-      links,
-      network.arc(network.forward_arcs[number]).twin,
     )
   }
 }

@@ -90,8 +90,6 @@ proof fn sum_by_edges(graph: Graph, count: Int, of_link: fn(Int) -> Int, of_edge
     first = edge_link(graph, count - 1)
     prove range_list(0, first + 1).sum(of_link)
       == range_list(0, first).sum(of_link) + of_link(first)
-    prove range_list(0, first + 2).sum(of_link)
-      == range_list(0, first + 1).sum(of_link) + of_link(first + 1)
   }
 }
 
@@ -158,18 +156,6 @@ proof fn links_climb(
       links[link].from,
       links[link].to,
       vertex => level(vertex) * gain(links, loads, link, vertex),
-    )
-  }
-
-  prove every vertex in 0..vertex_count {
-    level(vertex) * surplus(links, loads, vertex)
-      == numbers.sum(link => level(vertex) * gain(links, loads, link, vertex))
-  } by {
-    sum_scaled(
-      numbers,
-      level(vertex),
-      link => gain(links, loads, link, vertex),
-      link => level(vertex) * gain(links, loads, link, vertex),
     )
   }
 

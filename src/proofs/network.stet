@@ -62,17 +62,6 @@ spec fn first_arc(links: [Link], vertex: Int) -> Int {
 
 proof fn first_arc_steps(links: [Link], vertex: Int) {
   claim first_arc(links, vertex + 1) == first_arc(links, vertex) + degree(links, vertex)
-
-  unfold first_arc(links, vertex)
-  unfold first_arc(links, vertex + 1)
-}
-
-proof fn first_arc_rises(links: [Link], low: Int, high: Int) {
-  require low <= high
-  claim 0 <= first_arc(links, low) <= first_arc(links, high) <= 2 * links.size
-
-  unfold first_arc(links, low)
-  unfold first_arc(links, high)
 }
 
 // The vertices' ranges are in order, and fill the list of arcs.
@@ -89,12 +78,7 @@ proof fn ranges_fill_arcs(links: [Link], vertex_count: Int) {
     every low in 0..=high {
       0 <= first_arc(links, low) <= first_arc(links, high) <= 2 * links.size
     }
-  } by {
-    first_arc_rises(links, low, high)
   }
-
-  unfold first_arc(links, 0)
-  unfold first_arc(links, vertex_count)
 }
 
 // The vertex below `limit` whose range has this arc.

@@ -63,14 +63,11 @@ proof fn edge_pays(solved: Solved, routes: [Route], heights: [Height], number: I
   rise = flow.potential(entry_of(request, edge.to)) - flow.potential(exit_of(request, edge.from))
   rise_back =
     flow.potential(entry_of(request, edge.from)) - flow.potential(exit_of(request, edge.to))
-  prove has_edge_links(solved.graph, request, solved.links, number)
   link_pays(ahead, if ahead >= back { users } else { 0 }, edge.cost, rise, solved.penalty)
   if edge.direction == :two_way {
     link_pays(back, if ahead >= back { 0 } else { users }, edge.cost, rise_back, solved.penalty)
     prove edge_toll(solved.graph, request, heights, number)
       <= max(max(rise - edge.cost, rise_back - edge.cost), 0)
-  } else {
-    prove edge_toll(solved.graph, request, heights, number) <= max(rise - edge.cost, 0)
   }
 }
 
@@ -84,7 +81,6 @@ proof fn node_pays(solved: Solved, routes: [Route], heights: [Height], node: Int
   claim solved.penalty is not none or node_overlap(solved.request, routes, node) == 0
 
   if is_forbidden_node(solved.request, node) {
-    prove has_node_link(solved.graph, solved.request, solved.links, node)
     link_pays(
       solved.through(node),
       node_users(routes, node),

@@ -43,10 +43,6 @@ pub proof fn no_overlap_is_independence(graph: Graph, request: Request, routes: 
     at_most_one(routes, route => route.nodes.has(node))
   }
 
-  if are_independent(request, routes) {
-    prove every node in 0..graph.node_count { node_overlap(request, routes, node) == 0 }
-  }
-
   if true_overlap(graph, request, routes) == 0 {
     zero_sum(graph.edges.size, edge => edge_overlap(routes, edge))
     zero_sum(graph.node_count, node => node_overlap(request, routes, node))

@@ -50,14 +50,6 @@ spec fn carry(
 
 proof fn has_a_way_out(graph: Graph, loads: [Int], exits: Map<Int, List<Step>>, node: Int) {
   claim if steps_at(exits, node).size == 0 { balance(graph, loads, exits, node) <= 0 }
-
-  if steps_at(exits, node).size == 0 {
-    sum_le(
-      range_list(0, graph.edges.size),
-      edge => net(graph, loads, edge, units_left(graph, loads, exits, edge), node),
-      _ => 0,
-    )
-  }
 }
 
 proof fn one_unit_fewer(

@@ -90,12 +90,18 @@ pub fn independent(graph: Graph, request: Request) -> Outcome fails RequestError
   routes.validate(request, graph)
   match take search(graph, request, none) {
     :routes(found, heights) => {
-      checked = check_independent(graph, request, found)
-      if not check_cheapest(graph, request, checked, heights) {
+      if not are_valid(graph, request, found) { panic("the search finds real routes") }
+      proof no_overlap_is_independence(graph, request, found)
+      marked = mark_shared(graph, request, found)
+      if marked.overlap > 0 {
+        panic("the search shares nothing unless it has a penalty to pay")
+      }
+
+      if not check_cheapest(graph, request, marked.routes, heights) {
         panic("the search finds the cheapest routes")
       }
 
-      :routes(checked)
+      :routes(marked.routes)
     }
     :too_few(found, is_near) => {
       parts = bottleneck(graph, request, is_near)
@@ -104,7 +110,6 @@ pub fn independent(graph: Graph, request: Request) -> Outcome fails RequestError
       // A route for each part shows that the bottleneck is as small as it can be.
       proof no_overlap_is_independence(graph, Request { ..request, count: found.size }, found)
       proof bottleneck_limits_routes(graph, request, parts, found)
-      _witnesses = check_independent(graph, Request { ..request, count: parts.size }, found)
       prove every other: List<Route> {
         if (every route in other { is_route(graph, request, route) })
             and are_independent(request, other) {
@@ -117,29 +122,12 @@ pub fn independent(graph: Graph, request: Request) -> Outcome fails RequestError
       prove every other: List<Part> {
         if is_bottleneck(graph, request, other) { parts.size <= other.size }
       } by {
-        bottleneck_limits_routes(graph, request, other, _witnesses)
+        bottleneck_limits_routes(graph, request, other, found)
       }
 
       :bottleneck(parts)
     }
   }
-}
-
-// Returns the routes that it's given, once it has checked that they're real and independent.
-fn check_independent(graph: Graph, request: Request, take found: List<Route>) -> List<Route> {
-  proved require makes_sense(graph, request) and found.size < 1 << 32
-  claim result == old found
-  claim are_routes(graph, request, result) and have_true_costs(graph, result)
-  claim are_independent(request, result)
-
-  if not are_valid(graph, request, found) { panic("the search finds real routes") }
-  proof no_overlap_is_independence(graph, request, found)
-  marked = mark_shared(graph, request, found)
-  if marked.overlap > 0 {
-    panic("the search shares nothing unless it has a penalty to pay")
-  }
-
-  marked.routes
 }
 
 // Returns the routes that have the least overlap, and of those the least total cost, with the

@@ -13,12 +13,14 @@ import ./terms {
   are_cheapest_first, edge_cost, edge_overlap, edge_users, have_true_costs, is_forbidden_node,
   is_route, makes_sense, node_overlap, node_users, total_cost, true_overlap,
 }
-import ./tracing { are_loads, leaving, net, net_outflow, outflow, trace_routes, units_on }
+import ./tracing {
+  are_loads, leaving, net, net_outflow, outflow, routes_within, trace_routes, units_on,
+}
 
 // Routes come with a height for each node, from which it can be checked that they're the cheapest.
-// If there are too few, those that there are come with a list that says which nodes are on the
-// start's side of a smallest cut.
-pub type Found = routes(List<Route>, List<Height>) | too_few(List<Route>, List<Bool>)
+// If there are too few, the list of Bools says which nodes are on the start's side of a smallest
+// cut. The routes that there are then only serve a proof, so they're never worked out.
+pub type Found = routes(List<Route>, List<Height>) | too_few(ProofOnly<List<Route>>, List<Bool>)
 
 // Looks for the cheapest routes. With no `penalty` they have to be independent. Otherwise they may
 // share, and pay the penalty for each unit of overlap.
@@ -28,18 +30,12 @@ pub fn search(graph: Graph, request: Request, penalty: i128?) -> Found {
   claim never panics
   claim terminates
 
-  // Whatever routes it finds are real, and share nothing unless there's a penalty.
-  claim if result is :routes(found, _) | :too_few(found, _) {
-    found.size < 1 << 32
-      and (every route in found { is_route(graph, request, route) })
-      and have_true_costs(graph, found)
-      and are_cheapest_first(found)
-      and (penalty is not none or true_overlap(graph, request, found) == 0)
-  }
-
-  // If there are enough, they meet the bound that the heights give.
+  // If there are enough routes, they meet the bound that the heights give.
   claim if result is :routes(found, heights) {
     found.size == request.count
+      and are_usable(graph, request, penalty, found)
+      and have_true_costs(graph, found)
+      and are_cheapest_first(found)
       and are_moderate(graph, request, heights)
       and (penalty is none or has_tolls_up_to(graph, request, heights, penalty else 0))
       and total_cost(graph, found) + (penalty else 0) * true_overlap(graph, request, found)
@@ -49,6 +45,7 @@ pub fn search(graph: Graph, request: Request, penalty: i128?) -> Found {
   // Otherwise the two sides have no more gates between them than there are routes.
   claim if result is :too_few(found, is_near) {
     found.size < request.count
+      and are_usable(graph, request, penalty, found)
       and (penalty is none or found.size == 0)
       and is_near.size == graph.node_count
       and is_near[request.from]
@@ -73,29 +70,39 @@ pub fn search(graph: Graph, request: Request, penalty: i128?) -> Found {
     node_is_balanced(solved, loads, node)
   }
 
-  routes = trace_routes(graph, loads, request.from, request.to, flow.amount)
   prove every node in 0..graph.node_count {
     if is_forbidden_node(request, node) { outflow(graph, loads, node) <= solved.through(node) }
   } by {
     outflow_comes_through(solved, loads, node)
   }
 
-  prove solved.carries(routes)
-  proof routes_meet_the_bound(solved, routes, solved.heights())
   if flow.amount < request.count {
     is_near = List.filled_by(graph.node_count, node => flow.is_reached[exit(request, node)])
-    proof cut_is_small(solved)
-    proof cut_has_every_gate(solved, is_near)
-    return :too_few(routes, is_near)
+    spec witnesses = routes_within(graph, loads, request.from, request.to, flow.amount)
+    proof {
+      routes_meet_the_bound(solved, witnesses, solved.heights())
+      cut_is_small(solved)
+      cut_has_every_gate(solved, is_near)
+    }
+
+    return :too_few(proof_only(witnesses), is_near)
   }
 
+  routes = trace_routes(graph, loads, request.from, request.to, flow.amount)
   heights = List.filled_by(graph.node_count, node => Height {
     entry: flow.potentials[entry(request, node)],
     exit: flow.potentials[exit(request, node)],
   })
 
-  prove heights == solved.heights()
+  proof routes_meet_the_bound(solved, routes, heights)
   :routes(routes, heights)
+}
+
+// The routes are real, and share nothing unless there's a penalty.
+pub spec fn are_usable(graph: Graph, request: Request, penalty: i128?, routes: [Route]) -> Bool {
+  routes.size < 1 << 32
+    and (every route in routes { is_route(graph, request, route) })
+    and (penalty is not none or true_overlap(graph, request, routes) == 0)
 }
 
 // A flow only limits links. So a node that mustn't be shared is split into two vertices, an entry

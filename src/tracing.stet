@@ -1,6 +1,6 @@
 // Takes a flow apart into routes.
 
-part proofs/tracing
+part proofs/tracing, proofs/decomposition
 
 import ./bounds { selection_costs_less }
 import ./graphs { Graph }

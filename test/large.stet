@@ -68,6 +68,10 @@ fn main() {
     independent(line, along) is :routes([a, b]) and a.cost + b.cost == 3 * chain_length
   })
 
+  timed("chain by edges, 3 refused", () => {
+    independent(line, Request { ..along, count: 3 }) is :bottleneck([_, _])
+  })
+
   timed("chain by nodes, 2 shared", () => {
     answer = least_shared(line, Request { ..along, separation: :nodes }) else return false
     answer.shared.size == chain_length - 1

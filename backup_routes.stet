@@ -11,8 +11,8 @@ import ./src/search { search }
 import ./src/sharing { mark_shared, no_overlap_is_independence }
 import ./src/terms {
   are_cheapest, are_cheapest_first, are_in_order, are_independent, are_least_shared, are_routes,
-  has_independent_routes, have_true_costs, is_bottleneck, is_route, is_shared, makes_sense,
-  may_be_blamed, names_each_once, true_overlap,
+  has_independent_routes, have_true_costs, is_bottleneck, is_route, is_shared, is_true_of,
+  makes_sense, may_be_blamed, names_each_once, true_overlap,
 }
 import ./src/validity { are_valid }
 
@@ -34,13 +34,14 @@ pub type Outcome = routes(List<Route>) | bottleneck(List<Part>)
 //
 // If there aren't enough, it returns a smallest set of parts that together block every route. Their
 // number is the most independent routes that there are, so it's empty if the ends aren't connected.
-pub fn independent(graph: Graph, request: Request) -> Outcome fails RequestError {
+pub fn independent(graph: Graph, request: Request) -> Outcome fails RequestError uses nothing {
   // Every call ends, and none panics. So a request that makes sense always gets an answer.
   claim terminates
   claim never panics
 
   // It fails only for a request that makes no sense.
   claim succeeds == makes_sense(graph, request)
+  claim if fails error { is_true_of(error, graph, request) }
 
   // There are as many routes as were asked for. Each is real, and visits no node twice.
   claim if succeeds and result is :routes(found) {
@@ -133,13 +134,15 @@ pub fn independent(graph: Graph, request: Request) -> Outcome fails RequestError
 // Returns the routes that have the least overlap, and of those the least total cost, with the
 // cheapest first. They're independent if that's possible, and otherwise some may even be the same.
 // It returns none if the ends aren't connected.
-pub fn least_shared(graph: Graph, request: Request) -> SharedRoutes? fails RequestError {
+pub fn least_shared(graph: Graph, request: Request) -> SharedRoutes? fails RequestError
+    uses nothing {
   // Every call ends, and none panics. So a request that makes sense always gets an answer.
   claim terminates
   claim never panics
 
   // It fails only for a request that makes no sense, or for more routes than could be held.
-  claim succeeds == (makes_sense(graph, request) and request.count <= graphs.max_size)
+  claim succeeds == (makes_sense(graph, request) and request.count <= 1 << 29)
+  claim if fails error { is_true_of(error, graph, request) }
 
   // There are as many routes as were asked for. Each is real, and visits no node twice.
   claim if succeeds and result is some(answer) {

@@ -2,7 +2,7 @@
 // of the code that it judges.
 
 import ./graphs { Graph }
-import ./routes { Part, Request, Route }
+import ./routes { Part, Request, RequestError, Route }
 
 // The ends are two different nodes of the graph, and the count isn't negative.
 pub spec fn makes_sense(graph: Graph, request: Request) -> Bool {
@@ -10,6 +10,16 @@ pub spec fn makes_sense(graph: Graph, request: Request) -> Bool {
     and 0 <= request.to < graph.node_count
     and request.from != request.to
     and request.count >= 0
+}
+
+pub spec fn is_true_of(error: RequestError, graph: Graph, request: Request) -> Bool {
+  match error {
+    :no_such_node(node) =>
+      (node == request.from or node == request.to) and not 0 <= node < graph.node_count
+    :same_ends => request.from == request.to
+    :negative_count => request.count < 0
+    :count_too_high => request.count > 1 << 29
+  }
 }
 
 // The edge with this number can be crossed from one node to the other.

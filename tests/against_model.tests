@@ -90,6 +90,15 @@ test "the routes that share the least agree with the model" (seed: u32) {
   }
 }
 
+test "the same graph and request give the same answer, even where many tie" (seed: u32) {
+  var rng = random.new(seed)
+  graph = random_graph(edit rng)
+  request = random_request(edit rng, graph)
+  rebuilt = Graph.new(graph.node_count, graph.edges)
+  expect independent(graph, request) == independent(rebuilt, request)
+  expect least_shared(graph, request) == least_shared(rebuilt, request)
+}
+
 // Shares out what's left of the largest Int among a few edges, or among many. The rest stay cheap,
 // so a difference of 1 may decide between routes that each cost about 2^63.
 fn with_highest_total(edit rng: random.Rng, graph: Graph) -> Graph {

@@ -110,7 +110,6 @@ pub fn independent(graph: Graph, request: Request) -> Outcome fails RequestError
 
       // A route for each part shows that the bottleneck is as small as it can be.
       proof no_overlap_is_independence(graph, Request { ..request, count: found.size }, found)
-      proof bottleneck_limits_routes(graph, request, parts, found)
       prove every other: List<Route> {
         if (every route in other { is_route(graph, request, route) })
             and are_independent(request, other) {

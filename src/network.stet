@@ -169,8 +169,6 @@ fn Network.send_along(edit self, path: [u32], units: u32, round: ProofOnly<Round
   claim is_conserved(links, @loads(), @vertex_count(), source, sink, round.amount + units)
 
   for step, index in path {
-    invariant has_loads_in_range(self, round.amount + units)
-
     invariant every later in step..path.size {
       @arc(path[later]).load == before.arc(path[later]).load
     }

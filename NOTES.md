@@ -11,6 +11,8 @@
 4. A refusal lists fewer edges or nodes than the count that I asked for, and together they block every route. So I'm never refused when the routes exist.
 5. When I accept sharing, no other set of routes shares less, and none that shares as little costs less.
 6. Every shared part is marked, and nothing else is.
+7. A graph or a request within the limits that README.md gives is always accepted, and I get an answer, given enough memory.
+8. A refusal is as small as it can be, and neither it nor the shared parts name anything twice.
 
 ## Other rules that a user would notice
 - A count of 0 gives no routes, and is never refused, even if the ends aren't connected.

@@ -58,12 +58,19 @@ A call takes about one shortest-path search for each route. On a grid of a milli
 
 ## How far to trust it
 
-**Checked on every call, by checks that are proved.** The search itself isn't proved. Each call checks its answer in linear time, and would panic before it returned a wrong one. It's proved that whatever is returned keeps these rules, whose terms are defined in src/terms.stet:
-- There are as many routes as you asked for. Each leads from your start to your end along the graph's edges, visits no node twice, and states its true cost.
+**Proved, for every graph and request.** The claims are on the two calls in backup_routes.stet and on `Graph.new`, and the calls' terms are defined in src/terms.stet.
+- Every call ends, and none panics or overflows. A call fails only for the reasons above, and its error gives a true one. So any other request gets an answer.
+- `Graph.new` accepts exactly the graphs within the limits above, and its error gives a true reason too. A graph holds exactly the edges that you gave it.
+- There are as many routes as you asked for, cheapest first. Each leads from your start to your end along the graph's edges, visits no node twice, and states its true cost.
 - Routes from `independent` share nothing of the forbidden kind, and no other such set costs less in total.
 - A bottleneck has fewer parts than your count, and together they block every route. So the routes that you asked for don't exist.
-- No set of routes has less overlap than those from `least_shared`, and none with as little costs less. It only returns none if there's no route at all.
+- A bottleneck's size is the most independent routes that there are, and no smaller one exists. It names each part once, and only parts of a forbidden kind that are in the graph. With `:nodes`, an edge in it joins the two ends.
+- No set of routes has less overlap than those from `least_shared`, and none with as little costs less. It only returns none if you ask for a route and there's none at all.
+- `shared` has every part of a forbidden kind that's used by more than one of the routes, and no other. It lists each once, edges and then nodes, in order of their numbers. `overlap` is counted right.
+- `route.uses` is true of the route's own nodes and edges, and no others.
 
-**Proved outright.** `shared` has every part of a forbidden kind that's used by more than one of the routes and no other, and `overlap` is counted right. A call fails with a `RequestError` only for the reasons above. A graph holds exactly the edges that you gave it.
+**Where the proofs stop.** They don't say how much time or memory a call takes, and a call can still run out of memory. It needs some for every node, even one with no edges, and `least_shared` needs some for every step of every route. They also take the claims of Stet's standard library and its `big` package as given.
 
-**Only tested.** That a call finishes without a panic, that the cheapest route is listed first, that a bottleneck is as small as possible, `route.uses`, and which graphs are refused. The tests compare the package with a model that tries every set of routes on small graphs, and with another flow solver on larger ones.
+**Also checked on every call.** Each call checks the routes that it returns, in linear time, and the size of a bottleneck. Those checks are proved never to fail. They remain so that a change to the search that hasn't been proved yet panics instead of returning routes that are invalid or not the best.
+
+**Only tested.** That the same graph and request always give the same answer, `Edge.one_way` and `Edge.two_way`, and that graphs of a million edges finish (test/large.stet prints the times, and sets no limit on them). The tests also compare the package with a model that tries every set of routes on small graphs, and with another flow solver on larger ones, with up to 500 routes and costs up to the limit. Those don't use src/terms.stet, so they're a check on its definitions too. The wording of errors is neither proved nor, for the most part, tested.

@@ -43,6 +43,8 @@ pub data Route { nodes: List<Int>, edges: List<Int>, cost: Int }
 pub type Part = node(Int) | edge(Int)
 
 pub fn Route.uses(self, part: Part) -> Bool {
+  claim never panics
+  claim terminates
   claim result == passes(self, part)
 
   match part {

@@ -4,6 +4,16 @@ test "a graph keeps its edges in order, including parallel ones and loops" {
   expect graph.node_count == 2 and graph.edges == edges and graph.total_cost == 7
 }
 
+// An edge that hid a bad number would get past `Graph.new`, whose claims only see the edge.
+test "an edge keeps what it's given, even if a graph would refuse it" (
+  from: Int,
+  to: Int,
+  cost: Int,
+) {
+  expect Edge.one_way(from, to, cost) == Edge { from, to, cost, direction: :one_way }
+  expect Edge.two_way(from, to, cost) == Edge { from, to, cost, direction: :two_way }
+}
+
 test "a faulty edge is named" {
   good = Edge.two_way(0, 1, 1)
   outside = each(-1, 2, Int.min_value(), Int.max_value())

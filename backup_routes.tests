@@ -157,3 +157,10 @@ test "a request that makes no sense fails" {
   expect independent(trap(), by_edges(1, 1, 2)) fails :same_ends
   expect independent(trap(), by_edges(0, 3, -1)) fails :negative_count
 }
+
+test "each error says what's wrong with the request" {
+  expect "{RequestError.no_such_node(-1)}" == "node -1 isn't in the graph"
+  expect "{RequestError.same_ends}" == "the two ends are the same node"
+  expect "{RequestError.negative_count}" == "the number of routes is negative"
+  expect "{RequestError.count_too_high}" == "at most 536870912 routes can be returned"
+}

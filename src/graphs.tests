@@ -32,4 +32,11 @@ expect Graph.new(0, []).node_count == 0
 expect Graph.new(max_size, []).node_count == max_size
 expect Graph.new(-1, []) fails :negative_node_count
 expect Graph.new(max_size + 1, []) fails :too_large
-expect "{GraphError.negative_cost(3)}" == "edge 3 has a negative cost"
+
+test "each error says what's wrong with the graph" {
+  expect "{GraphError.negative_node_count}" == "the number of nodes is negative"
+  expect "{GraphError.too_large}" == "a graph can have at most 536870912 nodes and 536870912 edges"
+  expect "{GraphError.no_such_node(3)}" == "edge 3 names a node that isn't in the graph"
+  expect "{GraphError.negative_cost(3)}" == "edge 3 has a negative cost"
+  expect "{GraphError.costs_too_high}" == "the edges' costs add up to more than an Int can hold"
+}

@@ -1,10 +1,15 @@
-// Runs each call on large graphs whose answers are known, and prints how long it took.
+// Runs each call on large graphs whose answers are known, and prints how long it took. It fails
+// if one takes far too long.
 
 import backup_routes { Edge, Graph, Request, Separation, independent, least_shared }
 import random
 
 const side = 700
 const chain_length = 300_000
+
+// Each call takes about a second, so this leaves room for a slow machine. Work that grows with the
+// square of a route's length takes over a minute.
+const time_limit = 20s
 
 // A square grid with costs from 1 to 1000. Its corners have two edges each.
 fn grid() -> Graph {
@@ -33,11 +38,14 @@ fn chain() -> Graph {
 }
 
 data WrongAnswer { name: Text }
+data TooSlow { name: Text, took: Duration }
 
 fn timed<E>(name: Str, is_right: fn() -> Bool fails E) {
   start = Clock.monotonic()
   if not is_right() { fail WrongAnswer { name } }
-  Console.print("{name}: {Clock.monotonic() - start}")
+  took = Clock.monotonic() - start
+  Console.print("{name}: {took}")
+  if took > time_limit { fail TooSlow { name, took } }
 }
 
 fn main() {

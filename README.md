@@ -73,4 +73,10 @@ A call takes about one shortest-path search for each route. On a grid of a milli
 
 **Also checked on every call.** Each call checks the routes that it returns, in linear time, and the size of a bottleneck. Those checks are proved never to fail. They remain so that a change to the search that hasn't been proved yet panics instead of returning routes that are invalid or not the best.
 
-**Only tested.** That the same graph and request always give the same answer, that `Edge.one_way` and `Edge.two_way` keep what they're given, the wording of each error, and that the calls in test/large.stet, on graphs of up to a million edges, each finish within 20 seconds. The tests also compare the package with a model that tries every set of routes on small graphs, and with another flow solver on larger ones, with up to 500 routes and costs up to the limit. Those don't use src/terms.stet, so they're a check on its definitions too.
+**Only tested.**
+- If `least_shared` returns two routes or more, they all use a part of a forbidden kind only if there's no way around it.
+- The same graph and request always give the same answer.
+- `Edge.one_way` and `Edge.two_way` keep what they're given, and each error's text gives its reason.
+- Each call in test/large.stet, on graphs of up to a million edges, finishes within 20 seconds.
+
+The tests also compare the package with a model that tries every set of routes on small graphs, and with another flow solver on larger ones, with up to 500 routes and costs up to the limit. Those don't use src/terms.stet, so they're a check on its definitions too.

@@ -90,6 +90,21 @@ test "the routes that share the least agree with the model" (seed: u32) {
   }
 }
 
+// This doesn't use the overlap, so it would catch a measure of sharing that left no real backup.
+test "no one part takes out all the shared routes, if any route avoids it" (seed: u32) {
+  var rng = random.new(seed)
+  for _ in 0..20 {
+    graph = random_graph(edit rng)
+    request = Request { ..random_request(edit rng, graph), count: 2 + rng.below(20) }
+    answer = least_shared(graph, request) else continue
+    candidates = model.all_routes(graph, request)
+    for part in model.forbidden_parts(request, answer.routes[0]) {
+      expect answer.routes.all(route => route.uses(part))
+        == candidates.all(route => route.uses(part))
+    }
+  }
+}
+
 test "the same graph and request give the same answer, even where many tie" (seed: u32) {
   var rng = random.new(seed)
   graph = random_graph(edit rng)

@@ -1,8 +1,8 @@
 # Notes
 
 ## Open questions about the spec
-- **What does "share the least" measure?** Here each part counts once for every route beyond the first that uses it, and the sum is the *overlap*. The least overlap wins, and cost breaks ties. Another reading counts each shared part once, however many routes use it. The two agree for two routes. For more, that reading is NP-hard, and favors piling every route on the same parts.
-- **May node-separated routes share an edge?** Here they may not. Otherwise one edge that joins the two ends would count as any number of routes, since it has no intermediate node. So such an edge can be in a bottleneck beside nodes, and a shared edge adds to the overlap just as a shared node does.
+- **What does "share the least" measure?** Here each part counts once for every route beyond the first that uses it, and the sum is the *overlap*. The least overlap wins, and cost breaks ties. Another reading counts each shared part once, however many routes use it. The two agree for two routes. For more, that reading is NP-hard, and favors piling every route on the same parts. The overlap doesn't spread routes evenly either: four routes over two separate paths of two edges each go three on the cheaper path and one on the other. Should they go two and two, at a higher cost?
+- **May node-separated routes share an edge?** Here they may not. Otherwise one edge that joins the two ends would count as any number of routes, since it has no intermediate node. So such an edge can be in a bottleneck beside nodes, and a shared edge adds to the overlap just as a shared node does. So `least_shared` may share two nodes, on a path whose edges are doubled, rather than one node and its two edges. Should the fewest shared nodes come first?
 
 ## Rules that must always hold
 1. Every route that I get leads from my start to my end along real edges, in a direction that they allow, and visits no node twice.

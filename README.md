@@ -50,15 +50,21 @@ demo/main.stet is a longer example, whose nodes have names.
 | `route.uses(part)` | Whether a route passes a part, which is a `:node(n)` or an `:edge(n)`. A route also has `nodes`, `edges` and a `cost`. |
 
 - With `separation: :edges`, routes share no edge, even in opposite directions. With `:nodes`, they share no edge and no node but the two ends.
-- The *overlap* counts each part of a forbidden kind once for every route beyond the first that uses it. `least_shared` makes that as small as it can, whatever the cost, and then takes the cheapest. Some of its routes may be identical.
+- The *overlap* counts each part of a forbidden kind once for every route beyond the first that uses it. `least_shared` makes that as small as it can, whatever the cost, and then takes the cheapest. Its routes may not be spread evenly, and some may be identical.
 - Costs are whole numbers, so scale fractions up. They can't be negative, and all of a graph's together have to fit in an Int. A graph has at most 2^29 nodes and 2^29 edges. `Graph.new` fails with a `GraphError` otherwise, or if an edge names a node that isn't there.
-- A call fails with a `RequestError` if an end isn't in the graph, the ends are the same node, or the count is negative. `least_shared` holds every route in memory, so limit a count that comes from outside. It fails for one over 2^29.
+- A call fails with a `RequestError` if an end isn't in the graph, the ends are the same node, or the count is negative. `least_shared` also fails for a count over 2^29.
 
-A call takes about one shortest-path search for each route. On a grid of a million edges, a pair of routes from corner to corner takes about half a second and 250 MB (test/large.stet).
+## Time and memory
+
+Limit a count or a `node_count` that comes from outside. A call that runs out of memory can stop the program, and the limits of 2^29 allow for tens of gigabytes or more.
+
+- A call takes about one shortest-path search for each route, and each may cover the whole graph, even if the ends are close. On a grid of a million edges, a pair of routes from corner to corner takes about half a second and 250 MB (test/large.stet), and 100 from `least_shared` take half a minute.
+- A refusal takes a search for each part of its bottleneck. One of 20,000 parts can take 25 seconds, on a graph of only 40,000 edges.
+- A call needs up to about 80 bytes for every node, even one with no edges, so number the nodes without gaps. `least_shared` also holds every step of every route.
 
 ## How far to trust it
 
-**Proved, for every graph and request.** The claims are on the two calls in backup_routes.stet and on `Graph.new`, and the calls' terms are defined in src/terms.stet.
+**Proved, for every graph and request.** The claims are on the two calls in backup_routes.stet and on `Graph.new` and `route.uses`, and the calls' terms are defined in src/terms.stet.
 - Every call ends, and none panics or overflows. A call fails only for the reasons above, and its error gives a true one. So any other request gets an answer.
 - `Graph.new` accepts exactly the graphs within the limits above, and its error gives a true reason too. A graph holds exactly the edges that you gave it.
 - There are as many routes as you asked for, cheapest first. Each leads from your start to your end along the graph's edges, visits no node twice, and states its true cost.
@@ -69,9 +75,9 @@ A call takes about one shortest-path search for each route. On a grid of a milli
 - `shared` has every part of a forbidden kind that's used by more than one of the routes, and no other. It lists each once, edges and then nodes, in order of their numbers. `overlap` is counted right.
 - `route.uses` is true of the route's own nodes and edges, and no others.
 
-**Where the proofs stop.** They don't say how much time or memory a call takes, and a call can still run out of memory. It needs some for every node, even one with no edges, and `least_shared` needs some for every step of every route. They also take the claims of Stet's standard library and its `big` package as given.
+**Where the proofs stop.** They don't say how much time or memory a call takes, and a call can still run out of memory. They also take the claims of Stet's standard library and its `big` package as given.
 
-**Also checked on every call.** Each call checks the routes that it returns, in linear time, and the size of a bottleneck. Those checks are proved never to fail. They remain so that a change to the search that hasn't been proved yet panics instead of returning routes that are invalid or not the best.
+**Also checked on every call.** Each call checks the routes that it returns, in linear time, and that a bottleneck has fewer parts than your count. Those checks are proved never to fail. They remain so that a change to the search that hasn't been proved yet panics instead of returning routes that are invalid or not the best.
 
 **Only tested.**
 - If `least_shared` returns two routes or more, they all use a part of a forbidden kind only if there's no way around it.

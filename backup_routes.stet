@@ -6,6 +6,8 @@ pub module
 import ./src/bottlenecks { bottleneck, bottleneck_limits_routes }
 import ./src/graphs
 import ./src/optimality { check_cheapest, check_least_shared, sharing_penalty }
+import ./src/outages { parts_down, still_up }
+import ./src/plans { plan_of }
 import ./src/routes
 import ./src/search { search }
 import ./src/sharing { mark_shared, no_overlap_is_independence }
@@ -21,6 +23,8 @@ pub type Edge = graphs.Edge
 pub type Graph = graphs.Graph
 pub type GraphError = graphs.GraphError
 pub type Part = routes.Part
+pub type Plan = plans.Plan
+pub type ReplanError = routes.ReplanError
 pub type Request = routes.Request
 pub type RequestError = routes.RequestError
 pub type Route = routes.Route
@@ -28,6 +32,7 @@ pub type Separation = routes.Separation
 pub type SharedRoutes = sharing.SharedRoutes
 
 pub type Outcome = routes(List<Route>) | bottleneck(List<Part>)
+pub type ReplanOutcome = plan(Plan) | bottleneck(List<Part>)
 
 // Returns routes that share nothing of the forbidden kind and cost the least in total, with the
 // cheapest first.
@@ -189,4 +194,23 @@ pub fn least_shared(graph: Graph, request: Request) -> SharedRoutes? fails Reque
       none
     }
   }
+}
+
+// Like `independent`, for the network that's still up when the parts in `outage` are down.
+pub fn replan_independent(graph: Graph, request: Request, outage: [Part] = []) -> ReplanOutcome
+    fails RequestError | ReplanError uses nothing {
+  routes.validate(request, graph)
+  up = still_up(graph, parts_down(graph, outage))
+  match take independent(up, request) {
+    :routes(found) => :plan(plan_of(SharedRoutes { routes: found, shared: [], overlap: 0 }))
+    :bottleneck(parts) => :bottleneck(parts)
+  }
+}
+
+// Like `least_shared`, for the network that's still up when the parts in `outage` are down.
+pub fn replan_least_shared(graph: Graph, request: Request, outage: [Part] = []) -> Plan?
+    fails RequestError | ReplanError uses nothing {
+  routes.validate(request, graph)
+  up = still_up(graph, parts_down(graph, outage))
+  plan_of(try least_shared(up, request))
 }

@@ -81,6 +81,17 @@ pub fn Graph.new(node_count: Int, edges: [Edge]) -> Graph fails GraphError {
   Graph { node_count, edges, total_cost }
 }
 
+// A copy in which each edge that's cut is a loop. No route takes a loop, so that's as good as
+// removing the edge, and the others keep their numbers.
+internal fn Graph.disconnected(self, is_cut: [Bool]) -> Graph {
+  edges = List.filled_by(@edges.size, number => {
+    edge = @edges[number]
+    if is_cut[number] { Edge { ..edge, to: edge.from } } else { edge }
+  })
+
+  Graph { node_count: @node_count, edges, total_cost: @total_cost }
+}
+
 spec fn joins_nodes(edge: Edge, node_count: Int) -> Bool {
   0 <= edge.from < node_count and 0 <= edge.to < node_count
 }

@@ -22,6 +22,19 @@ RequestError is Shown {
   }
 }
 
+// What's wrong with an outage. These aren't cases of RequestError, since a program that matches on
+// all of those would then stop compiling.
+pub type ReplanError = no_such_part(Part)
+
+ReplanError is Shown {
+  fn text(self) -> Text {
+    match self {
+      :no_such_part(:node(node)) => "the outage names node {node}, which isn't in the graph"
+      :no_such_part(:edge(edge)) => "the outage names edge {edge}, which isn't in the graph"
+    }
+  }
+}
+
 pub fn validate(request: Request, graph: Graph) fails RequestError {
   if not 0 <= request.from < graph.node_count { fail :no_such_node(request.from) }
   if not 0 <= request.to < graph.node_count { fail :no_such_node(request.to) }

@@ -1,6 +1,9 @@
 // Compares the package with the model on small graphs.
 
-import backup_routes { Edge, Graph, Request, Separation, independent, least_shared }
+import backup_routes {
+  Edge, Graph, Part, Plan, Request, Route, Separation, independent, least_shared,
+  replan_independent, replan_least_shared,
+}
 import random
 import ./model
 
@@ -38,22 +41,22 @@ fn check_independent(graph: Graph, request: Request) {
       expect least_cost == model.total_cost(routes)
       expect routes.map(route => route.cost).is_sorted()
     }
-    :bottleneck(parts) => {
-      expect least_cost is none and parts.size < request.count
-      expect Set.of(parts).size == parts.size
-      expect candidates.all(
-        route => model.forbidden_parts(request, route).any(part => parts.has(part))
-      )
+    :bottleneck(parts) => check_bottleneck(request, candidates, parts)
+  }
+}
 
-      // No bottleneck is smaller, since there are this many independent routes.
-      expect model.least_cost(Request { ..request, count: parts.size }, candidates) is not none
+fn check_bottleneck(request: Request, candidates: [Route], parts: [Part]) {
+  expect model.least_cost(request, candidates) is none and parts.size < request.count
+  expect Set.of(parts).size == parts.size
+  expect candidates.all(route => model.forbidden_parts(request, route).any(part => parts.has(part)))
 
-      // Where nodes are kept apart, only an edge that joins the two ends is named.
-      for part in parts {
-        if request.separation == :nodes and part is :edge(edge) {
-          expect candidates.any(route => route.edges == [edge])
-        }
-      }
+  // No bottleneck is smaller, since there are this many independent routes.
+  expect model.least_cost(Request { ..request, count: parts.size }, candidates) is not none
+
+  // Where nodes are kept apart, only an edge that joins the two ends is named.
+  for part in parts {
+    if request.separation == :nodes and part is :edge(edge) {
+      expect candidates.any(route => route.edges == [edge])
     }
   }
 }
@@ -136,5 +139,68 @@ test "both calls agree with the model when the costs add up to the limit" (seed:
     request = random_request(edit rng, graph)
     check_independent(graph, request)
     check_least_shared(graph, request)
+  }
+}
+
+// Parts may repeat, and may be the ends.
+fn random_outage(edit rng: random.Rng, graph: Graph) -> List<Part> {
+  var outage = List<Part>()
+  for _ in 0..rng.below(4) {
+    if graph.edges.is_empty() or rng.below(4) == 0 {
+      outage.push(:node(rng.below(graph.node_count)))
+    } else {
+      outage.push(:edge(rng.below(graph.edges.size)))
+    }
+  }
+
+  outage
+}
+
+fn check_replanning(graph: Graph, request: Request, outage: [Part]) {
+  candidates = model.routes_up(graph, request, outage)
+  match replan_independent(graph, request, outage) {
+    :plan(plan) => {
+      expect plan.overlap == 0
+      check_plan(graph, request, outage, plan)
+    }
+    :bottleneck(parts) => {
+      check_bottleneck(request, candidates, parts)
+      expect not parts.any(part => outage.has(part))
+    }
+  }
+
+  match replan_least_shared(graph, request, outage) {
+    some(plan) => check_plan(graph, request, outage, plan)
+    none => expect candidates.is_empty() and request.count > 0
+  }
+}
+
+fn check_plan(graph: Graph, request: Request, outage: [Part], plan: Plan) {
+  (routes, candidates) = (plan.routes, model.routes_up(graph, request, outage))
+  expect routes.size == request.count and routes.all(route => candidates.has(route))
+  expect routes.map(route => route.cost).is_sorted()
+  expect plan.overlap == model.overlap(request, routes)
+  expect plan.shared == model.shared_parts(graph, request, routes)
+  expect model.least_overlap_and_cost(request, candidates)
+    == (plan.overlap, model.total_cost(routes))
+}
+
+test "replanning agrees with the model" (seed: u32) {
+  var rng = random.new(seed)
+  for _ in 0..20 {
+    graph = random_graph(edit rng)
+    request = random_request(edit rng, graph)
+    check_replanning(graph, request, random_outage(edit rng, graph))
+  }
+}
+
+test "with nothing down, replanning gives the very routes that planning does" (seed: u32) {
+  var rng = random.new(seed)
+  graph = random_graph(edit rng)
+  request = random_request(edit rng, graph)
+  expect replan_least_shared(graph, request)?.routes == least_shared(graph, request)?.routes
+  expect match replan_independent(graph, request) {
+    :plan(plan) => independent(graph, request) == :routes(plan.routes)
+    :bottleneck(parts) => independent(graph, request) == :bottleneck(parts)
   }
 }

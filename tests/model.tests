@@ -30,6 +30,17 @@ fn continuations(graph: Graph, start: Route, to: Int) -> List<Route> {
   found
 }
 
+// The route's parts that are down: edges and then nodes, each in order of their numbers.
+pub fn broken_by(route: Route, outage: [Part]) -> List<Part> {
+  parts = route.edges.sorted().map(edge => Part.edge(edge))
+    + route.nodes.sorted().map(node => Part.node(node))
+  parts.filter(part => outage.has(part))
+}
+
+pub fn routes_up(graph: Graph, request: Request, outage: [Part]) -> List<Route> {
+  all_routes(graph, request).filter(route => broken_by(route, outage).is_empty())
+}
+
 // The parts of a route that no other may use.
 pub fn forbidden_parts(request: Request, route: Route) -> List<Part> {
   edges = route.edges.map(edge => Part.edge(edge))

@@ -10,8 +10,15 @@ part network, rounds, proofs/network, proofs/rounds, proofs/flows
 const max_vertices = 1 << 30
 const max_links = 3 << 29
 
-// A link carries units in one direction. Its cost mustn't be negative.
-pub data Link { from: u32, to: u32, cost: Int }
+// A link carries units in one direction. Its cost mustn't be negative. If it's taken, then
+// something outside the flow already uses it, so even the first unit pays any penalty for sharing
+// it.
+pub data Link { from: u32, to: u32, cost: Int, is_taken: Bool = false }
+
+// What the link's first unit pays.
+pub spec fn Link.first_price(self, penalty: i128?) -> Int {
+  if @is_taken { @cost + (penalty else 0) } else { @cost }
+}
 
 // The links join vertices that are there, have no negative cost, and aren't too many.
 pub spec fn fit_in(links: [Link], vertex_count: Int) -> Bool {
@@ -117,16 +124,16 @@ pub spec fn is_conserved(
   }
 }
 
-// `excess` is how much more the potentials rise along a link than it costs.
-pub spec fn is_right_load(load: Int, excess: Int, penalty: i128?) -> Bool {
+// `rise` is how much the potentials rise along the link.
+pub spec fn is_right_load(link: Link, load: Int, rise: Int, penalty: i128?) -> Bool {
+  if load == 0 { return rise <= link.first_price(penalty) }
+
   match penalty {
-    none => if load == 0 { excess <= 0 } else { load == 1 and excess >= 0 }
-    some(extra) => if load == 0 {
-      excess <= 0
-    } else if load == 1 {
-      0 <= excess <= extra
+    none => load == 1 and rise >= link.cost
+    some(extra) => if load == 1 {
+      link.first_price(penalty) <= rise <= link.cost + extra
     } else {
-      excess == extra
+      rise == link.cost + extra
     }
   }
 }
@@ -140,11 +147,7 @@ pub spec fn Flow.is_cheapest(self, links: [Link], penalty: i128?) -> Bool {
   })
     and @loads.size == links.size
     and every number, link in links {
-      is_right_load(
-        @loads[number],
-        @potential(link.to) - @potential(link.from) - link.cost,
-        penalty,
-      )
+      is_right_load(link, @loads[number], @potential(link.to) - @potential(link.from), penalty)
     }
 }
 

@@ -26,6 +26,13 @@ test "a link takes a second unit only if the penalty costs less than going aroun
   expect cheapest_flow(2, links, 0, 1, 2, penalty: 10).loads == [1, 1]
 }
 
+test "a link that's taken costs the penalty from its first unit on, and only once for each" {
+  links = [Link { ..link(0, 1, 1), is_taken: true }, link(0, 1, 10)]
+  expect cheapest_flow(2, links, 0, 1, 1, penalty: 8).loads == [1, 0]
+  expect cheapest_flow(2, links, 0, 1, 1, penalty: 10).loads == [0, 1]
+  expect cheapest_flow(2, links, 0, 1, 3, penalty: 10).loads == [2, 1]
+}
+
 test "a billion units don't take a round each" {
   flow = cheapest_flow(4, trap(), 0, 3, 1_000_000_000, penalty: 2)
   expect flow.amount == 1_000_000_000 and flow.loads[0] + flow.loads[3] == 1_000_000_000
@@ -62,8 +69,12 @@ test "the potentials show that no flow is cheaper" (drawn: [(Vertex, Vertex, u8)
   }
 }
 
-test "they show it with a penalty too" (drawn: [(Vertex, Vertex, u8)], wanted: u8, penalty: u8) {
-  links = drawn.map(((from, to, cost)) => link(from, to, cost))
+test "they show it with a penalty too" (
+  drawn: [(Vertex, Vertex, u8, Bool)],
+  wanted: u8,
+  penalty: u8,
+) {
+  links = drawn.map(((from, to, cost, is_taken)) => Link { from, to, cost, is_taken })
   flow = cheapest_flow(5, links, 0, 1, wanted, penalty: i128(penalty))
   expect flow.amount == if cheapest_flow(5, links, 0, 1, 1).amount == 1 { wanted } else { 0 }
 
@@ -73,9 +84,10 @@ test "they show it with a penalty too" (drawn: [(Vertex, Vertex, u8)], wanted: u
     surplus[each_link.from] -= load
     surplus[each_link.to] += load
     excess = flow.potentials[each_link.to] - flow.potentials[each_link.from] - each_link.cost
+    first = if each_link.is_taken { penalty } else { 0 }
     expect match load {
-      0 => excess <= 0
-      1 => 0 <= excess <= penalty
+      0 => excess <= first
+      1 => first <= excess <= penalty
       else => excess == penalty
     }
   }

@@ -9,6 +9,7 @@ data Arc {
   cost: Int = 0,
   load: u32 = 0,
   is_forward: Bool = false,
+  is_taken: Bool = false,
   from: ProofOnly<u32> = proof_only(0),
   link: ProofOnly<Int> = proof_only(-1),
 }
@@ -18,16 +19,17 @@ fn Arc.price(self, penalty: i128?) -> i128? {
   claim (result is not none) == is_open(self, penalty)
   claim if result is some(price) { price == price_of(self, penalty) }
 
+  first = if @is_taken { @cost + (penalty else 0) } else { i128(@cost) }
   match (@is_forward, @load) {
-    (true, 0) => i128(@cost)
+    (true, 0) => first
     (true, _) => @cost + try penalty
     (false, 0) => none
-    (false, 1) => -i128(@cost)
+    (false, 1) => -first
     (false, _) => -(@cost + try penalty)
   }
 }
 
-// How many of the wanted units an arc that has a price can take before that price changes.
+// How many of the wanted units an arc that has a price can take before that price may change.
 fn Arc.units_at_price(self, wanted: Int) -> Int {
   match (@is_forward, @load) {
     (true, 0) | (false, 1) => 1
@@ -86,7 +88,7 @@ fn Network.of(vertex_count: Size, links: [Link], penalty: i128?) -> Network {
     prove first_arc(links, link.from) <= forward < first_arc(links, link.from + 1)
     prove first_arc(links, link.to) <= backward < first_arc(links, link.to + 1)
     prove forward != backward and arcs[forward].link < 0 and arcs[backward].link < 0
-    arc = Arc { cost: link.cost, link: proof_only(number) }
+    arc = Arc { cost: link.cost, is_taken: link.is_taken, link: proof_only(number) }
     arcs[forward] = Arc {
       ..arc,
       from: proof_only(link.from),
@@ -135,7 +137,7 @@ fn ends_of_arcs(vertex_count: Size, links: [Link]) -> List<u32> {
   ends
 }
 
-// How many of the wanted units the path can take before its price changes.
+// How many of the wanted units the path can take before its price may change.
 fn Network.units_along(self, path: [u32], wanted: Int) -> Int {
   proved require wanted > 0
     and every index in path { index < @arcs.size and is_open(@arcs[index], @penalty) }

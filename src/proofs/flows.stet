@@ -35,7 +35,7 @@ spec fn has_room(arc: Arc, units: Int) -> Bool {
 spec fn Search.fits(self, links: [Link], loads: [u32], penalty: i128?, most: Int) -> Bool {
   loads.size == links.size and every number, link in links {
     rise = @label(link.to).potential - @label(link.from).potential
-    loads[number] <= most and is_right_load(loads[number], rise - link.cost, penalty)
+    loads[number] <= most and is_right_load(link, loads[number], rise, penalty)
   }
 }
 

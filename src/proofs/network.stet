@@ -43,6 +43,7 @@ spec fn is_half_of_link(arcs: [Arc], forward_arcs: [u32], links: [Link], index: 
     and arc.from == (if arc.is_forward { link.from } else { link.to })
     and arc.to == (if arc.is_forward { link.to } else { link.from })
     and arc.cost == link.cost
+    and arc.is_taken == link.is_taken
     and twin.twin == index
     and twin.link == arc.link
     and twin.load == arc.load

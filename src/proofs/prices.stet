@@ -40,7 +40,7 @@ spec fn Solved.carries(self, routes: [Route]) -> Bool {
 // A link's units climb just what they cost, with their penalties and the link's toll. So that's
 // enough for any fewer users.
 proof fn link_pays(load: Int, users: Int, cost: Int, rise: Int, penalty: i128?) {
-  require is_right_load(load, rise - cost, penalty)
+  require is_right_load(Link { from: 0, to: 0, cost }, load, rise, penalty)
     and 0 <= users <= load
     and cost >= 0
     and (penalty else 0) >= 0

@@ -26,9 +26,9 @@ spec fn is_open(arc: Arc, penalty: i128?) -> Bool {
 
 spec fn price_of(arc: Arc, penalty: i128?) -> Int {
   if arc.is_forward {
-    if arc.load == 0 { arc.cost } else { arc.cost + (penalty else 0) }
+    if arc.load == 0 and not arc.is_taken { arc.cost } else { arc.cost + (penalty else 0) }
   } else {
-    if arc.load == 1 { -arc.cost } else { -arc.cost - (penalty else 0) }
+    if arc.load == 1 and not arc.is_taken { -arc.cost } else { -arc.cost - (penalty else 0) }
   }
 }
 

@@ -4,8 +4,10 @@
 pub module
 
 import ./src/bottlenecks { bottleneck, bottleneck_limits_routes }
+import ./src/completing { complete }
 import ./src/graphs
-import ./src/optimality { check_cheapest, check_least_shared, sharing_penalty }
+import ./src/kept { Kept }
+import ./src/optimality { check_cheapest }
 import ./src/outages { parts_down, still_up }
 import ./src/plans { plan_of }
 import ./src/routes
@@ -176,24 +178,7 @@ pub fn least_shared(graph: Graph, request: Request) -> SharedRoutes? fails Reque
   routes.validate(request, graph)
   if request.count > graphs.max_size { fail :count_too_high }
 
-  match take search(graph, request, sharing_penalty(graph, request)) {
-    :routes(found, heights) => {
-      if not are_valid(graph, request, found) { panic("the search finds real routes") }
-      answer = mark_shared(graph, request, found)
-      if not check_least_shared(graph, request, answer, heights) {
-        panic("the search finds the routes that share the least")
-      }
-
-      answer
-    }
-    :too_few(_, is_near) => {
-      if not bottleneck(graph, request, is_near).is_empty() {
-        panic("one route is enough when routes may share")
-      }
-
-      none
-    }
-  }
+  complete(graph, request, Kept {})
 }
 
 // Like `independent`, for the network that's still up when the parts in `outage` are down.

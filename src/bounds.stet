@@ -6,12 +6,15 @@
 // and independent routes pay each toll at most once between them. So they cost at least all their
 // climbs, less all the tolls. That's true for any heights, and the search's potentials make it
 // exact.
+//
+// A part that's taken already has its first user, so every toll that's paid there comes with a unit
+// of overlap. Those tolls aren't taken off the bound.
 
 part proofs/bounds
 
 import big { Integer }
 import ./graphs { Edge, Graph }
-import ./routes { Request, Route }
+import ./routes { Part, Request, Route }
 import ./sharing { is_selection, route_is_selection }
 import ./terms {
   are_routes, edge_cost, edge_overlap, edge_users, is_forbidden_node, is_route, leads, node_overlap,
@@ -34,7 +37,12 @@ pub spec fn holds(graph: Graph, request: Request, bound: Bound) -> Bool {
   }
 }
 
-pub fn lower_bound(graph: Graph, request: Request, heights: [Height]) -> Bound {
+pub fn lower_bound(
+  graph: Graph,
+  request: Request,
+  heights: [Height],
+  taken: Set<Part> = Set(),
+) -> Bound {
   require heights.size == graph.node_count
   require 0 <= request.from < graph.node_count and 0 <= request.to < graph.node_count
   proved require are_moderate(graph, request, heights)
@@ -63,7 +71,7 @@ pub fn lower_bound(graph: Graph, request: Request, heights: [Height]) -> Bound {
 
     toll = if request.separates(node) { max(height.exit - height.entry, 0) } else { 0 }
     node_tolls.push(toll)
-    all_tolls += toll
+    if toll > 0 and not taken.has(:node(node)) { all_tolls += toll }
     highest_toll = max(highest_toll, toll)
   }
 
@@ -85,7 +93,7 @@ pub fn lower_bound(graph: Graph, request: Request, heights: [Height]) -> Bound {
     var toll = max(climb - edge.cost - node_tolls[edge.to], 0)
     if edge.direction == :two_way { toll = max(toll, -climb - edge.cost - node_tolls[edge.from]) }
     edge_tolls.push(toll)
-    all_tolls += toll
+    if toll > 0 and not taken.has(:edge(index)) { all_tolls += toll }
     highest_toll = max(highest_toll, toll)
   }
 

@@ -5,6 +5,7 @@ import ./bounds {
   Height, are_moderate, climbs_less_tolls, costs_at_most_all_edges, has_tolls_up_to, lower_bound,
 }
 import ./graphs { Graph }
+import ./kept { Kept }
 import ./routes { Request, Route }
 import ./sharing { SharedRoutes, no_overlap_is_independence }
 import ./terms {
@@ -42,11 +43,14 @@ pub fn sharing_penalty(graph: Graph, request: Request) -> i128 {
   i128(request.count) * graph.total_cost + 1
 }
 
+// Checks the answer against every other that includes the kept routes. The heights are for the
+// rest.
 pub fn check_least_shared(
   graph: Graph,
   request: Request,
   answer: SharedRoutes,
   heights: [Height],
+  kept: Kept = Kept {},
 ) -> Bool {
   proved require are_routes(graph, request, answer.routes) and have_true_costs(graph, answer.routes)
   proved require answer.overlap == true_overlap(graph, request, answer.routes)
@@ -58,11 +62,13 @@ pub fn check_least_shared(
     result
   }
 
-  bound = lower_bound(graph, request, heights)
-  penalty = sharing_penalty(graph, request)
+  rest = kept.rest_of(request)
+  bound = lower_bound(graph, rest, heights, kept.parts)
+  penalty = sharing_penalty(graph, rest)
   if bound.highest_toll > penalty { return false }
-  penalties = Integer.from_i128(penalty).mul_int(answer.overlap)
-  if combined_cost(graph, answer.routes).add(penalties).compare(bound.cost) > 0 { return false }
+  added_cost = combined_cost(graph, answer.routes).sub(combined_cost(graph, kept.routes))
+  penalties = Integer.from_i128(penalty).mul_int(answer.overlap - kept.overlap)
+  if added_cost.add(penalties).compare(bound.cost) > 0 { return false }
 
   prove every other: List<Route> {
     if are_routes(graph, request, other) { is_no_worse(graph, request, answer.routes, other) }

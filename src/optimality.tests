@@ -39,3 +39,21 @@ test "no heights make a dearer set pass, or a cheaper one that shares more" {
   expect not passes_as_least_shared([0, 1, 1, 2], 1, rise)
   expect not passes_as_least_shared([0, 0, 0, 1], 2, rise)
 }
+
+fn passes_around_kept(edges: [Int], overlap: Int, rise: i128) -> Bool {
+  answer = SharedRoutes { routes: along(edges), shared: [], overlap }
+  check_least_shared(
+    parallel(),
+    pair,
+    answer,
+    rising_by(rise),
+    Kept.of(parallel(), pair, along([0])),
+  )
+}
+
+test "beside a kept route, only the cheapest one that's free passes" {
+  expect passes_around_kept([0, 1], 0, 2)
+
+  rise = each(-10..100)
+  expect not passes_around_kept([0, 2], 0, rise) and not passes_around_kept([0, 0], 1, rise)
+}

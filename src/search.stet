@@ -23,8 +23,8 @@ import ./tracing {
 pub type Found = routes(List<Route>, List<Height>) | too_few(ProofOnly<List<Route>>, List<Bool>)
 
 // Looks for the cheapest routes. With no `penalty` they have to be independent. Otherwise they may
-// share, and pay the penalty for each unit of overlap.
-pub fn search(graph: Graph, request: Request, penalty: i128?) -> Found {
+// share, and pay the penalty for each unit of overlap, and for each use of a part that's `taken`.
+pub fn search(graph: Graph, request: Request, penalty: i128?, taken: Set<Part> = Set()) -> Found {
   proved require makes_sense(graph, request)
   proved require penalty is none or (1 <= (penalty else 0) <= 1 << 92 and request.count <= 1 << 29)
   claim never panics
@@ -57,7 +57,7 @@ pub fn search(graph: Graph, request: Request, penalty: i128?) -> Found {
 
   vertex_count = graph.node_count * vertices_per_node(request)
   (source, sink) = (exit(request, request.from), entry(request, request.to))
-  links = links_of(graph, request)
+  links = links_of(graph, request, taken)
   flow = cheapest_flow(vertex_count, links, source, sink, request.count, penalty)
   spec solved = Solved { graph, request, penalty, links, flow }
   prove solved.is_flow()
@@ -122,7 +122,7 @@ fn exit(request: Request, node: Int) -> u32 {
 
 // Each edge has a link, which is followed by one for the way back if the edge is two-way. The links
 // inside nodes come last.
-fn links_of(graph: Graph, request: Request) -> List<Link> {
+fn links_of(graph: Graph, request: Request, taken: Set<Part>) -> List<Link> {
   claim never panics
   claim terminates
   claim are_links_of(graph, request, result)
@@ -133,10 +133,12 @@ fn links_of(graph: Graph, request: Request) -> List<Link> {
       and links.size == edge_link(graph, number)
     invariant every done in 0..number { has_edge_links(graph, request, links, done) }
 
+    is_taken = taken.has(:edge(number))
     links.push(Link {
       from: exit(request, edge.from),
       to: entry(request, edge.to),
       cost: edge.cost,
+      is_taken,
     })
 
     if edge.direction == :two_way {
@@ -144,6 +146,7 @@ fn links_of(graph: Graph, request: Request) -> List<Link> {
         from: exit(request, edge.to),
         to: entry(request, edge.from),
         cost: edge.cost,
+        is_taken,
       })
     }
   }
@@ -153,7 +156,8 @@ fn links_of(graph: Graph, request: Request) -> List<Link> {
       and links.size == node_link(graph, request, node)
 
     if request.separates(node) {
-      links.push(Link { from: entry(request, node), to: exit(request, node), cost: 0 })
+      is_taken = taken.has(:node(node))
+      links.push(Link { from: entry(request, node), to: exit(request, node), cost: 0, is_taken })
     }
   }
 

@@ -7,6 +7,7 @@ import ./src/bottlenecks { bottleneck, bottleneck_limits_routes }
 import ./src/completing { complete }
 import ./src/graphs
 import ./src/kept { Kept }
+import ./src/listings { listings_of }
 import ./src/optimality { check_cheapest }
 import ./src/outages { parts_down, still_up }
 import ./src/plans { plan_of }
@@ -22,6 +23,7 @@ import ./src/validity { are_valid }
 
 pub type Direction = graphs.Direction
 pub type Edge = graphs.Edge
+pub type Fate = plans.Fate
 pub type Graph = graphs.Graph
 pub type GraphError = graphs.GraphError
 pub type Part = routes.Part
@@ -181,21 +183,35 @@ pub fn least_shared(graph: Graph, request: Request) -> SharedRoutes? fails Reque
   complete(graph, request, Kept {})
 }
 
-// Like `independent`, for the network that's still up when the parts in `outage` are down.
-pub fn replan_independent(graph: Graph, request: Request, outage: [Part] = []) -> ReplanOutcome
-    fails RequestError | ReplanError uses nothing {
+// Like `independent`, for the network that's still up when the parts in `outage` are down. Each
+// route `in_service` is given as its edges' numbers, and the plan says what becomes of it.
+pub fn replan_independent(
+  graph: Graph,
+  request: Request,
+  outage: [Part] = [],
+  in_service: [List<Int>] = [],
+) -> ReplanOutcome fails RequestError | ReplanError uses nothing {
   routes.validate(request, graph)
-  up = still_up(graph, parts_down(graph, outage))
+  down = parts_down(graph, outage)
+  listings = listings_of(graph, request, down, in_service)
+  up = still_up(graph, down)
   match take independent(up, request) {
-    :routes(found) => :plan(plan_of(SharedRoutes { routes: found, shared: [], overlap: 0 }))
+    :routes(found) =>
+      :plan(plan_of(SharedRoutes { routes: found, shared: [], overlap: 0 }, listings))
     :bottleneck(parts) => :bottleneck(parts)
   }
 }
 
-// Like `least_shared`, for the network that's still up when the parts in `outage` are down.
-pub fn replan_least_shared(graph: Graph, request: Request, outage: [Part] = []) -> Plan?
-    fails RequestError | ReplanError uses nothing {
+// Like `least_shared`, with an outage and routes in service as for `replan_independent`.
+pub fn replan_least_shared(
+  graph: Graph,
+  request: Request,
+  outage: [Part] = [],
+  in_service: [List<Int>] = [],
+) -> Plan? fails RequestError | ReplanError uses nothing {
   routes.validate(request, graph)
-  up = still_up(graph, parts_down(graph, outage))
-  plan_of(try least_shared(up, request))
+  down = parts_down(graph, outage)
+  listings = listings_of(graph, request, down, in_service)
+  up = still_up(graph, down)
+  plan_of(try least_shared(up, request), listings)
 }

@@ -22,15 +22,21 @@ RequestError is Shown {
   }
 }
 
-// What's wrong with an outage. These aren't cases of RequestError, since a program that matches on
-// all of those would then stop compiling.
-pub type ReplanError = no_such_part(Part)
+// Replanning may try every subset of the routes in service.
+pub const max_in_service = 8
+
+// What's wrong with an outage or the routes in service. `invalid_route` has the first faulty one's
+// position. These aren't cases of RequestError, since a program that matches on all of those would
+// then stop compiling.
+pub type ReplanError = no_such_part(Part) | too_many_in_service | invalid_route(Size)
 
 ReplanError is Shown {
   fn text(self) -> Text {
     match self {
       :no_such_part(:node(node)) => "the outage names node {node}, which isn't in the graph"
       :no_such_part(:edge(edge)) => "the outage names edge {edge}, which isn't in the graph"
+      :too_many_in_service => "at most {max_in_service} routes can be in service"
+      :invalid_route(position) => "route {position} in service isn't a valid route between the ends"
     }
   }
 }

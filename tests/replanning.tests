@@ -1,4 +1,4 @@
-// Examples of planning around an outage.
+// Examples of planning around an outage and routes in service.
 
 import backup_routes {
   Edge, Graph, Part, Plan, ReplanError, Request, Separation, replan_independent,
@@ -28,6 +28,8 @@ fn edges_and_costs(plan: Plan) -> List<(List<Int>, Int)> {
 test "routes avoid a node that's down, even if only edges are kept apart" {
   expect replan_independent(network(), across(2, :edges), [:node(1)]) is :plan(plan)
     and edges_and_costs(plan) == [([3, 2], 6), ([5], 20)]
+    and plan.fates == []
+    and plan.new_routes == [0, 1]
 }
 
 test "routes would rather share than use a part that's down" {
@@ -45,6 +47,65 @@ test "the ends aren't connected if one is down" {
   expect replan_independent(network(), across(1), outage) == :bottleneck([])
   expect replan_least_shared(network(), across(1), outage) is none
   expect replan_independent(network(), across(0), outage) is :plan(plan) and plan.routes == []
+}
+
+fn replanned(count: Int, in_service: [List<Int>], outage: [Part] = []) -> Plan {
+  :plan(plan) = replan_independent(network(), across(count), outage, in_service)
+    else panic("there are enough routes")
+
+  // Accepting sharing changes nothing if there's no need to share.
+  expect replan_least_shared(network(), across(count), outage, in_service) == plan
+  expect plan.shared == [] and plan.overlap == 0
+  plan
+}
+
+test "a broken route names each part that's down once, edges first" {
+  plan = replanned(2, [[0, 4], [3, 2]], [:node(1), :edge(4), :node(1)])
+  expect edges_and_costs(plan) == [([3, 2], 6), ([5], 20)]
+  expect plan.fates == [:broken([:edge(4), :node(1)]), :kept(0)] and plan.new_routes == [1]
+}
+
+test "its parts are in order of their numbers, and not as it meets them" {
+  plan = replanned(1, [[3, 1, 4]], [:node(2), :edge(4), :edge(3), :node(1), :edge(1)])
+  expect plan.fates == [:broken([:edge(1), :edge(3), :edge(4), :node(1), :node(2)])]
+}
+
+test "a route that's in the way of a backup is given up" {
+  plan = replanned(2, [[0, 1, 2]], [:edge(5)])
+  expect edges_and_costs(plan) == [([0, 4], 5), ([3, 2], 6)]
+  expect plan.fates == [:given_up] and plan.new_routes == [0, 1]
+}
+
+test "a count of 0 gives no routes, and still reports on those in service" {
+  plan = replanned(0, [[5], [0, 4]], [:edge(5)])
+  expect plan.routes == [] and plan.new_routes == []
+  expect plan.fates == [:broken([:edge(5)]), :given_up]
+  expect replanned(0, [[5]], [:node(3)]).fates == [:broken([:node(3)])]
+}
+
+test "the first route in service that isn't valid fails the request, whatever the count" {
+  faulty = each<List<Int>>([], [0, 1], [2, 3], [0, 0, 5], [6], [-1], [5, 2, 2])
+  (request, in_service) = (across(each(0, 2, 9)), [[5], faulty, []])
+  outage = each<List<Part>>([], [:node(0), :edge(0)])
+  expect replan_independent(network(), request, outage, in_service) fails :invalid_route(1)
+  expect replan_least_shared(network(), request, outage, in_service) fails :invalid_route(1)
+}
+
+test "a route in service can't cross a one-way edge backward" {
+  back = Request { ..across(1), from: 3, to: 0 }
+  expect replan_independent(network(), back, in_service: [[4, 0]]) fails :invalid_route(0)
+}
+
+test "a route in service that repeats the dearest edge is invalid, and doesn't overflow" {
+  graph = Graph.new(4, [Edge.two_way(0, 3, Int.max_value())])
+  expect replan_independent(graph, across(1), in_service: [[0], [0, 0, 0]]) fails :invalid_route(1)
+}
+
+test "eight routes can be in service, and nine can't" {
+  (request, nine) = (across(each(0, 1)), List<List<Int>>.filled(9, [5]))
+  expect replan_independent(network(), request, in_service: nine) fails :too_many_in_service
+  expect replan_least_shared(network(), request, in_service: nine) fails :too_many_in_service
+  expect replanned(request.count, nine[..8]).fates.size == 8
 }
 
 test "an outage of a part that isn't in the graph fails, and names it" {
@@ -66,4 +127,7 @@ test "each error says what's wrong" {
     == "the outage names node -1, which isn't in the graph"
   expect "{ReplanError.no_such_part(:edge(6))}"
     == "the outage names edge 6, which isn't in the graph"
+  expect "{ReplanError.too_many_in_service}" == "at most 8 routes can be in service"
+  expect "{ReplanError.invalid_route(1)}"
+    == "route 1 in service isn't a valid route between the ends"
 }

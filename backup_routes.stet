@@ -4,6 +4,7 @@
 pub module
 
 import ./src/bottlenecks { bottleneck, bottleneck_limits_routes }
+import ./src/choosing { keep_most }
 import ./src/completing { complete }
 import ./src/graphs
 import ./src/kept { Kept }
@@ -184,7 +185,8 @@ pub fn least_shared(graph: Graph, request: Request) -> SharedRoutes? fails Reque
 }
 
 // Like `independent`, for the network that's still up when the parts in `outage` are down. Each
-// route `in_service` is given as its edges' numbers, and the plan says what becomes of it.
+// route `in_service` is given as its edges' numbers, and the plan says what becomes of it. The plan
+// keeps as many of those as independence allows, and is the cheapest that keeps so many.
 pub fn replan_independent(
   graph: Graph,
   request: Request,
@@ -196,13 +198,16 @@ pub fn replan_independent(
   listings = listings_of(graph, request, down, in_service)
   up = still_up(graph, down)
   match take independent(up, request) {
-    :routes(found) =>
-      :plan(plan_of(SharedRoutes { routes: found, shared: [], overlap: 0 }, listings))
+    :routes(found) => {
+      fresh = SharedRoutes { routes: found, shared: [], overlap: 0 }
+      :plan(plan_of(keep_most(up, request, listings, fresh), listings))
+    }
     :bottleneck(parts) => :bottleneck(parts)
   }
 }
 
-// Like `least_shared`, with an outage and routes in service as for `replan_independent`.
+// Like `least_shared`, with an outage and routes in service as for `replan_independent`. The
+// least overlap comes first, then keeping the most routes, and then the cost.
 pub fn replan_least_shared(
   graph: Graph,
   request: Request,
@@ -213,5 +218,6 @@ pub fn replan_least_shared(
   down = parts_down(graph, outage)
   listings = listings_of(graph, request, down, in_service)
   up = still_up(graph, down)
-  plan_of(try least_shared(up, request), listings)
+  fresh = try least_shared(up, request)
+  plan_of(keep_most(up, request, listings, fresh), listings)
 }

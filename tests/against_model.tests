@@ -156,12 +156,19 @@ fn random_outage(edit rng: random.Rng, graph: Graph) -> List<Part> {
   outage
 }
 
-fn check_replanning(graph: Graph, request: Request, outage: [Part]) {
+// Up to 8 routes, which may be identical.
+fn random_service(edit rng: random.Rng, graph: Graph, request: Request) -> List<List<Int>> {
+  routes = model.all_routes(graph, request)
+  if routes.is_empty() { return [] }
+  List.filled_by(rng.below(9), _ => routes[rng.below(routes.size)].edges)
+}
+
+fn check_replanning(graph: Graph, request: Request, outage: [Part], in_service: [List<Int>]) {
   candidates = model.routes_up(graph, request, outage)
-  match replan_independent(graph, request, outage) {
+  match replan_independent(graph, request, outage, in_service) {
     :plan(plan) => {
       expect plan.overlap == 0
-      check_plan(graph, request, outage, plan)
+      check_plan(graph, request, outage, in_service, plan)
     }
     :bottleneck(parts) => {
       check_bottleneck(request, candidates, parts)
@@ -169,28 +176,83 @@ fn check_replanning(graph: Graph, request: Request, outage: [Part]) {
     }
   }
 
-  match replan_least_shared(graph, request, outage) {
-    some(plan) => check_plan(graph, request, outage, plan)
+  match replan_least_shared(graph, request, outage, in_service) {
+    some(plan) => check_plan(graph, request, outage, in_service, plan)
     none => expect candidates.is_empty() and request.count > 0
   }
 }
 
-fn check_plan(graph: Graph, request: Request, outage: [Part], plan: Plan) {
+fn check_plan(graph: Graph, request: Request, outage: [Part], in_service: [List<Int>], plan: Plan) {
   (routes, candidates) = (plan.routes, model.routes_up(graph, request, outage))
   expect routes.size == request.count and routes.all(route => candidates.has(route))
   expect routes.map(route => route.cost).is_sorted()
   expect plan.overlap == model.overlap(request, routes)
   expect plan.shared == model.shared_parts(graph, request, routes)
-  expect model.least_overlap_and_cost(request, candidates)
-    == (plan.overlap, model.total_cost(routes))
+  expect model.best_score(request, in_service, candidates)
+    == model.score(request, in_service, routes)
+
+  // Each listing in turn gets a route of its own, if one is left. The rest of the routes are new.
+  expect plan.fates.size == in_service.size
+  var free = List.filled_by(routes.size, index => index)
+  for position, edges in in_service {
+    listed = model.all_routes(graph, request).filter(route => route.edges == edges)[0]
+    down = model.broken_by(listed, outage)
+    match plan.fates[position] {
+      :kept(index) => {
+        expect routes[index] == listed and free.has(index)
+        free.retain(other => other != index)
+      }
+      :broken(parts) => expect parts == down and not down.is_empty()
+      :given_up => expect down.is_empty() and not free.any(index => routes[index] == listed)
+    }
+  }
+
+  expect plan.new_routes == free
 }
 
-test "replanning agrees with the model" (seed: u32) {
+test "replanning agrees with the model, also when the costs add up to the limit" (seed: u32) {
+  var rng = random.new(seed)
+  for round in 0..20 {
+    cheap = random_graph(edit rng)
+    graph = if round % 4 == 0 { with_highest_total(edit rng, cheap) } else { cheap }
+    request = random_request(edit rng, graph)
+    outage = random_outage(edit rng, graph)
+    check_replanning(graph, request, outage, random_service(edit rng, graph, request))
+  }
+}
+
+test "a list of edges is accepted as in service just if it's one of the model's routes" (
+  seed: u32,
+) {
+  var rng = random.new(seed)
+  graph = random_graph(edit rng)
+  request = random_request(edit rng, graph)
+  valid = model.all_routes(graph, request).map(route => route.edges)
+  for _ in 0..50 {
+    edges = List.filled_by(rng.below(4), _ => rng.below(graph.edges.size + 1))
+    if valid.has(edges) {
+      expect replan_least_shared(graph, request, in_service: [edges]) is not none
+    } else {
+      expect replan_least_shared(graph, request, in_service: [edges]) fails :invalid_route(0)
+    }
+  }
+}
+
+// This doesn't use the model's ranking, so it would catch one that moved traffic for nothing.
+test "a plan that's in service stays as it is, and repeats, until something else fails" (
+  seed: u32,
+) {
   var rng = random.new(seed)
   for _ in 0..20 {
     graph = random_graph(edit rng)
     request = random_request(edit rng, graph)
-    check_replanning(graph, request, random_outage(edit rng, graph))
+    (outage, in_service) =
+      (random_outage(edit rng, graph), random_service(edit rng, graph, request))
+    plan = replan_least_shared(graph, request, outage, in_service) else continue
+    expect replan_least_shared(graph, request, outage, in_service) == plan
+
+    again = replan_least_shared(graph, request, outage, plan.routes.map(route => route.edges))
+    expect again?.new_routes == some([])
   }
 }
 

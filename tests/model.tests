@@ -91,6 +91,39 @@ pub fn least_overlap_and_cost(
   scores.min()
 }
 
+// How many listings can be given a route of their own.
+pub fn kept_count(in_service: [List<Int>], routes: [Route]) -> Int {
+  var free = routes.map(route => route.edges)
+  for edges in in_service {
+    if free.find(edges) is some(index) { _ = free.remove(index) }
+  }
+
+  routes.size - free.size
+}
+
+// The lowest score is best: the least overlap, then the most kept, and then the least cost.
+pub fn score(request: Request, in_service: [List<Int>], routes: [Route]) -> (Int, Int, i128) {
+  (overlap(request, routes), -kept_count(in_service, routes), total_cost(routes))
+}
+
+pub fn best_score(
+  request: Request,
+  in_service: [List<Int>],
+  candidates: [Route],
+  chosen: List<Route> = [],
+) -> (Int, Int, i128)? {
+  if chosen.size == request.count { return score(request, in_service, chosen) }
+
+  var scores = List<(Int, Int, i128)>()
+  for index, route in candidates {
+    if best_score(request, in_service, candidates[index..], chosen + [route]) is some(best) {
+      scores.push(best)
+    }
+  }
+
+  scores.min()
+}
+
 // Edges and then nodes, each in order of their numbers.
 pub fn shared_parts(graph: Graph, request: Request, routes: [Route]) -> List<Part> {
   parts = List.filled_by(graph.edges.size, edge => Part.edge(edge))

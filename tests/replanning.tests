@@ -59,6 +59,48 @@ fn replanned(count: Int, in_service: [List<Int>], outage: [Part] = []) -> Plan {
   plan
 }
 
+test "a backup is added to the route in service, though a fresh pair would cost less" {
+  plan = replanned(2, [[0, 1, 2]])
+  expect edges_and_costs(plan) == [([0, 1, 2], 3), ([5], 20)]
+  expect plan.fates == [:kept(0)] and plan.new_routes == [1]
+}
+
+test "a repair keeps the survivor, and replaces the route that's broken" {
+  plan = replanned(2, [[0, 4], [3, 2]], [:edge(4)])
+  expect edges_and_costs(plan) == [([3, 2], 6), ([5], 20)]
+  expect plan.fates == [:broken([:edge(4)]), :kept(0)] and plan.new_routes == [1]
+}
+
+test "one route is given up if that keeps two" {
+  plan = replanned(2, [[0, 1, 2], [0, 4], [3, 2]])
+  expect edges_and_costs(plan) == [([0, 4], 5), ([3, 2], 6)]
+  expect plan.fates == [:given_up, :kept(0), :kept(1)] and plan.new_routes == []
+}
+
+test "of more routes than are wanted, the cheapest is kept, under its first listing" {
+  plan = replanned(1, [[5], [3, 2], [3, 2]])
+  expect edges_and_costs(plan) == [([3, 2], 6)]
+  expect plan.fates == [:given_up, :kept(0), :given_up] and plan.new_routes == []
+}
+
+test "a second copy of a route is given up, since keeping it would add overlap" {
+  onward = [1, 2, 9].map(cost => Edge.two_way(1, 2, cost))
+  graph = Graph.new(3, [Edge.two_way(0, 1, 1)][..] + onward)
+  request = Request { from: 0, to: 2, count: 2, separation: :edges }
+  plan = replan_least_shared(graph, request, in_service: [[0, 3], [0, 3]]) else panic("it's all up")
+  expect edges_and_costs(plan) == [([0, 1], 2), ([0, 3], 10)]
+  expect plan.shared == [:edge(0)] and plan.overlap == 1
+  expect plan.fates == [:kept(1), :given_up] and plan.new_routes == [0]
+}
+
+test "copies that have to share anyway are each kept as a route of their own" {
+  graph = Graph.new(4, [Edge.two_way(0, 3, 1), Edge.two_way(0, 3, 2)])
+  plan = replan_least_shared(graph, across(4), in_service: [[1], [1], [1], [1]])
+    else panic("it's all up")
+  expect edges_and_costs(plan) == [([0], 1), ([1], 2), ([1], 2), ([1], 2)]
+  expect plan.fates == [:kept(1), :kept(2), :kept(3), :given_up] and plan.new_routes == [0]
+}
+
 test "a broken route names each part that's down once, edges first" {
   plan = replanned(2, [[0, 4], [3, 2]], [:node(1), :edge(4), :node(1)])
   expect edges_and_costs(plan) == [([3, 2], 6), ([5], 20)]

@@ -1,7 +1,10 @@
 // Runs each call on large graphs whose answers are known, and prints how long it took. It fails
 // if one takes far too long.
 
-import backup_routes { Edge, Graph, Request, Separation, independent, least_shared }
+import backup_routes {
+  Edge, Graph, Part, Request, Separation, independent, least_shared, replan_independent,
+  replan_least_shared,
+}
 import random
 
 const side = 700
@@ -10,6 +13,10 @@ const chain_length = 300_000
 // Each call takes about a second, so this leaves room for a slow machine. Work that grows with the
 // square of a route's length takes over a minute.
 const time_limit = 20s
+
+// A repair takes about twice as long as a fresh plan, and this leaves room for a noisy machine.
+// Trying each subset of eight routes takes over a hundred times as long.
+const most_times_fresh = 6
 
 // A square grid with costs from 1 to 1000. Its corners have two edges each.
 fn grid() -> Graph {
@@ -37,15 +44,68 @@ fn chain() -> Graph {
   Graph.new(chain_length + 1, edges)
 }
 
+// The grid, and two more nodes, each with ten edges to one of its sides.
+fn terminals(square: Graph) -> Graph {
+  (west, east) = (side * side, side * side + 1)
+  var edges = copy square.edges
+  for row in 0..side by side / 10 {
+    edges.extend([Edge.two_way(west, row * side, 1), Edge.two_way(east, row * side + side - 1, 1)])
+  }
+
+  Graph.new(side * side + 2, edges)
+}
+
 data WrongAnswer { name: Text }
 data TooSlow { name: Text, took: Duration }
 
-fn timed<E>(name: Str, is_right: fn() -> Bool fails E) {
+fn time_of<E>(name: Str, is_right: fn() -> Bool fails E) -> Duration {
   start = Clock.monotonic()
   if not is_right() { fail WrongAnswer { name } }
   took = Clock.monotonic() - start
   Console.print("{name}: {took}")
   if took > time_limit { fail TooSlow { name, took } }
+  took
+}
+
+fn timed<E>(name: Str, is_right: fn() -> Bool fails E) { _ = time_of(name, is_right) }
+
+fn timed_against<E>(fresh: Duration, name: Str, is_right: fn() -> Bool fails E) {
+  took = time_of(name, is_right)
+  if took > fresh * most_times_fresh { fail TooSlow { name, took } }
+}
+
+// Eight routes are in service, and then one of them loses a node.
+fn time_repairs(graph: Graph) {
+  eight = Request { from: side * side, to: side * side + 1, count: 8, separation: :nodes }
+  :routes(before) = independent(graph, eight) else fail WrongAnswer { name: "8 routes" }
+  in_service = before.map(route => route.edges)
+  outage: List<Part> = [:node(before[0].nodes[side / 2])]
+
+  fresh = time_of("terminals, 8 afresh", () => replan_independent(graph, eight, outage) is :plan(_))
+  timed_against(fresh, "terminals, 8 repaired", () => {
+    replan_independent(graph, eight, outage, in_service) is :plan(plan)
+      and plan.fates[0] == :broken(outage)
+      and plan.new_routes.size == 1
+  })
+
+  eleven = Request { ..eight, count: 11 }
+  timed_against(fresh, "terminals, 11 refused with 8 in service", () => {
+    replan_independent(graph, eleven, outage, in_service) is :bottleneck(parts) and parts.size == 10
+  })
+
+  // These are part of a best answer, so they can all be kept.
+  crowd = least_shared(graph, eleven) else fail WrongAnswer { name: "11 routes" }
+  most_of_crowd = crowd.routes[3..].map(route => route.edges)
+  timed_against(fresh, "terminals, 11 shared with 8 kept", () => {
+    plan = replan_least_shared(graph, eleven, [], most_of_crowd) else return false
+    plan.overlap == 4 and plan.new_routes.size == 3
+  })
+
+  // Each of the 70 choices makes up the count, so none needs a search.
+  timed("terminals, 4 kept of 8", () => {
+    replan_independent(graph, Request { ..eight, count: 4 }, [], in_service) is :plan(plan)
+      and plan.routes == before[..4]
+  })
 }
 
 fn main() {
@@ -90,4 +150,14 @@ fn main() {
     crowd = Request { from: 0, to: 1, count: 100_000, separation: :edges }
     least_shared(square, crowd)?.overlap == 99_998
   })
+
+  // The route in service takes every cheap edge, and a hundredth of the dear ones are down.
+  timed("chain by edges, 2 shared around an outage, with 1 kept", () => {
+    cheap = List.filled_by(chain_length, node => 2 * node)
+    outage = List.filled_by(chain_length / 100, at => Part.edge(200 * at + 1))
+    plan = replan_least_shared(line, along, outage, [cheap]) else return false
+    plan.fates == [:kept(0)] and plan.shared.size == outage.size
+  })
+
+  time_repairs(terminals(square))
 }

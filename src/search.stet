@@ -128,6 +128,7 @@ fn links_of(graph: Graph, request: Request, taken: Set<Part>) -> List<Link> {
   claim are_links_of(graph, request, result)
 
   var links = List<Link>()
+  links.reserve(2 * graph.edges.size + graph.node_count * (vertices_per_node(request) - 1))
   for number, edge in graph.edges {
     invariant fit_in(links, entry_of(request, graph.node_count))
       and links.size == edge_link(graph, number)

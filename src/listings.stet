@@ -1,8 +1,7 @@
 // Reads the routes in service, and finds what the outage has done to each.
 
-import ./graphs { Graph }
+import ./graphs { Edge, Graph }
 import ./routes { Part, ReplanError, Request, Route, max_in_service }
-import ./validity { follow }
 
 // A route in service. `broken_by` has its parts that are down, so it's empty if the route is up.
 pub data Listing { route: Route, broken_by: List<Part> }
@@ -22,6 +21,32 @@ pub fn listings_of(
   }
 
   listings
+}
+
+// The route that takes these edges, or none if they don't make one.
+fn follow(graph: Graph, request: Request, edges: [Int]) -> Route? {
+  // With a Set, reading eight long routes would take several times as long as a refusal does.
+  var is_visited = List.filled(graph.node_count, false)
+  var nodes: List<Int> = [request.from], cost = 0
+  is_visited[request.from] = true
+  for step, number in edges {
+    edge = try graph.edges.get(number)
+    next = try far_end(edge, nodes[step])
+    if is_visited[next] { return none }
+    is_visited[next] = true
+    nodes.push(next)
+    cost += edge.cost
+  }
+
+  if nodes[edges.size] != request.to { return none }
+  Route { nodes, edges, cost }
+}
+
+// Where the edge leads from this node, or none if it can't be taken from there.
+fn far_end(edge: Edge, node: Int) -> Int? {
+  if edge.from == node { return edge.to }
+  if edge.to == node and edge.direction == :two_way { return edge.from }
+  none
 }
 
 fn broken_by(route: Route, down: Set<Part>) -> List<Part> {

@@ -1,4 +1,4 @@
-// Checks that routes are real, whether the search found them or a caller gave them.
+// Checks that the routes which the search found are real. It trusts nothing about the search.
 
 import ./graphs { Graph }
 import ./routes { Request, Route }
@@ -12,21 +12,6 @@ pub fn are_valid(graph: Graph, request: Request, routes: [Route]) -> Bool {
   claim result == (are_routes(graph, request, routes) and have_true_costs(graph, routes))
 
   routes.size == request.count and routes.all(route => is_valid(graph, request, route))
-}
-
-// The route that takes these edges, or none if they don't make one.
-pub fn follow(graph: Graph, request: Request, edges: [Int]) -> Route? {
-  var nodes: List<Int> = [request.from], cost = 0
-  for at, number in edges {
-    edge = try graph.edges.get(number)
-    nodes.push(if edge.from == nodes[at] { edge.to } else { edge.from })
-
-    // A route takes no edge twice, so its cost always fits.
-    cost = try cost.checked_add(edge.cost)
-  }
-
-  route = Route { nodes, edges, cost }
-  if is_valid(graph, request, route) { route } else { none }
 }
 
 fn is_valid(graph: Graph, request: Request, route: Route) -> Bool {

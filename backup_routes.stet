@@ -4,21 +4,23 @@
 pub module
 
 import ./src/bottlenecks { bottleneck, bottleneck_limits_routes }
-import ./src/choosing { keep_most }
 import ./src/completing { complete }
 import ./src/graphs
-import ./src/kept { Kept }
+import ./src/kept { Kept, nothing_kept }
 import ./src/listings { listings_of }
 import ./src/optimality { check_cheapest }
-import ./src/outages { parts_down, still_up }
-import ./src/plans { plan_of }
+import ./src/outages { Outage, parts_down, same_bottleneck, same_routes, still_up }
+import ./src/plans
+import ./src/replanning { independence_is_least, replan }
 import ./src/routes
 import ./src/search { search }
-import ./src/sharing { mark_shared, no_overlap_is_independence }
+import ./src/sharing { mark_shared, no_overlap_is_independence, nothing_is_shared }
 import ./src/terms {
-  are_cheapest, are_cheapest_first, are_in_order, are_independent, are_least_shared, are_routes,
-  has_independent_routes, have_true_costs, is_bottleneck, is_route, is_shared, is_true_of,
-  makes_sense, may_be_blamed, names_each_once, true_overlap,
+  accounts_for_each_route, are_best_up, are_cheapest, are_cheapest_first, are_in_order,
+  are_independent, are_least_shared, are_routes, are_routes_up, blocks_all_up, can_be_replanned,
+  has_independent_routes, has_true_fates, have_true_costs, is_bottleneck, is_route, is_route_up,
+  is_shared, is_true_of, is_true_of_replan, makes_sense, may_be_blamed, names_each_once,
+  true_overlap,
 }
 import ./src/validity { are_valid }
 
@@ -181,6 +183,7 @@ pub fn least_shared(graph: Graph, request: Request) -> SharedRoutes? fails Reque
   routes.validate(request, graph)
   if request.count > graphs.max_size { fail :count_too_high }
 
+  proof nothing_kept(graph, request)
   complete(graph, request, Kept {})
 }
 
@@ -193,16 +196,86 @@ pub fn replan_independent(
   outage: [Part] = [],
   in_service: [List<Int>] = [],
 ) -> ReplanOutcome fails RequestError | ReplanError uses nothing {
+  claim terminates
+  claim never panics
+
+  // It fails only for a request, an outage or routes in service that make no sense.
+  claim succeeds == can_be_replanned(graph, request, outage, in_service)
+  claim if fails RequestError(error) { is_true_of(error, graph, request) }
+  claim if fails ReplanError(error) { is_true_of_replan(error, graph, request, outage, in_service) }
+
+  // There are as many routes as were asked for, cheapest first. Each is real, and uses nothing
+  // that's down.
+  claim if succeeds and result is :plan(plan) {
+    are_routes_up(graph, request, outage, plan.routes)
+      and have_true_costs(graph, plan.routes)
+      and are_cheapest_first(plan.routes)
+  }
+
+  // No other routes that are up share less. None that share as little keep more of those in
+  // service, and none that also keep as many cost less.
+  claim if succeeds and result is :plan(plan) {
+    are_best_up(graph, request, outage, in_service, plan.routes)
+  }
+
+  // Every route in service is reported truly, and so is which routes are new.
+  claim if succeeds and result is :plan(plan) {
+    has_true_fates(graph, request, outage, in_service, plan) and accounts_for_each_route(plan)
+  }
+
+  // They share nothing of the forbidden kind.
+  claim if succeeds and result is :plan(plan) {
+    are_independent(request, plan.routes) and plan.overlap == 0 and plan.shared.is_empty()
+  }
+
+  // A refusal lists fewer parts than the count. They're up, and block every route that's up.
+  claim if succeeds and result is :bottleneck(parts) {
+    parts.size < request.count
+      and blocks_all_up(graph, request, outage, parts)
+      and names_each_once(parts)
+      and every part in parts { may_be_blamed(graph, request, part) and not outage.has(part) }
+  }
+
+  // No bottleneck is smaller, whatever is in service.
+  claim if succeeds and result is :bottleneck(parts) {
+    every other: List<Part> {
+      if blocks_all_up(graph, request, outage, other) { parts.size <= other.size }
+    }
+  }
+
+  // Nobody is refused routes that exist.
+  claim if succeeds and result is :bottleneck(_) {
+    every other: List<Route> {
+      not (are_routes_up(graph, request, outage, other) and are_independent(request, other))
+    }
+  }
+
   routes.validate(request, graph)
   down = parts_down(graph, outage)
   listings = listings_of(graph, request, down, in_service)
   up = still_up(graph, down)
+  spec applied = Outage { graph, parts: outage, down, up }
   match take independent(up, request) {
     :routes(found) => {
+      proof independence_is_least(up, request, found)
+      proof nothing_is_shared(request, found)
       fresh = SharedRoutes { routes: found, shared: [], overlap: 0 }
-      :plan(plan_of(keep_most(up, request, listings, fresh), listings))
+      plan = replan(up, request, listings, fresh, proof_only(applied))
+      proof no_overlap_is_independence(graph, request, plan.routes)
+      proof nothing_is_shared(request, plan.routes)
+      prove plan.shared.first() is none
+      :plan(plan)
     }
-    :bottleneck(parts) => :bottleneck(parts)
+    :bottleneck(parts) => {
+      proof same_bottleneck(applied, request, parts)
+      prove every other: List<Route> {
+        if are_routes_up(graph, request, outage, other) { are_routes(up, request, other) }
+      } by {
+        same_routes(applied, request)
+      }
+
+      :bottleneck(parts)
+    }
   }
 }
 
@@ -214,10 +287,57 @@ pub fn replan_least_shared(
   outage: [Part] = [],
   in_service: [List<Int>] = [],
 ) -> Plan? fails RequestError | ReplanError uses nothing {
+  claim terminates
+  claim never panics
+
+  // It fails as `replan_independent` does, or for more routes than could be held.
+  claim succeeds
+    == (can_be_replanned(graph, request, outage, in_service) and request.count <= 1 << 29)
+  claim if fails RequestError(error) { is_true_of(error, graph, request) }
+  claim if fails ReplanError(error) { is_true_of_replan(error, graph, request, outage, in_service) }
+
+  // There are as many routes as were asked for, cheapest first. Each is real, and uses nothing
+  // that's down.
+  claim if succeeds and result is some(plan) {
+    are_routes_up(graph, request, outage, plan.routes)
+      and have_true_costs(graph, plan.routes)
+      and are_cheapest_first(plan.routes)
+  }
+
+  // No other routes that are up share less. None that share as little keep more of those in
+  // service, and none that also keep as many cost less.
+  claim if succeeds and result is some(plan) {
+    are_best_up(graph, request, outage, in_service, plan.routes)
+  }
+
+  // Every route in service is reported truly, and so is which routes are new.
+  claim if succeeds and result is some(plan) {
+    has_true_fates(graph, request, outage, in_service, plan) and accounts_for_each_route(plan)
+  }
+
+  // Every shared part is marked, in order. Nothing else is, and the overlap is counted right.
+  claim if succeeds and result is some(plan) {
+    plan.overlap == true_overlap(graph, request, plan.routes)
+      and are_in_order(plan.shared)
+      and every part: Part {
+        plan.shared.has(part) == is_shared(request, plan.routes, part)
+      }
+  }
+
+  // It only gives up if a route is wanted and none is up.
+  claim if succeeds and result is none {
+    request.count > 0 and every route: Route { not is_route_up(graph, request, outage, route) }
+  }
+
   routes.validate(request, graph)
   down = parts_down(graph, outage)
   listings = listings_of(graph, request, down, in_service)
   up = still_up(graph, down)
-  fresh = try least_shared(up, request)
-  plan_of(keep_most(up, request, listings, fresh), listings)
+  spec applied = Outage { graph, parts: outage, down, up }
+  fresh = least_shared(up, request) else {
+    proof same_routes(applied, request)
+    return none
+  }
+
+  replan(up, request, listings, fresh, proof_only(applied))
 }

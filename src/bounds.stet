@@ -15,7 +15,7 @@ part proofs/bounds
 import big { Integer }
 import ./graphs { Edge, Graph }
 import ./routes { Part, Request, Route }
-import ./sharing { is_selection, route_is_selection }
+import ./sharing { added_on_edge, added_on_node, added_overlap, is_selection, route_is_selection }
 import ./terms {
   are_routes, edge_cost, edge_overlap, edge_users, is_forbidden_node, is_route, leads, node_overlap,
   node_users, total_cost, true_cost, true_overlap,
@@ -28,11 +28,12 @@ pub data Height { entry: i128, exit: i128 }
 // unit of their overlap. With the most routes and the highest costs, `cost` takes over 128 bits.
 pub data Bound { cost: Integer, highest_toll: i128 }
 
-pub spec fn holds(graph: Graph, request: Request, bound: Bound) -> Bool {
+pub spec fn holds(graph: Graph, request: Request, taken: Set<Part>, bound: Bound) -> Bool {
   every routes: List<Route> {
     if are_routes(graph, request, routes) {
       bound.cost.value()
-        <= total_cost(graph, routes) + bound.highest_toll * true_overlap(graph, request, routes)
+        <= total_cost(graph, routes)
+          + bound.highest_toll * added_overlap(graph, request, taken, routes)
     }
   }
 }
@@ -48,10 +49,10 @@ pub fn lower_bound(
   proved require are_moderate(graph, request, heights)
   claim never panics
   claim terminates
-  claim holds(graph, request, result)
+  claim holds(graph, request, taken, result)
 
   // It's the best bound that these heights give.
-  claim result.cost.value() == climbs_less_tolls(graph, request, heights)
+  claim result.cost.value() == climbs_less_tolls(graph, request, heights, taken)
   claim every limit: i128 {
     if has_tolls_up_to(graph, request, heights, limit) { result.highest_toll <= limit }
   }
@@ -61,7 +62,9 @@ pub fn lower_bound(
   var all_tolls: i128 = 0
   var highest_toll: i128 = 0
   for node, height in heights {
-    invariant node_tolls.size == node and all_tolls == node_tolls.sum() and highest_toll >= 0
+    invariant node_tolls.size == node and highest_toll >= 0
+    invariant all_tolls
+      == range_list(0, node).sum(done => free_node_toll(request, heights, taken, done))
     invariant 0 <= all_tolls <= node * (1 << 93)
     invariant every i, toll in node_tolls { toll == node_toll(request, heights, i) }
 
@@ -77,12 +80,13 @@ pub fn lower_bound(
 
   spec of_nodes = all_tolls
   for index, edge in graph.edges {
-    invariant edge_tolls.size == index
-      and all_tolls == node_tolls.sum() + edge_tolls.sum()
-      and highest_toll >= 0
+    invariant edge_tolls.size == index and highest_toll >= 0
     invariant all_tolls
-      == of_nodes + range_list(0, index).sum(done => edge_toll(graph, request, heights, done))
+      == of_nodes
+        + range_list(0, index).sum(done => free_edge_toll(graph, request, heights, taken, done))
     invariant 0 <= all_tolls <= (graph.node_count + index) * (1 << 93)
+
+    invariant every i, toll in edge_tolls { toll == edge_toll(graph, request, heights, i) }
 
     // No step along an edge that's done climbs more than it pays.
     invariant every i, toll in edge_tolls {
@@ -103,10 +107,10 @@ pub fn lower_bound(
   prove every routes: List<Route> {
     if are_routes(graph, request, routes) {
       cost.value()
-        <= total_cost(graph, routes) + highest_toll * true_overlap(graph, request, routes)
+        <= total_cost(graph, routes) + highest_toll * added_overlap(graph, request, taken, routes)
     }
   } by {
-    routes_pay(graph, request, tolls, routes)
+    routes_pay(graph, request, taken, tolls, routes)
   }
 
   Bound { cost, highest_toll }
@@ -125,10 +129,36 @@ pub spec fn edge_toll(graph: Graph, request: Request, heights: [Height], number:
   if edge.direction == :two_way { max(ahead, back) } else { ahead }
 }
 
-pub spec fn climbs_less_tolls(graph: Graph, request: Request, heights: [Height]) -> Int {
+// A part's toll, unless it's taken.
+pub spec fn free_node_toll(
+  request: Request,
+  heights: [Height],
+  taken: Set<Part>,
+  node: Int,
+) -> Int {
+  if taken.has(:node(node)) { 0 } else { node_toll(request, heights, node) }
+}
+
+pub spec fn free_edge_toll(
+  graph: Graph,
+  request: Request,
+  heights: [Height],
+  taken: Set<Part>,
+  edge: Int,
+) -> Int {
+  if taken.has(:edge(edge)) { 0 } else { edge_toll(graph, request, heights, edge) }
+}
+
+pub spec fn climbs_less_tolls(
+  graph: Graph,
+  request: Request,
+  heights: [Height],
+  taken: Set<Part>,
+) -> Int {
   (height_of(heights, request.to) - height_of(heights, request.from)) * request.count
-    - range_list(0, graph.node_count).sum(node => node_toll(request, heights, node))
-    - range_list(0, graph.edges.size).sum(edge => edge_toll(graph, request, heights, edge))
+    - range_list(0, graph.node_count).sum(node => free_node_toll(request, heights, taken, node))
+    - range_list(0, graph.edges.size)
+      .sum(edge => free_edge_toll(graph, request, heights, taken, edge))
 }
 
 pub spec fn has_tolls_up_to(graph: Graph, request: Request, heights: [Height], limit: Int) -> Bool {

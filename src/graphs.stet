@@ -84,11 +84,20 @@ pub fn Graph.new(node_count: Int, edges: [Edge]) -> Graph fails GraphError {
 // A copy in which each edge that's cut is a loop. No route takes a loop, so that's as good as
 // removing the edge, and the others keep their numbers.
 internal fn Graph.disconnected(self, is_cut: [Bool]) -> Graph {
+  proved require is_cut.size == @edges.size
+  claim never panics
+  claim terminates
+  claim result.node_count == @node_count and result.edges.size == @edges.size
+  claim every number, edge in @edges {
+    result.edges[number] == if is_cut[number] { Edge { ..edge, to: edge.from } } else { edge }
+  }
+
   edges = List.filled_by(@edges.size, number => {
     edge = @edges[number]
     if is_cut[number] { Edge { ..edge, to: edge.from } } else { edge }
   })
 
+  prove edges.map(edge => edge.cost) == @edges.map(edge => edge.cost)
   Graph { node_count: @node_count, edges, total_cost: @total_cost }
 }
 

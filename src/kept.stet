@@ -1,17 +1,49 @@
 // Routes that an answer has to include, and what the others pay for meeting them.
 
+part proofs/kept
+
 import ./graphs { Graph }
 import ./routes { Part, Request, Route }
-import ./sharing { mark_shared }
+import ./sharing { added_on_edge, added_on_node, added_overlap, mark_shared }
+import ./terms {
+  are_routes, copies_of, edge_overlap, edge_users, have_true_costs, is_forbidden_node, is_no_worse,
+  is_route, node_overlap, node_users, total_cost, true_cost, true_overlap,
+}
 
 // `parts` has each part of the forbidden kind that the routes use, and `overlap` is their own.
 pub data Kept { routes: List<Route> = [], parts: Set<Part> = Set(), overlap: Int = 0 }
 
 pub fn Kept.of(graph: Graph, request: Request, take routes: List<Route>) -> Kept {
+  proved require 0 <= request.from < graph.node_count and routes.size <= request.count <= 1 << 29
+  proved require have_true_costs(graph, routes)
+    and every route in routes { is_route(graph, request, route) }
+  claim never panics
+  claim terminates
+  claim result.routes == old routes and result.suits(graph, request)
+
   var parts = Set<Part>()
-  for route in routes {
-    for edge in route.edges { parts.add(:edge(edge)) }
-    for node in route.nodes {
+  for at, route in routes {
+    invariant every part: Part { parts.has(part) == is_taken(request, routes[..at], part) }
+
+    for step, edge in route.edges {
+      invariant every part: Part {
+        parts.has(part)
+          == (is_taken(request, routes[..at], part)
+            or (part is :edge(done) and route.edges[..step].has(done)))
+      }
+
+      parts.add(:edge(edge))
+    }
+
+    for step, node in route.nodes {
+      invariant every part: Part {
+        parts.has(part)
+          == (is_taken(request, routes[..at], part) or match part {
+            :edge(done) => route.edges.has(done)
+            :node(done) => is_forbidden_node(request, done) and route.nodes[..step].has(done)
+          })
+      }
+
       if request.separates(node) { parts.add(:node(node)) }
     }
   }
@@ -23,4 +55,34 @@ pub fn Kept.of(graph: Graph, request: Request, take routes: List<Route>) -> Kept
 // Asks for the routes that are still needed.
 pub fn Kept.rest_of(self, request: Request) -> Request {
   Request { ..request, count: request.count - @routes.size }
+}
+
+// The routes could be part of an answer, and the other fields are true of them.
+pub spec fn Kept.suits(self, graph: Graph, request: Request) -> Bool {
+  @routes.size <= request.count
+    and (every route in @routes { is_route(graph, request, route) })
+    and have_true_costs(graph, @routes)
+    and @overlap == true_overlap(graph, request, @routes)
+    and every part: Part { @parts.has(part) == is_taken(request, @routes, part) }
+}
+
+pub spec fn is_taken(request: Request, routes: [Route], part: Part) -> Bool {
+  match part {
+    :node(node) => is_forbidden_node(request, node) and node_users(routes, node) > 0
+    :edge(edge) => edge_users(routes, edge) > 0
+  }
+}
+
+// Each kept route has one of its own among these.
+pub spec fn includes(routes: [Route], kept: [Route]) -> Bool {
+  every edges: List<Int> { copies_of(kept, edges) <= copies_of(routes, edges) }
+}
+
+// Of the answers that include the kept routes, none is better than this one.
+pub spec fn is_best_with(graph: Graph, request: Request, kept: [Route], routes: [Route]) -> Bool {
+  every other: List<Route> {
+    if are_routes(graph, request, other) and includes(other, kept) {
+      is_no_worse(graph, request, routes, other)
+    }
+  }
 }

@@ -5,12 +5,12 @@ import ./bounds {
   Height, are_moderate, climbs_less_tolls, costs_at_most_all_edges, has_tolls_up_to, lower_bound,
 }
 import ./graphs { Graph }
-import ./kept { Kept }
+import ./kept { Kept, divides, includes, is_best_with, without_kept }
 import ./routes { Request, Route }
-import ./sharing { SharedRoutes, no_overlap_is_independence }
+import ./sharing { SharedRoutes, added_overlap, no_overlap_is_independence, with_nothing_taken }
 import ./terms {
-  are_cheapest, are_independent, are_least_shared, is_no_worse, are_routes, have_true_costs,
-  makes_sense, total_cost, true_overlap,
+  are_cheapest, are_independent, is_no_worse, are_routes, have_true_costs, makes_sense, total_cost,
+  true_overlap,
 }
 
 pub fn check_cheapest(graph: Graph, request: Request, routes: [Route], heights: [Height]) -> Bool {
@@ -19,7 +19,7 @@ pub fn check_cheapest(graph: Graph, request: Request, routes: [Route], heights: 
   claim never panics
   claim terminates
   claim if result { are_cheapest(graph, request, routes) }
-  claim if total_cost(graph, routes) <= climbs_less_tolls(graph, request, heights) { result }
+  claim if total_cost(graph, routes) <= climbs_less_tolls(graph, request, heights, Set()) { result }
 
   bound = lower_bound(graph, request, heights)
   prove every other: List<Route> {
@@ -28,6 +28,7 @@ pub fn check_cheapest(graph: Graph, request: Request, routes: [Route], heights: 
     }
   } by {
     no_overlap_is_independence(graph, request, other)
+    with_nothing_taken(graph, request, other)
   }
 
   combined_cost(graph, routes).compare(bound.cost) <= 0
@@ -54,14 +55,20 @@ pub fn check_least_shared(
 ) -> Bool {
   proved require are_routes(graph, request, answer.routes) and have_true_costs(graph, answer.routes)
   proved require answer.overlap == true_overlap(graph, request, answer.routes)
-  proved require makes_sense(graph, request) and are_moderate(graph, request, heights)
+  proved require makes_sense(graph, request) and request.count <= 1 << 29
+  proved require kept.suits(graph, request) and includes(answer.routes, kept.routes)
+  proved require are_moderate(graph, kept.rest_of(request), heights)
   claim never panics
   claim terminates
-  claim if result { are_least_shared(graph, request, answer.routes) }
-  claim if meet_the_bound(graph, request, answer.routes, heights, sharing_penalty(graph, request)) {
-    result
-  }
+  claim if result { is_best_with(graph, request, kept.routes, answer.routes) }
+  claim if meet_the_bound(graph, request, kept, answer.routes, heights) { result }
 
+  proof divides(graph, request, kept, answer.routes)
+  proof no_overlap_is_independence(
+    graph,
+    Request { ..request, count: kept.routes.size },
+    kept.routes,
+  )
   rest = kept.rest_of(request)
   bound = lower_bound(graph, rest, heights, kept.parts)
   penalty = sharing_penalty(graph, rest)
@@ -71,29 +78,37 @@ pub fn check_least_shared(
   if added_cost.add(penalties).compare(bound.cost) > 0 { return false }
 
   prove every other: List<Route> {
-    if are_routes(graph, request, other) { is_no_worse(graph, request, answer.routes, other) }
+    if are_routes(graph, request, other) and includes(other, kept.routes) {
+      is_no_worse(graph, request, answer.routes, other)
+    }
   } by {
-    no_overlap_is_independence(graph, request, other)
-    costs_at_most_all_edges(graph, request, answer.routes)
-    costs_at_most_all_edges(graph, request, other)
+    (ours, theirs) = (without_kept(answer.routes, kept.routes), without_kept(other, kept.routes))
+    divides(graph, request, kept, other)
+    costs_at_most_all_edges(graph, rest, ours)
+    costs_at_most_all_edges(graph, rest, theirs)
     prove bound.cost.value()
-      <= total_cost(graph, other) + penalty * true_overlap(graph, request, other)
+      <= total_cost(graph, theirs) + penalty * added_overlap(graph, rest, kept.parts, theirs)
   }
 
   true
 }
 
-// With the penalty for their overlap, the routes cost no more than the heights say that any must.
+// With the penalty for the overlap that they add, the routes that aren't kept cost no more than the
+// heights say that any must.
 pub spec fn meet_the_bound(
   graph: Graph,
   request: Request,
+  kept: Kept,
   routes: [Route],
   heights: [Height],
-  penalty: Int,
 ) -> Bool {
-  has_tolls_up_to(graph, request, heights, penalty)
-    and total_cost(graph, routes) + penalty * true_overlap(graph, request, routes)
-      <= climbs_less_tolls(graph, request, heights)
+  rest = kept.rest_of(request)
+  penalty = sharing_penalty(graph, rest)
+  has_tolls_up_to(graph, rest, heights, penalty)
+    and total_cost(graph, routes)
+        - total_cost(graph, kept.routes)
+        + penalty * (true_overlap(graph, request, routes) - kept.overlap)
+      <= climbs_less_tolls(graph, rest, heights, kept.parts)
 }
 
 fn combined_cost(graph: Graph, routes: [Route]) -> Integer {

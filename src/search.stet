@@ -4,11 +4,13 @@ part proofs/links, proofs/cuts, proofs/prices
 
 import ./bottlenecks { gate, has_every_gate, is_gated }
 import ./bounds {
-  Height, are_moderate, climbs_less_tolls, cost_by_edges, edge_toll, has_tolls_up_to, node_toll,
+  Height, are_moderate, climbs_less_tolls, cost_by_edges, edge_toll, free_edge_toll, free_node_toll,
+  has_tolls_up_to, node_toll,
 }
 import ./flows { Flow, Link, cheapest_flow, fit_in, gain, is_conserved, is_right_load, surplus }
 import ./graphs { Edge, Graph }
 import ./routes { Part, Request, Route }
+import ./sharing { added_on_edge, added_on_node, added_overlap }
 import ./terms {
   are_cheapest_first, edge_cost, edge_overlap, edge_users, have_true_costs, is_forbidden_node,
   is_route, makes_sense, node_overlap, node_users, total_cost, true_overlap,
@@ -38,8 +40,8 @@ pub fn search(graph: Graph, request: Request, penalty: i128?, taken: Set<Part> =
       and are_cheapest_first(found)
       and are_moderate(graph, request, heights)
       and (penalty is none or has_tolls_up_to(graph, request, heights, penalty else 0))
-      and total_cost(graph, found) + (penalty else 0) * true_overlap(graph, request, found)
-        <= climbs_less_tolls(graph, request, heights)
+      and total_cost(graph, found) + (penalty else 0) * added_overlap(graph, request, taken, found)
+        <= climbs_less_tolls(graph, request, heights, taken)
   }
 
   // Otherwise the two sides have no more gates between them than there are routes.
@@ -59,7 +61,7 @@ pub fn search(graph: Graph, request: Request, penalty: i128?, taken: Set<Part> =
   (source, sink) = (exit(request, request.from), entry(request, request.to))
   links = links_of(graph, request, taken)
   flow = cheapest_flow(vertex_count, links, source, sink, request.count, penalty)
-  spec solved = Solved { graph, request, penalty, links, flow }
+  spec solved = Solved { graph, request, penalty, taken, links, flow }
   prove solved.is_flow()
   loads = edge_loads(graph, flow, proof_only(solved))
   prove every node in 0..graph.node_count {
@@ -125,14 +127,14 @@ fn exit(request: Request, node: Int) -> u32 {
 fn links_of(graph: Graph, request: Request, taken: Set<Part>) -> List<Link> {
   claim never panics
   claim terminates
-  claim are_links_of(graph, request, result)
+  claim are_links_of(graph, request, taken, result)
 
   var links = List<Link>()
   links.reserve(2 * graph.edges.size + graph.node_count * (vertices_per_node(request) - 1))
   for number, edge in graph.edges {
     invariant fit_in(links, entry_of(request, graph.node_count))
       and links.size == edge_link(graph, number)
-    invariant every done in 0..number { has_edge_links(graph, request, links, done) }
+    invariant every done in 0..number { has_edge_links(graph, request, taken, links, done) }
 
     is_taken = taken.has(:edge(number))
     links.push(Link {

@@ -5,14 +5,25 @@ part proofs/sharing
 import ./graphs { Graph }
 import ./routes { Part, Request, Route }
 import ./terms {
-  are_in_order, are_independent, are_routes, edge_overlap, edge_users, has_no_repeats, is_route,
-  is_shared, leads, node_overlap, node_users, share_nothing, true_overlap,
+  are_cheapest_first, are_in_order, are_independent, are_routes, edge_overlap, edge_users,
+  has_no_repeats, have_true_costs, is_forbidden_node, is_route, is_shared, leads, node_overlap,
+  node_users, share_nothing, true_overlap,
 }
 
 // `shared` has each part of the forbidden kind that more than one of the routes uses, edges first.
 // `overlap` counts each of those once for every route beyond the first, so it's 0 if the routes are
 // independent.
 pub data SharedRoutes { routes: List<Route>, shared: List<Part>, overlap: Int }
+
+// The routes answer the request, cheapest first, and the other fields are true of them.
+internal spec fn SharedRoutes.is_sound(self, graph: Graph, request: Request) -> Bool {
+  are_routes(graph, request, @routes)
+    and have_true_costs(graph, @routes)
+    and are_cheapest_first(@routes)
+    and @overlap == true_overlap(graph, request, @routes)
+    and are_in_order(@shared)
+    and every part: Part { @shared.has(part) == is_shared(request, @routes, part) }
+}
 
 pub fn mark_shared(graph: Graph, request: Request, take routes: List<Route>) -> SharedRoutes {
   proved require are_routes(graph, request, routes) and 0 <= request.from < graph.node_count
@@ -91,4 +102,27 @@ fn tally(edit users: List<Int>, numbers: [Int]) {
 
     users[number] += 1
   }
+}
+
+// What routes add to a part's overlap, if those that are `taken` already have a user.
+pub spec fn added_on_edge(taken: Set<Part>, routes: [Route], edge: Int) -> Int {
+  if taken.has(:edge(edge)) { edge_users(routes, edge) } else { edge_overlap(routes, edge) }
+}
+
+pub spec fn added_on_node(request: Request, taken: Set<Part>, routes: [Route], node: Int) -> Int {
+  if is_forbidden_node(request, node) and taken.has(:node(node)) {
+    node_users(routes, node)
+  } else {
+    node_overlap(request, routes, node)
+  }
+}
+
+pub spec fn added_overlap(
+  graph: Graph,
+  request: Request,
+  taken: Set<Part>,
+  routes: [Route],
+) -> Int {
+  range_list(0, graph.edges.size).sum(edge => added_on_edge(taken, routes, edge))
+    + range_list(0, graph.node_count).sum(node => added_on_node(request, taken, routes, node))
 }

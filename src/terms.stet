@@ -2,7 +2,8 @@
 // of the code that it judges.
 
 import ./graphs { Graph }
-import ./routes { Part, Request, RequestError, Route }
+import ./plans { Fate, Plan }
+import ./routes { Part, ReplanError, Request, RequestError, Route }
 
 // The ends are two different nodes of the graph, and the count isn't negative.
 pub spec fn makes_sense(graph: Graph, request: Request) -> Bool {
@@ -197,4 +198,183 @@ pub spec fn are_least_shared(graph: Graph, request: Request, routes: [Route]) ->
 pub spec fn is_no_worse(graph: Graph, request: Request, routes: [Route], other: [Route]) -> Bool {
   (ours, theirs) = (true_overlap(graph, request, routes), true_overlap(graph, request, other))
   ours < theirs or (ours == theirs and total_cost(graph, routes) <= total_cost(graph, other))
+}
+
+// How many of the routes take just these edges.
+pub spec fn copies_of(routes: [Route], edges: List<Int>) -> Int {
+  routes.count(route => route.edges == edges)
+}
+
+pub spec fn is_in_graph(graph: Graph, part: Part) -> Bool {
+  match part {
+    :node(node) => 0 <= node < graph.node_count
+    :edge(edge) => 0 <= edge < graph.edges.size
+  }
+}
+
+// With everything up, there's a route that takes just these edges.
+pub spec fn make_a_route(graph: Graph, request: Request, edges: List<Int>) -> Bool {
+  any route: Route { is_route(graph, request, route) and route.edges == edges }
+}
+
+pub spec fn can_be_replanned(
+  graph: Graph,
+  request: Request,
+  outage: [Part],
+  in_service: [List<Int>],
+) -> Bool {
+  makes_sense(graph, request)
+    and (every part in outage { is_in_graph(graph, part) })
+    and in_service.size <= 8
+    and every edges in in_service { make_a_route(graph, request, edges) }
+}
+
+pub spec fn is_first_invalid(
+  graph: Graph,
+  request: Request,
+  in_service: [List<Int>],
+  position: Int,
+) -> Bool {
+  0 <= position < in_service.size
+    and not make_a_route(graph, request, in_service[position])
+    and every earlier in 0..position { make_a_route(graph, request, in_service[earlier]) }
+}
+
+pub spec fn is_true_of_replan(
+  error: ReplanError,
+  graph: Graph,
+  request: Request,
+  outage: [Part],
+  in_service: [List<Int>],
+) -> Bool {
+  match error {
+    :no_such_part(part) => outage.has(part) and not is_in_graph(graph, part)
+    :too_many_in_service => in_service.size > 8
+    :invalid_route(position) => is_first_invalid(graph, request, in_service, position)
+  }
+}
+
+pub spec fn is_up(outage: [Part], route: Route) -> Bool {
+  every part in outage { not passes(route, part) }
+}
+
+pub spec fn is_route_up(graph: Graph, request: Request, outage: [Part], route: Route) -> Bool {
+  is_route(graph, request, route) and is_up(outage, route)
+}
+
+// These are as many routes as were asked for, and none uses a part that's down.
+pub spec fn are_routes_up(graph: Graph, request: Request, outage: [Part], routes: [Route]) -> Bool {
+  routes.size == request.count
+    and every route in routes { is_route_up(graph, request, outage, route) }
+}
+
+// These parts are all of a forbidden kind, and no route that's up avoids them.
+pub spec fn blocks_all_up(graph: Graph, request: Request, outage: [Part], parts: [Part]) -> Bool {
+  (every part in parts { is_forbidden(request, part) }) and every route: Route {
+    if is_route_up(graph, request, outage, route) {
+      any part in parts { passes(route, part) }
+    }
+  }
+}
+
+// How many of the first `count` listings are of these edges.
+pub spec fn times_listed(in_service: [List<Int>], count: Int, edges: List<Int>) -> Int {
+  range_list(0, count)
+    .count(position => in_service.get(position) is some(listed) and listed == edges)
+}
+
+// The routes have a copy for this listing, after one for each identical listing before it.
+pub spec fn is_kept(in_service: [List<Int>], routes: [Route], position: Int) -> Bool {
+  in_service.get(position) is some(edges)
+    and times_listed(in_service, position, edges) < copies_of(routes, edges)
+}
+
+pub spec fn kept_count(in_service: [List<Int>], routes: [Route]) -> Int {
+  range_list(0, in_service.size).count(position => is_kept(in_service, routes, position))
+}
+
+// They have less overlap than the other routes, or as little and keep more, or else as many at no
+// more cost.
+pub spec fn is_no_worse_plan(
+  graph: Graph,
+  request: Request,
+  in_service: [List<Int>],
+  routes: [Route],
+  other: [Route],
+) -> Bool {
+  (ours, theirs) = (true_overlap(graph, request, routes), true_overlap(graph, request, other))
+  (we_keep, they_keep) = (kept_count(in_service, routes), kept_count(in_service, other))
+  ours < theirs
+    or (ours == theirs and we_keep > they_keep)
+    or (ours == theirs
+      and we_keep == they_keep
+      and total_cost(graph, routes) <= total_cost(graph, other))
+}
+
+pub spec fn are_best_up(
+  graph: Graph,
+  request: Request,
+  outage: [Part],
+  in_service: [List<Int>],
+  routes: [Route],
+) -> Bool {
+  every other: List<Route> {
+    if are_routes_up(graph, request, outage, other) {
+      is_no_worse_plan(graph, request, in_service, routes, other)
+    }
+  }
+}
+
+// These are just the route's parts that are down, each once and in order.
+pub spec fn are_down_on(outage: [Part], route: Route, parts: [Part]) -> Bool {
+  are_in_order(parts) and every part: Part {
+    parts.has(part) == (outage.has(part) and passes(route, part))
+  }
+}
+
+// `listed` is the route that was given at this position.
+pub spec fn is_true_fate(
+  outage: [Part],
+  in_service: [List<Int>],
+  routes: [Route],
+  position: Int,
+  listed: Route,
+  fate: Fate,
+) -> Bool {
+  match fate {
+    :kept(index) => is_kept(in_service, routes, position)
+      and index < routes.size
+      and routes[index].edges == listed.edges
+    :broken(parts) => parts.size > 0 and are_down_on(outage, listed, parts)
+    :given_up => is_up(outage, listed) and not is_kept(in_service, routes, position)
+  }
+}
+
+pub spec fn has_true_fates(
+  graph: Graph,
+  request: Request,
+  outage: [Part],
+  in_service: [List<Int>],
+  plan: Plan,
+) -> Bool {
+  plan.fates.size == in_service.size and every position, fate in plan.fates {
+    every listed: Route {
+      if is_route(graph, request, listed) and listed.edges == in_service[position] {
+        is_true_fate(outage, in_service, plan.routes, position, listed, fate)
+      }
+    }
+  }
+}
+
+// Each of the plan's routes is either new, or is kept for just one listing.
+pub spec fn accounts_for_each_route(plan: Plan) -> Bool {
+  (every j, fate in plan.fates {
+    every i in 0..j { not (fate is :kept(_) and plan.fates[i] == fate) }
+  })
+    and (every j, index in plan.new_routes {
+      every i in 0..j { plan.new_routes[i] < index }
+    })
+    and every index: Size {
+      plan.new_routes.has(index) == (index < plan.routes.size and not plan.fates.has(:kept(index)))
+    }
 }

@@ -85,23 +85,27 @@ proof fn paid_by_part(tolls: [i128], numbers: [Int]) {
   }
 }
 
-// Together, the routes pay a part's toll once, and once more for each unit of its overlap.
+// Together, the routes pay a part's toll once if it's free, and once for each unit of overlap.
 proof fn paid_together(
   tolls: [i128],
   highest: i128,
   routes: [Route],
   parts_of: fn(Route) -> List<Int>,
   overlap_of: fn(Int) -> Int,
+  free_toll_of: fn(Int) -> Int,
 ) {
   require every route in routes { is_selection(parts_of(route), tolls.size) }
   require every part, toll in tolls {
+    users = routes.count(route => parts_of(route).has(part))
     0 <= toll <= highest
       and overlap_of(part) >= 0
-      and (toll == 0 or routes.count(route => parts_of(route).has(part)) <= 1 + overlap_of(part))
+      and free_toll_of(part) >= 0
+      and (toll == 0 or users <= Int(free_toll_of(part) == toll) + overlap_of(part))
   }
 
   claim routes.sum(route => paid(tolls, parts_of(route)))
-    <= tolls.sum() + highest * range_list(0, tolls.size).sum(overlap_of)
+    <= range_list(0, tolls.size).sum(free_toll_of)
+      + highest * range_list(0, tolls.size).sum(overlap_of)
 
   parts = range_list(0, tolls.size)
   prove every route in routes {
@@ -122,17 +126,28 @@ proof fn paid_together(
   sum_le(
     parts,
     part => toll_at(tolls, part) * routes.count(route => parts_of(route).has(part)),
-    part => toll_at(tolls, part) + highest * overlap_of(part),
+    part => free_toll_of(part) + highest * overlap_of(part),
   )
 
   sum_scaled(parts, highest, overlap_of, part => highest * overlap_of(part))
 }
 
-proof fn routes_pay(graph: Graph, request: Request, tolls: Tolls, routes: [Route]) {
+proof fn routes_pay(
+  graph: Graph,
+  request: Request,
+  taken: Set<Part>,
+  tolls: Tolls,
+  routes: [Route],
+) {
   require are_enough(graph, request, tolls) and are_routes(graph, request, routes)
   require 0 <= request.from < graph.node_count
-  claim rise_of(request, tolls) * request.count - tolls.on_nodes.sum() - tolls.on_edges.sum()
-    <= total_cost(graph, routes) + tolls.highest * true_overlap(graph, request, routes)
+  require every node, toll in tolls.on_nodes { toll == node_toll(request, tolls.heights, node) }
+  require every edge, toll in tolls.on_edges {
+    toll == edge_toll(graph, request, tolls.heights, edge)
+  }
+
+  claim climbs_less_tolls(graph, request, tolls.heights, taken)
+    <= total_cost(graph, routes) + tolls.highest * added_overlap(graph, request, taken, routes)
 
   each_route_pays(graph, request, tolls, routes)
   paid_together(
@@ -140,14 +155,16 @@ proof fn routes_pay(graph: Graph, request: Request, tolls: Tolls, routes: [Route
     tolls.highest,
     routes,
     route => route.edges,
-    edge => edge_overlap(routes, edge),
+    edge => added_on_edge(taken, routes, edge),
+    edge => free_edge_toll(graph, request, tolls.heights, taken, edge),
   )
   paid_together(
     tolls.on_nodes,
     tolls.highest,
     routes,
     route => route.nodes,
-    node => node_overlap(request, routes, node),
+    node => added_on_node(request, taken, routes, node),
+    node => free_node_toll(request, tolls.heights, taken, node),
   )
 }
 

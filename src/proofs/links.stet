@@ -37,16 +37,38 @@ spec fn node_link(graph: Graph, request: Request, node: Int) -> Int {
   node_link(graph, request, node - 1) + Int(is_forbidden_node(request, node - 1))
 }
 
-spec fn has_link(links: [Link], number: Int, from: Int, to: Int, cost: Int) -> Bool {
+spec fn has_link(
+  links: [Link],
+  number: Int,
+  from: Int,
+  to: Int,
+  cost: Int,
+  is_taken: Bool,
+) -> Bool {
   0 <= number < links.size
     and links[number].from == from
     and links[number].to == to
     and links[number].cost == cost
+    and links[number].is_taken == is_taken
 }
 
-spec fn has_edge_links(graph: Graph, request: Request, links: [Link], number: Int) -> Bool {
-  (edge, first) = (edge_at(graph, number), edge_link(graph, number))
-  has_link(links, first, exit_of(request, edge.from), entry_of(request, edge.to), edge.cost)
+spec fn has_edge_links(
+  graph: Graph,
+  request: Request,
+  taken: Set<Part>,
+  links: [Link],
+  number: Int,
+) -> Bool {
+  (edge, first, is_taken) =
+    (edge_at(graph, number), edge_link(graph, number), taken.has(:edge(number)))
+  has_link(
+    links,
+    first,
+    exit_of(request, edge.from),
+    entry_of(request, edge.to),
+    edge.cost,
+    is_taken,
+  )
     and (edge.direction == :one_way
       or has_link(
         links,
@@ -54,10 +76,17 @@ spec fn has_edge_links(graph: Graph, request: Request, links: [Link], number: In
         exit_of(request, edge.to),
         entry_of(request, edge.from),
         edge.cost,
+        is_taken,
       ))
 }
 
-spec fn has_node_link(graph: Graph, request: Request, links: [Link], node: Int) -> Bool {
+spec fn has_node_link(
+  graph: Graph,
+  request: Request,
+  taken: Set<Part>,
+  links: [Link],
+  node: Int,
+) -> Bool {
   not is_forbidden_node(request, node)
     or has_link(
       links,
@@ -65,14 +94,15 @@ spec fn has_node_link(graph: Graph, request: Request, links: [Link], node: Int) 
       entry_of(request, node),
       exit_of(request, node),
       0,
+      taken.has(:node(node)),
     )
 }
 
-spec fn are_links_of(graph: Graph, request: Request, links: [Link]) -> Bool {
+spec fn are_links_of(graph: Graph, request: Request, taken: Set<Part>, links: [Link]) -> Bool {
   fit_in(links, entry_of(request, graph.node_count))
     and links.size == node_link(graph, request, graph.node_count)
-    and (every edge in 0..graph.edges.size { has_edge_links(graph, request, links, edge) })
-    and every node in 0..graph.node_count { has_node_link(graph, request, links, node) }
+    and (every edge in 0..graph.edges.size { has_edge_links(graph, request, taken, links, edge) })
+    and every node in 0..graph.node_count { has_node_link(graph, request, taken, links, node) }
 }
 
 proof fn sum_by_edges(graph: Graph, count: Int, of_link: fn(Int) -> Int, of_edge: fn(Int) -> Int) {
@@ -176,11 +206,18 @@ proof fn links_climb(
 }
 
 // A request, the links that stand for it, and the flow that was found along them.
-spec data Solved { graph: Graph, request: Request, penalty: i128?, links: List<Link>, flow: Flow }
+spec data Solved {
+  graph: Graph,
+  request: Request,
+  penalty: i128?,
+  taken: Set<Part>,
+  links: List<Link>,
+  flow: Flow,
+}
 
 spec fn Solved.is_flow(self) -> Bool {
   makes_sense(@graph, @request)
-    and are_links_of(@graph, @request, @links)
+    and are_links_of(@graph, @request, @taken, @links)
     and is_conserved(
       @links,
       @flow.loads,

@@ -68,3 +68,33 @@ proof fn zero_sum(size: Int, term: fn(Int) -> Int) {
 
   if size > 0 { zero_sum(size - 1, term) }
 }
+
+pub proof fn with_nothing_taken(graph: Graph, request: Request, routes: [Route]) {
+  claim added_overlap(graph, request, Set(), routes) == true_overlap(graph, request, routes)
+
+  sum_same(
+    range_list(0, graph.edges.size),
+    edge => added_on_edge(Set(), routes, edge),
+    edge => edge_overlap(routes, edge),
+  )
+  sum_same(
+    range_list(0, graph.node_count),
+    node => added_on_node(request, Set(), routes, node),
+    node => node_overlap(request, routes, node),
+  )
+}
+
+pub proof fn nothing_is_shared(request: Request, routes: [Route]) {
+  require are_independent(request, routes)
+  claim every part: Part { not is_shared(request, routes, part) }
+
+  prove every edge: Int { edge_users(routes, edge) <= 1 } by {
+    at_most_one(routes, route => route.edges.has(edge))
+  }
+
+  prove every node: Int {
+    if is_forbidden_node(request, node) { node_users(routes, node) <= 1 }
+  } by {
+    at_most_one(routes, route => route.nodes.has(node))
+  }
+}

@@ -1,0 +1,217 @@
+// Why some choice of listings leads to the best answer.
+
+part of choosing
+
+spec fn route_at(listings: [Listing], position: Int) -> Route {
+  if listings.get(position) is some(listing) {
+    listing.route
+  } else {
+    Route { nodes: [], edges: [], cost: 0 }
+  }
+}
+
+spec fn routes_at(listings: [Listing], choice: [Size]) -> List<Route> {
+  choice.map(position => route_at(listings, position))
+}
+
+spec fn kept_among(in_service: [List<Int>], routes: [Route], count: Int) -> Int {
+  range_list(0, count).count(position => is_kept(in_service, routes, position))
+}
+
+// Which of the first `count` listings the routes keep.
+spec fn kept_positions(in_service: [List<Int>], routes: [Route], count: Size) -> List<Size> {
+  decreases count
+  claim result.size == kept_among(in_service, routes, count)
+
+  if count == 0 { return [] }
+  last: Size = count - 1
+  before = kept_positions(in_service, routes, last)
+  if is_kept(in_service, routes, last) { before + [last] } else { before }
+}
+
+proof fn chosen_copies(listings: [Listing], choice: [Size], edges: List<Int>) {
+  require every position in choice { position < listings.size }
+  decreases choice.size
+  claim copies_of(routes_at(listings, choice), edges)
+    == choice.count(position => listings[position].route.edges == edges)
+}
+
+proof fn one_more_copy(listings: [Listing], choice: [Size], position: Size) {
+  claim every edges: List<Int> {
+    copies_of(routes_at(listings, choice + [position]), edges)
+      == copies_of(routes_at(listings, choice), edges)
+        + Int(route_at(listings, position).edges == edges)
+  }
+
+  prove routes_at(listings, choice + [position])
+    == routes_at(listings, choice) + [route_at(listings, position)]
+}
+
+// Routes keep as many listings of some edges as there are, or as they have copies for.
+proof fn keeps_all_it_can(listings: [Listing], routes: [Route], count: Size, edges: List<Int>) {
+  require count <= listings.size
+  decreases count
+  claim copies_of(routes_at(listings, kept_positions(edges_of(listings), routes, count)), edges)
+    == min(times_listed(edges_of(listings), count, edges), copies_of(routes, edges))
+
+  if count > 0 {
+    keeps_all_it_can(listings, routes, count - 1, edges)
+    one_more_copy(listings, kept_positions(edges_of(listings), routes, count - 1), count - 1)
+    prove times_listed(edges_of(listings), count, edges)
+      == times_listed(edges_of(listings), count - 1, edges)
+        + Int(listings[count - 1].route.edges == edges)
+  }
+}
+
+// Its listings are up, and routes that include them keep at least that many of the first `count`.
+spec fn is_choice(listings: [Listing], choice: [Size], count: Int) -> Bool {
+  (every position in choice {
+    position < listings.size and listings[position].broken_by.size == 0
+  })
+    and every routes: List<Route> {
+      if includes(routes, routes_at(listings, choice)) {
+        kept_among(edges_of(listings), routes, count) >= choice.size
+      }
+    }
+}
+
+spec fn keep_nothing_broken(listings: [Listing], routes: [Route]) -> Bool {
+  every listing in listings {
+    listing.broken_by.size == 0 or copies_of(routes, listing.route.edges) == 0
+  }
+}
+
+spec fn are_all_choices(listings: [Listing], choices: [List<Size>], count: Size) -> Bool {
+  (every choice in choices { is_choice(listings, choice, count) }) and every routes: List<Route> {
+    if keep_nothing_broken(listings, routes) {
+      choices.has(kept_positions(edges_of(listings), routes, count))
+    }
+  }
+}
+
+// The choice has every listing before this one that's identical to it.
+spec fn can_take(listings: [Listing], choice: [Size], position: Int) -> Bool {
+  edges = route_at(listings, position).edges
+  copies_of(routes_at(listings, choice), edges) == times_listed(edges_of(listings), position, edges)
+}
+
+// `after` adds a longer choice for each of the first `done` that can take this listing.
+spec fn is_extended(
+  listings: [Listing],
+  before: [List<Size>],
+  after: [List<Size>],
+  position: Size,
+  done: Int,
+) -> Bool {
+  after == before + longer_choices(listings, before, position, done)
+}
+
+spec fn longer_choices(
+  listings: [Listing],
+  choices: [List<Size>],
+  position: Size,
+  done: Int,
+) -> List<List<Size>> {
+  decreases done
+  claim every longer in result {
+    any choice in choices {
+      can_take(listings, choice, position) and longer == choice + [position]
+    }
+  }
+
+  claim every index in 0..min(done, choices.size) {
+    if can_take(listings, choices[index], position) { result.has(choices[index] + [position]) }
+  }
+
+  if done <= 0 { return [] }
+  earlier = longer_choices(listings, choices, position, done - 1)
+  if choices.get(done - 1) is some(choice) and can_take(listings, choice, position) {
+    earlier + [choice + [position]]
+  } else {
+    earlier
+  }
+}
+
+proof fn choice_grows(listings: [Listing], choice: [Size], position: Size) {
+  require position < listings.size and is_choice(listings, choice, position)
+  claim is_choice(listings, choice, position + 1)
+  claim if listings[position].broken_by.size == 0 and can_take(listings, choice, position) {
+    is_choice(listings, choice + [position], position + 1)
+  }
+
+  one_more_copy(listings, choice, position)
+  prove every routes: List<Route> {
+    kept_among(edges_of(listings), routes, position + 1)
+      == kept_among(edges_of(listings), routes, position)
+        + Int(is_kept(edges_of(listings), routes, position))
+  }
+
+  prove every routes: List<Route> {
+    if can_take(listings, choice, position)
+        and includes(routes, routes_at(listings, choice + [position])) {
+      includes(routes, routes_at(listings, choice))
+        and is_kept(edges_of(listings), routes, position)
+    }
+  }
+}
+
+proof fn one_more_listing(
+  listings: [Listing],
+  before: [List<Size>],
+  after: [List<Size>],
+  position: Size,
+) {
+  require position < listings.size and are_all_choices(listings, before, position)
+  require if listings[position].broken_by.size == 0 {
+    is_extended(listings, before, after, position, before.size)
+  } else {
+    after == before
+  }
+
+  claim are_all_choices(listings, after, position + 1)
+
+  prove every choice in before {
+    is_choice(listings, choice, position + 1)
+      and if listings[position].broken_by.size == 0 and can_take(listings, choice, position) {
+        is_choice(listings, choice + [position], position + 1)
+      }
+  } by {
+    choice_grows(listings, choice, position)
+  }
+
+  prove every choice in after { is_choice(listings, choice, position + 1) }
+  prove every routes: List<Route> {
+    if keep_nothing_broken(listings, routes) {
+      after.has(kept_positions(edges_of(listings), routes, position + 1))
+    }
+  } by {
+    own = kept_positions(edges_of(listings), routes, position)
+    prove before.has(own)
+    keeps_all_it_can(listings, routes, position, listings[position].route.edges)
+    if is_kept(edges_of(listings), routes, position) {
+      prove listings[position].broken_by.size == 0 and can_take(listings, own, position)
+      prove longer_choices(listings, before, position, before.size).has(own + [position])
+    }
+  }
+}
+
+// Any answer includes the listings that it keeps, and those are up.
+proof fn has_its_own_choice(graph: Graph, request: Request, listings: [Listing], routes: [Route]) {
+  spec own = kept_positions(edges_of(listings), routes, listings.size)
+
+  require listings.size <= 8 and are_routes(graph, request, routes)
+  require every listing in listings { is_known_in(graph, request, listing) }
+
+  claim keep_nothing_broken(listings, routes) and includes(routes, routes_at(listings, own))
+  claim if is_choice(listings, own, listings.size) { own.size <= request.count }
+
+  prove every edges: List<Int> {
+    copies_of(routes_at(listings, own), edges) <= copies_of(routes, edges)
+  } by {
+    keeps_all_it_can(listings, routes, listings.size, edges)
+  }
+
+  if is_choice(listings, own, listings.size) {
+    rest_remains(graph, request, routes, routes_at(listings, own))
+  }
+}

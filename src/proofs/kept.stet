@@ -1,0 +1,143 @@
+// How an answer divides into the routes that are kept, and the rest.
+
+part of kept
+
+// From a given start, a route's edges settle its nodes.
+pub proof fn edges_settle_nodes(graph: Graph, request: Request, a: Route, b: Route) {
+  require is_route(graph, request, a) and is_route(graph, request, b) and a.edges == b.edges
+  claim a.nodes == b.nodes
+
+  agree_up_to(graph, request, a, b, a.edges.size)
+}
+
+proof fn agree_up_to(graph: Graph, request: Request, a: Route, b: Route, steps: Int) {
+  require is_route(graph, request, a) and is_route(graph, request, b) and a.edges == b.edges
+  require 0 <= steps <= a.edges.size
+  decreases steps
+  claim every i in 0..=steps { a.nodes[i] == b.nodes[i] }
+
+  if steps > 0 { agree_up_to(graph, request, a, b, steps - 1) }
+}
+
+// The whole costs what the two lists do together, and has as many users of each part.
+pub spec fn is_made_of(graph: Graph, whole: [Route], kept: [Route], rest: [Route]) -> Bool {
+  whole.size == kept.size + rest.size
+    and total_cost(graph, whole) == total_cost(graph, kept) + total_cost(graph, rest)
+    and (every edge: Int {
+      edge_users(whole, edge) == edge_users(kept, edge) + edge_users(rest, edge)
+    })
+    and every node: Int {
+      node_users(whole, node) == node_users(kept, node) + node_users(rest, node)
+    }
+}
+
+// What's left when each kept route has been matched with one of these.
+pub spec fn without_kept(routes: [Route], kept: [Route]) -> List<Route> {
+  decreases kept.size
+
+  last = kept.last() else return routes
+  at = routes.find_where(route => route.edges == last.edges) else return routes
+  without_kept(routes.without(at), kept[..kept.size - 1])
+}
+
+pub proof fn rest_remains(graph: Graph, request: Request, routes: [Route], kept: [Route]) {
+  require every route in routes { is_route(graph, request, route) }
+  require every route in kept { is_route(graph, request, route) }
+  require includes(routes, kept)
+  decreases kept.size
+  claim every route in without_kept(routes, kept) { is_route(graph, request, route) }
+  claim is_made_of(graph, routes, kept, without_kept(routes, kept))
+
+  if kept.last() is some(last) {
+    prove copies_of(kept, last.edges) > 0
+    prove copies_of(routes, last.edges) > 0
+    if routes.find_where(route => route.edges == last.edges) is some(at) {
+      edges_settle_nodes(graph, request, routes[at], last)
+      prove every edges: List<Int> {
+        copies_of(routes.without(at), edges) == copies_of(routes, edges) - Int(last.edges == edges)
+      }
+
+      prove every edges: List<Int> {
+        copies_of(kept[..kept.size - 1], edges) == copies_of(kept, edges) - Int(last.edges == edges)
+      }
+
+      prove every edge: Int {
+        edge_users(routes.without(at), edge) == edge_users(routes, edge) - Int(last.edges.has(edge))
+      }
+
+      prove every node: Int {
+        node_users(routes.without(at), node) == node_users(routes, node) - Int(last.nodes.has(node))
+      }
+
+      sum_without(routes, at, route => true_cost(graph, route))
+      rest_remains(graph, request, routes.without(at), kept[..kept.size - 1])
+    }
+  }
+}
+
+// The whole has the overlap of the kept routes, and what the rest add to that.
+pub proof fn overlaps_add_up(
+  graph: Graph,
+  request: Request,
+  kept: Kept,
+  whole: [Route],
+  rest: [Route],
+) {
+  require kept.suits(graph, request) and is_made_of(graph, whole, kept.routes, rest)
+  claim true_overlap(graph, request, whole)
+    == kept.overlap + added_overlap(graph, kept.rest_of(request), kept.parts, rest)
+  claim added_overlap(graph, kept.rest_of(request), kept.parts, rest) >= 0
+  claim if rest.size == 0 { true_overlap(graph, request, whole) == kept.overlap }
+
+  for_rest = kept.rest_of(request)
+  terms_add_up(
+    graph.edges.size,
+    edge => edge_overlap(whole, edge),
+    edge => edge_overlap(kept.routes, edge),
+    edge => added_on_edge(kept.parts, rest, edge),
+  )
+  terms_add_up(
+    graph.node_count,
+    node => node_overlap(request, whole, node),
+    node => node_overlap(request, kept.routes, node),
+    node => added_on_node(for_rest, kept.parts, rest, node),
+  )
+}
+
+proof fn terms_add_up(
+  count: Int,
+  whole: fn(Int) -> Int,
+  kept: fn(Int) -> Int,
+  added: fn(Int) -> Int,
+) {
+  require count >= 0 and every i in 0..count { whole(i) == kept(i) + added(i) and added(i) >= 0 }
+  decreases count
+  claim range_list(0, count).sum(whole)
+    == range_list(0, count).sum(kept) + range_list(0, count).sum(added)
+  claim range_list(0, count).sum(added) >= 0
+
+  if count > 0 { terms_add_up(count - 1, whole, kept, added) }
+}
+
+// An answer that includes the kept routes is those, and an answer to the rest of the request.
+pub proof fn divides(graph: Graph, request: Request, kept: Kept, routes: [Route]) {
+  spec rest = without_kept(routes, kept.routes)
+
+  require kept.suits(graph, request) and are_routes(graph, request, routes)
+  require includes(routes, kept.routes)
+
+  claim are_routes(graph, kept.rest_of(request), rest)
+  claim total_cost(graph, routes) == total_cost(graph, kept.routes) + total_cost(graph, rest)
+  claim true_overlap(graph, request, routes)
+    == kept.overlap + added_overlap(graph, kept.rest_of(request), kept.parts, rest)
+  claim true_overlap(graph, request, routes) >= kept.overlap
+  claim if rest.size == 0 { true_overlap(graph, request, routes) == kept.overlap }
+
+  rest_remains(graph, request, routes, kept.routes)
+  overlaps_add_up(graph, request, kept, routes, rest)
+}
+
+pub proof fn nothing_kept(graph: Graph, request: Request) {
+  require request.count >= 0
+  claim Kept {}.suits(graph, request) and every routes: List<Route> { includes(routes, []) }
+}

@@ -1,0 +1,114 @@
+// Why an answer for what's left of a graph is an answer for the graph and its outage.
+
+part of outages
+
+pub spec data Outage { graph: Graph, parts: List<Part>, down: Set<Part>, up: Graph }
+
+pub spec fn Outage.is_applied(self) -> Bool {
+  is_left_of(@graph, @down, @up) and every part: Part { @down.has(part) == @parts.has(part) }
+}
+
+proof fn same_route(outage: Outage, request: Request, route: Route) {
+  require outage.is_applied() and request.from != request.to
+  claim is_route(outage.up, request, route)
+    == is_route_up(outage.graph, request, outage.parts, route)
+
+  if is_route(outage.up, request, route) {
+    prove every i, edge in route.edges {
+      route.nodes[i] != route.nodes[i + 1]
+        and leads(outage.graph, edge, route.nodes[i], route.nodes[i + 1])
+        and not outage.down.has(:edge(edge))
+        and not outage.down.has(:node(route.nodes[i]))
+        and not outage.down.has(:node(route.nodes[i + 1]))
+    }
+
+    prove every i, node in route.nodes { not outage.down.has(:node(node)) } by {
+      if i > 0 {
+        prove leads(outage.up, route.edges[i - 1], route.nodes[i - 1], route.nodes[i])
+      } else {
+        prove leads(outage.up, route.edges[0], route.nodes[0], route.nodes[1])
+      }
+    }
+  }
+
+  if is_route_up(outage.graph, request, outage.parts, route) {
+    prove every node in route.nodes {
+      passes(route, :node(node)) and not outage.down.has(:node(node))
+    }
+
+    prove every edge in route.edges {
+      passes(route, :edge(edge)) and not outage.down.has(:edge(edge))
+    }
+
+    prove every i, edge in route.edges {
+      leads(outage.up, edge, route.nodes[i], route.nodes[i + 1])
+    }
+  }
+}
+
+// What's left has just the routes that are up, and they cost and share what they did.
+pub proof fn same_routes(outage: Outage, request: Request) {
+  require outage.is_applied() and request.from != request.to
+  claim every route: Route {
+    is_route(outage.up, request, route) == is_route_up(outage.graph, request, outage.parts, route)
+  } by {
+    same_route(outage, request, route)
+  }
+
+  claim every route: Route {
+    true_cost(outage.up, route) == true_cost(outage.graph, route)
+  } by {
+    sum_same(route.edges, edge => edge_cost(outage.up, edge), edge => edge_cost(outage.graph, edge))
+  }
+
+  claim every routes: List<Route> {
+    total_cost(outage.up, routes) == total_cost(outage.graph, routes)
+  } by {
+    same_cost(outage, routes)
+  }
+
+  claim every routes: List<Route> {
+    true_overlap(outage.up, request, routes) == true_overlap(outage.graph, request, routes)
+  }
+}
+
+proof fn same_cost(outage: Outage, routes: [Route]) {
+  require outage.is_applied()
+  claim total_cost(outage.up, routes) == total_cost(outage.graph, routes)
+
+  prove every route in routes {
+    true_cost(outage.up, route) == true_cost(outage.graph, route)
+  } by {
+    sum_same(route.edges, edge => edge_cost(outage.up, edge), edge => edge_cost(outage.graph, edge))
+  }
+
+  sum_same(routes, route => true_cost(outage.up, route), route => true_cost(outage.graph, route))
+}
+
+// A smallest bottleneck has no part that's down, since it would block as much without that.
+pub proof fn same_bottleneck(outage: Outage, request: Request, parts: [Part]) {
+  require outage.is_applied()
+    and request.from != request.to
+    and is_bottleneck(outage.up, request, parts)
+  require every part in parts { may_be_blamed(outage.up, request, part) }
+  require every other: List<Part> {
+    if is_bottleneck(outage.up, request, other) { parts.size <= other.size }
+  }
+
+  claim blocks_all_up(outage.graph, request, outage.parts, parts)
+  claim every part in parts {
+    may_be_blamed(outage.graph, request, part) and not outage.parts.has(part)
+  }
+
+  claim every other: List<Part> {
+    if blocks_all_up(outage.graph, request, outage.parts, other) { parts.size <= other.size }
+  } by {
+    same_routes(outage, request)
+    prove is_bottleneck(outage.up, request, other)
+  }
+
+  same_routes(outage, request)
+  still_up = parts.filter(part => not outage.parts.has(part))
+  prove is_bottleneck(outage.up, request, still_up)
+  prove parts.size <= still_up.size
+}

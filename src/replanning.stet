@@ -1,0 +1,123 @@
+// Turns the best fresh answer for the network that's up into a plan for the routes in service.
+
+import ./choosing { is_known_in, keep_most }
+import ./graphs { Graph }
+import ./kept { edges_settle_nodes }
+import ./listings { Listing, edges_of }
+import ./outages { Outage, same_routes }
+import ./plans { Fate, Plan, is_fate_of, plan_of }
+import ./routes { Part, Request, Route }
+import ./sharing { SharedRoutes, no_overlap_is_independence, route_is_selection }
+import ./terms {
+  accounts_for_each_route, are_best_up, are_cheapest, are_cheapest_first, are_in_order,
+  are_independent, are_least_shared, are_routes, are_routes_up, has_true_fates, have_true_costs,
+  is_no_worse, is_no_worse_plan, is_route, is_shared, is_true_fate, is_up, makes_sense, passes,
+  true_overlap, edge_users, node_users,
+}
+
+pub fn replan(
+  up: Graph,
+  request: Request,
+  listings: [Listing],
+  take fresh: SharedRoutes,
+  outage: ProofOnly<Outage>,
+) -> Plan {
+  spec graph = outage.graph
+  proved require outage.is_applied() and identical(outage.up, up)
+  proved require makes_sense(graph, request) and request.count <= 1 << 29 and listings.size <= 8
+  proved require every listing in listings { listing.is_true(graph, request, outage.down) }
+  proved require fresh.is_sound(up, request) and are_least_shared(up, request, fresh.routes)
+  claim never panics
+  claim terminates
+  claim are_routes_up(graph, request, outage.parts, result.routes)
+  claim have_true_costs(graph, result.routes) and are_cheapest_first(result.routes)
+  claim result.overlap == old fresh.overlap
+    and result.overlap == true_overlap(graph, request, result.routes)
+  claim are_in_order(result.shared) and every part: Part {
+    result.shared.has(part) == is_shared(request, result.routes, part)
+  }
+
+  claim are_best_up(graph, request, outage.parts, edges_of(listings), result.routes)
+  claim has_true_fates(graph, request, outage.parts, edges_of(listings), result)
+    and accounts_for_each_route(result)
+
+  prove every listing in listings { is_known_in(up, request, listing) } by {
+    listing_is_known(outage, request, listing)
+  }
+
+  plan = plan_of(keep_most(up, request, listings, fresh), listings)
+  proof {
+    fates_are_true(outage, request, listings, plan)
+    same_routes(outage, request)
+  }
+
+  prove every other: List<Route> {
+    if are_routes_up(graph, request, outage.parts, other) {
+      is_no_worse_plan(graph, request, edges_of(listings), plan.routes, other)
+    }
+  } by {
+    prove are_routes(up, request, other)
+    prove is_no_worse_plan(up, request, edges_of(listings), plan.routes, other)
+  }
+
+  plan
+}
+
+proof fn listing_is_known(outage: Outage, request: Request, listing: Listing) {
+  require outage.is_applied()
+    and request.from != request.to
+    and listing.is_true(outage.graph, request, outage.down)
+  claim is_known_in(outage.up, request, listing)
+
+  same_routes(outage, request)
+  if listing.broken_by.first() is some(part) {
+    prove outage.parts.has(part) and passes(listing.route, part)
+    prove every route: Route {
+      if is_route(outage.graph, request, route) and route.edges == listing.route.edges {
+        passes(route, part)
+      }
+    } by {
+      edges_settle_nodes(outage.graph, request, route, listing.route)
+    }
+  } else {
+    prove is_up(outage.parts, listing.route)
+  }
+}
+
+proof fn fates_are_true(outage: Outage, request: Request, listings: [Listing], plan: Plan) {
+  require outage.is_applied() and plan.fates.size == listings.size
+  require every listing in listings { listing.is_true(outage.graph, request, outage.down) }
+  require every position, fate in plan.fates { is_fate_of(listings, position, plan.routes, fate) }
+  claim has_true_fates(outage.graph, request, outage.parts, edges_of(listings), plan)
+
+  prove every position, fate in plan.fates {
+    every listed: Route {
+      if is_route(outage.graph, request, listed) and listed.edges == edges_of(listings)[position] {
+        is_true_fate(outage.parts, edges_of(listings), plan.routes, position, listed, fate)
+      }
+    }
+  } by {
+    edges_settle_nodes(outage.graph, request, listed, listings[position].route)
+  }
+}
+
+// The cheapest independent routes are also those that share the least, and each has its own edges.
+pub proof fn independence_is_least(graph: Graph, request: Request, routes: [Route]) {
+  require makes_sense(graph, request) and are_routes(graph, request, routes)
+  require are_independent(request, routes) and are_cheapest(graph, request, routes)
+  claim true_overlap(graph, request, routes) == 0 and are_least_shared(graph, request, routes)
+  claim request.count <= 1 << 29
+
+  no_overlap_is_independence(graph, request, routes)
+  prove every other: List<Route> {
+    if are_routes(graph, request, other) { is_no_worse(graph, request, routes, other) }
+  } by {
+    no_overlap_is_independence(graph, request, other)
+  }
+
+  prove every route in routes {
+    route.edges.size > 0 and 0 <= route.edges[0] < graph.edges.size
+  }
+
+  pigeonhole_in_range(routes, route => route.edges.first() else 0, 0, graph.edges.size)
+}

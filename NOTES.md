@@ -1,7 +1,7 @@
 # Notes
 
 ## Open questions about the spec
-None.
+- **Does the limit on time hold when the kept routes force long searches?** An answer that keeps every route that's up should take at most a few times as long as a fresh plan. Here it takes two plans, but the second one's searches can be far longer than the first's. If a kept route blocks 20 short routes, and the other 19 have to cross a million edges, it takes about 20 times as long. Those routes have to be found and be the cheapest, so I see no way around it, and rule 10 comes first. Is it enough that README.md says so?
 
 ## Rules that must always hold
 1. Every route that I get leads from my start to my end along real edges, in a direction that they allow, and visits no node twice.

@@ -40,6 +40,55 @@ the best 3 share [edge(0), edge(4), node(1)]
 
 demo/main.stet is a longer example, whose nodes have names.
 
+## Repairing after a failure
+
+`replan_independent` and `replan_least_shared` also take an *outage*, *routes in service*, or both. The graph stays as it is, so nothing is renumbered. This is demo/repair.stet:
+
+```stet
+import net/backup_routes { Edge, Graph, Request, replan_independent }
+
+fn main() {
+  graph = Graph.new(4, [
+    Edge.two_way(0, 1, 1),
+    Edge.two_way(1, 2, 1),
+    Edge.two_way(2, 3, 1),
+    Edge.two_way(0, 2, 5),
+    Edge.one_way(1, 3, 4),
+    Edge.two_way(0, 3, 20),
+  ])
+
+  // Edge 4 has failed. A fresh plan would move the surviving route too, onto edges 0, 1 and 2.
+  request = Request { from: 0, to: 3, count: 2, separation: :nodes }
+  in_service: List<List<Int>> = [[0, 4], [3, 2]]
+  match replan_independent(graph, request, outage: [:edge(4)], in_service: in_service) {
+    :plan(plan) => {
+      for position, edges in in_service {
+        match plan.fates[position] {
+          :kept(index) => Console.print("{edges} stays, as route {index}")
+          :broken(parts) => Console.print("{edges} is broken by {parts}")
+          :given_up => Console.print("take down {edges}")
+        }
+      }
+
+      for index in plan.new_routes {
+        route = plan.routes[index]
+        Console.print("set up {route.edges}, which costs {route.cost}")
+      }
+    }
+    :bottleneck(parts) => Console.print("every route that's up needs one of {parts}")
+  }
+}
+```
+```text
+[0, 4] is broken by [edge(4)]
+[3, 2] stays, as route 0
+set up [5], which costs 20
+```
+
+- The outage lists nodes and edges that are down, and may repeat them. No route uses one, whatever the separation and even if it has to share. A bottleneck is a smallest one for the routes that are up, and names only parts that are up. If an end is down, the ends aren't connected.
+- At most 8 routes can be in service, each given as its edges' numbers from your start to your end. They may share parts, be identical or outnumber your count, which is the total that you want afterwards.
+- The least overlap comes first, then keeping the most routes in service, and then the least total cost. So routes in service never cause a refusal or add overlap, but one that's up may be given up if it's in the way. Each listing needs a route of its own, and of identical ones the earlier are kept first.
+
 ## The calls
 
 | Call | What it returns |
@@ -47,12 +96,16 @@ demo/main.stet is a longer example, whose nodes have names.
 | `Graph.new(node_count, edges)` | A graph on the nodes `0..node_count`. An edge's number is its index in `edges`. One-way and two-way edges can be mixed, and parallel edges, loops and costs of 0 are fine. |
 | `independent(graph, request)` | `:routes`, cheapest first, or else `:bottleneck`, with a smallest set of parts that block every route. Its size is the most independent routes that there are, so it's empty if the ends aren't connected. |
 | `least_shared(graph, request)` | The `routes` that share the least, cheapest first, with the `shared` parts and their `overlap`. It's none if the ends aren't connected. |
+| `replan_independent(graph, request, outage, in_service)` | `:plan`, or else `:bottleneck`. Either of the last two arguments can be left out. |
+| `replan_least_shared(graph, request, outage, in_service)` | A plan, or none if the ends aren't connected. |
 | `route.uses(part)` | Whether a route passes a part, which is a `:node(n)` or an `:edge(n)`. A route also has `nodes`, `edges` and a `cost`. |
 
+- A `Plan` has `routes`, `shared` and `overlap` as `least_shared` does, over kept and new routes alike. `new_routes` has the indexes of the new ones. `fates` has one of these for each route in service, in your order: `:kept(index)`, `:broken(parts)` with its edges and then its nodes that are down, or `:given_up`.
 - With `separation: :edges`, routes share no edge, even in opposite directions. With `:nodes`, they share no edge and no node but the two ends.
 - The *overlap* counts each part of a forbidden kind once for every route beyond the first that uses it. `least_shared` makes that as small as it can, whatever the cost, and then takes the cheapest. Its routes may not be spread evenly, and some may be identical.
 - Costs are whole numbers, so scale fractions up. They can't be negative, and all of a graph's together have to fit in an Int. A graph has at most 2^29 nodes and 2^29 edges. `Graph.new` fails with a `GraphError` otherwise, or if an edge names a node that isn't there.
-- A call fails with a `RequestError` if an end isn't in the graph, the ends are the same node, or the count is negative. `least_shared` also fails for a count over 2^29.
+- A call fails with a `RequestError` if an end isn't in the graph, the ends are the same node, or the count is negative. `least_shared` and `replan_least_shared` also fail for a count over 2^29.
+- Whatever the count, replanning fails with a `ReplanError` for an outage of a part that isn't in the graph (`:no_such_part(part)`), for over 8 routes in service (`:too_many_in_service`), or for one that wouldn't be a route with everything up (`:invalid_route(position)`, for the first).
 
 ## Time and memory
 
@@ -60,11 +113,14 @@ Limit a count or a `node_count` that comes from outside. A call that runs out of
 
 - A call takes about one shortest-path search for each route, and each may cover the whole graph, even if the ends are close. On a grid of a million edges, a pair of routes from corner to corner takes about half a second and 250 MB (test/large.stet), and 100 from `least_shared` take half a minute.
 - A refusal takes a search for each part of its bottleneck. One of 20,000 parts can take 25 seconds, on a graph of only 40,000 edges.
+- Replanning first plans afresh around the outage, on a copy of the graph, and a refusal ends there. If every route that's up can be kept, it then makes one more plan, for just the new routes. So it usually takes up to twice as long as a fresh plan. Repairing one of 8 routes across a million edges takes 2.1 seconds, where a fresh plan takes 1.8.
+- That second plan's searches can be longer than the first's. It's much slower if the fresh routes lie close to the ends, and the kept ones force many new routes far across a large graph. With one kept route that blocks 20 short ones, finding 19 more across a million edges takes 4.3 seconds, where a fresh plan takes 0.2.
+- **At worst,** when routes that are up have to be given up, replanning makes a plan for each subset of them. With 8 in service, that's 256 plans in all, or several minutes on a million edges. It skips subsets that share too much among themselves, outnumber your count, or are smaller than one that can be kept.
 - A call needs up to about 80 bytes for every node, even one with no edges, so number the nodes without gaps. `least_shared` also holds every step of every route.
 
 ## How far to trust it
 
-**Proved, for every graph and request.** The claims are on the two calls in backup_routes.stet and on `Graph.new` and `route.uses`, and the calls' terms are defined in src/terms.stet.
+**Proved, for every graph and request.** The claims are on the four calls in backup_routes.stet and on `Graph.new` and `route.uses`, and the calls' terms are defined in src/terms.stet.
 - Every call ends, and none panics or overflows. A call fails only for the reasons above, and its error gives a true one. So any other request gets an answer.
 - `Graph.new` accepts exactly the graphs within the limits above, and its error gives a true reason too. A graph holds exactly the edges that you gave it.
 - There are as many routes as you asked for, cheapest first. Each leads from your start to your end along the graph's edges, visits no node twice, and states its true cost.
@@ -73,16 +129,21 @@ Limit a count or a `node_count` that comes from outside. A call that runs out of
 - A bottleneck's size is the most independent routes that there are, and no smaller one exists. It names each part once, and only parts of a forbidden kind that are in the graph. With `:nodes`, an edge in it joins the two ends.
 - No set of routes has less overlap than those from `least_shared`, and none with as little costs less. It only returns none if you ask for a route and there's none at all.
 - `shared` has every part of a forbidden kind that's used by more than one of the routes, and no other. It lists each once, edges and then nodes, in order of their numbers. `overlap` is counted right.
+- Both kinds of plan use no part that's down. Their routes are as above, and so are their `shared` and `overlap`. A plan from `replan_independent` shares nothing.
+- No other routes that are up have less overlap than a plan's. None with as little keep more of your routes in service, and none that also keep as many cost less.
+- A route that's called kept has just the edges that you gave, and is kept for one listing only, the earliest that has none yet. A broken one names just its parts that are down, each once and in order. One that's given up is up, and the plan has no copy of it left. `new_routes` has just the routes that aren't kept.
+- Replanning is only refused if there aren't enough independent routes that are up, and only returns none if you ask for a route and none is up. Its bottleneck has fewer parts than your count, names each once and only if it's up, and blocks every route that's up. No smaller one does.
 - `route.uses` is true of the route's own nodes and edges, and no others.
 
 **Where the proofs stop.** They don't say how much time or memory a call takes, and a call can still run out of memory. They also take the claims of Stet's standard library and its `big` package as given.
 
-**Also checked on every call.** Each call checks the routes that it returns, in linear time, and that a bottleneck has fewer parts than your count. Those checks are proved never to fail. They remain so that a change to the search that hasn't been proved yet panics instead of returning routes that are invalid or not the best.
+**Also checked on every call.** Each call checks the routes that it returns, in linear time, and that a bottleneck has fewer parts than your count. Those checks are proved never to fail. They remain so that a change to the search that hasn't been proved yet panics instead of returning routes that are invalid or not the best. Replanning checks each search in the same way, but not how it applies the outage, chooses what to keep or reports it.
 
 **Only tested.**
 - If `least_shared` returns two routes or more, they all use a part of a forbidden kind only if there's no way around it.
-- The same graph and request always give the same answer.
+- The same arguments always give the same answer. With no outage and nothing in service, replanning gives the very routes or bottleneck that planning does.
+- A plan whose routes are all in service is returned with nothing new.
 - `Edge.one_way` and `Edge.two_way` keep what they're given, and each error's text gives its reason.
-- Each call in test/large.stet, on graphs of up to a million edges, finishes within 20 seconds.
+- Each call in test/large.stet, on graphs of up to a million edges, finishes within 20 seconds. With 8 routes in service there, a refusal or a plan that keeps all that are up takes at most 6 times as long as a fresh plan.
 
 The tests also compare the package with a model that tries every set of routes on small graphs, and with another flow solver on larger ones, with up to 500 routes and costs up to the limit. Those don't use src/terms.stet, so they're a check on its definitions too.

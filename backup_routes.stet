@@ -6,7 +6,7 @@ pub module
 import ./src/bottlenecks { bottleneck, bottleneck_limits_routes }
 import ./src/completing { complete }
 import ./src/graphs
-import ./src/kept { Kept, nothing_kept }
+import ./src/kept { Kept }
 import ./src/listings { listings_of }
 import ./src/optimality { check_cheapest }
 import ./src/outages { Outage, parts_down, same_bottleneck, same_routes, still_up }
@@ -183,7 +183,6 @@ pub fn least_shared(graph: Graph, request: Request) -> SharedRoutes? fails Reque
   routes.validate(request, graph)
   if request.count > graphs.max_size { fail :count_too_high }
 
-  proof nothing_kept(graph, request)
   complete(graph, request, Kept {})
 }
 

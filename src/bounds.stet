@@ -17,8 +17,7 @@ import ./graphs { Edge, Graph }
 import ./routes { Part, Request, Route }
 import ./sharing { added_on_edge, added_on_node, added_overlap, is_selection, route_is_selection }
 import ./terms {
-  are_routes, edge_cost, edge_overlap, edge_users, is_forbidden_node, is_route, leads, node_overlap,
-  node_users, total_cost, true_cost, true_overlap,
+  are_routes, edge_cost, edge_users, is_forbidden_node, is_route, total_cost, true_cost,
 }
 
 // A node's heights where routes enter and leave it. They differ only where it mustn't be shared.

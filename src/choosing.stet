@@ -71,7 +71,6 @@ pub fn keep_most(
     if choice.is_empty() or not most_kept <= choice.size <= request.count { continue }
 
     answer = answer_keeping(graph, request, listings, choice, best.overlap) else continue
-    prove answer.overlap == first.overlap
     if choice.size > most_kept
         or cost_of(proof_only(graph), answer.routes) < cost_of(proof_only(graph), best.routes) {
       best = answer
@@ -125,7 +124,6 @@ fn answer_keeping(
 
   if kept.overlap > most_overlap { return none }
 
-  prove is_route(graph, request, kept.routes[0])
   answer = complete(graph, request, kept) else panic("a kept route connects the ends")
   if answer.overlap > most_overlap { return none }
   answer
@@ -146,8 +144,6 @@ fn choices_of(listings: [Listing]) -> List<List<Size>> {
     if listing.broken_by.is_empty() {
       copies = copies_before(listings, position)
       for index in 0..choices.size {
-        invariant is_extended(listings, before, choices, position, index)
-
         if copies_chosen(listings, choices[index], listing.route.edges) == copies {
           choices.push(choices[index] + [position])
         }
@@ -166,7 +162,6 @@ fn copies_chosen(listings: [Listing], choice: [Size], edges: List<Int>) -> Size 
   claim terminates
   claim result == copies_of(routes_at(listings, choice), edges)
 
-  proof chosen_copies(listings, choice, edges)
   choice.count(position => listings[position].route.edges == edges)
 }
 

@@ -8,7 +8,7 @@ import ./routes { Request, Route }
 import ./search { search }
 import ./sharing { SharedRoutes, mark_shared }
 import ./terms {
-  are_cheapest_first, are_routes, copies_of, have_true_costs, is_no_worse, is_route, makes_sense,
+  are_cheapest_first, are_routes, have_true_costs, is_no_worse, is_route, makes_sense,
 }
 import ./validity { are_valid }
 

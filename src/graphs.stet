@@ -97,7 +97,6 @@ internal fn Graph.disconnected(self, is_cut: [Bool]) -> Graph {
     if is_cut[number] { Edge { ..edge, to: edge.from } } else { edge }
   })
 
-  prove edges.map(edge => edge.cost) == @edges.map(edge => edge.cost)
   Graph { node_count: @node_count, edges, total_cost: @total_cost }
 }
 

@@ -39,14 +39,8 @@ pub fn listings_of(
   var listings = List<Listing>()
   for position, edges in in_service {
     invariant listings.size == position
-    invariant every done, listing in listings {
-      listing.route.edges == in_service[done]
-        and listing.is_true(graph, request, down)
-        and make_a_route(graph, request, in_service[done])
-    }
 
     route = follow(graph, request, edges) else fail :invalid_route(position)
-    proof route_is_selection(graph, request, route)
     listings.push(Listing { broken_by: broken_by(route, down), route })
   }
 
@@ -75,23 +69,19 @@ fn follow(graph: Graph, request: Request, edges: [Int]) -> Route? {
   var nodes: List<Int> = [request.from], cost = 0
   is_visited[request.from] = true
   for step, number in edges {
-    invariant nodes.size == step + 1 and nodes[0] == request.from and has_no_repeats(nodes)
+    // The steps so far make a route to the latest node.
+    invariant nodes.size == step + 1
+      and nodes[0] == request.from
+      and has_no_repeats(nodes)
+      and every i in 0..step { leads(graph, edges[i], nodes[i], nodes[i + 1]) }
     invariant is_visited.size == graph.node_count
       and every node, is_met in is_visited { is_met == nodes.has(node) }
-    invariant every i in 0..step { leads(graph, edges[i], nodes[i], nodes[i + 1]) }
     invariant cost == edges[..step].sum(edge => edge_cost(graph, edge))
 
     // Any route along these edges has come the same way.
     invariant every route: Route {
       if is_route(graph, request, route) and route.edges == edges {
         every i in 0..=step { route.nodes[i] == nodes[i] }
-      }
-    }
-
-    prove every route: Route {
-      if is_route(graph, request, route) and route.edges == edges {
-        leads(graph, number, nodes[step], route.nodes[step + 1])
-          and not nodes.has(route.nodes[step + 1])
       }
     }
 
@@ -143,7 +133,6 @@ pub fn copies_before(listings: [Listing], position: Size) -> Size {
   claim terminates
   claim result == times_listed(edges_of(listings), position, listings[position].route.edges)
 
-  proof counts_agree(listings, position, listings[position].route.edges)
   listings[..position].count(earlier => earlier.route.edges == listings[position].route.edges)
 }
 
@@ -158,13 +147,4 @@ pub spec fn Listing.is_true(self, graph: Graph, request: Request, down: Set<Part
     and every part: Part {
       @broken_by.has(part) == (down.has(part) and passes(@route, part))
     }
-}
-
-proof fn counts_agree(listings: [Listing], count: Int, edges: List<Int>) {
-  require 0 <= count <= listings.size
-  decreases count
-  claim listings[..count].count(listing => listing.route.edges == edges)
-    == times_listed(edges_of(listings), count, edges)
-
-  if count > 0 { counts_agree(listings, count - 1, edges) }
 }

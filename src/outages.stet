@@ -5,9 +5,8 @@ part proofs/outages
 import ./graphs { Edge, Graph }
 import ./routes { Part, ReplanError, Request, Route }
 import ./terms {
-  are_independent, are_routes, are_routes_up, blocks_all_up, edge_cost, is_bottleneck, is_in_graph,
-  is_route, is_route_up, is_up, leads, makes_sense, may_be_blamed, passes, total_cost, true_cost,
-  true_overlap,
+  blocks_all_up, is_bottleneck, is_in_graph, is_route, is_route_up, leads, may_be_blamed, passes,
+  total_cost, true_cost, true_overlap,
 }
 
 // The outage's parts, each once.

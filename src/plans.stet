@@ -42,10 +42,6 @@ pub fn plan_of(take chosen: SharedRoutes, listings: [Listing]) -> Plan {
 
   var new_routes = List<Size>()
   for index in 0..routes.size {
-    invariant every j, later in new_routes {
-      later < index and every i in 0..j { new_routes[i] < later }
-    }
-
     invariant every done: Size {
       new_routes.has(done) == (done < index and not fates.has(:kept(done)))
     }

@@ -5,14 +5,13 @@ import ./graphs { Graph }
 import ./kept { edges_settle_nodes }
 import ./listings { Listing, edges_of }
 import ./outages { Outage, same_routes }
-import ./plans { Fate, Plan, is_fate_of, plan_of }
+import ./plans { Plan, is_fate_of, plan_of }
 import ./routes { Part, Request, Route }
-import ./sharing { SharedRoutes, no_overlap_is_independence, route_is_selection }
+import ./sharing { SharedRoutes, no_overlap_is_independence }
 import ./terms {
   accounts_for_each_route, are_best_up, are_cheapest, are_cheapest_first, are_in_order,
   are_independent, are_least_shared, are_routes, are_routes_up, has_true_fates, have_true_costs,
-  is_no_worse, is_no_worse_plan, is_route, is_shared, is_true_fate, is_up, makes_sense, passes,
-  true_overlap, edge_users, node_users,
+  is_no_worse, is_route, is_shared, is_true_fate, is_up, makes_sense, passes, true_overlap,
 }
 
 pub fn replan(
@@ -51,15 +50,6 @@ pub fn replan(
     same_routes(outage, request)
   }
 
-  prove every other: List<Route> {
-    if are_routes_up(graph, request, outage.parts, other) {
-      is_no_worse_plan(graph, request, edges_of(listings), plan.routes, other)
-    }
-  } by {
-    prove are_routes(up, request, other)
-    prove is_no_worse_plan(up, request, edges_of(listings), plan.routes, other)
-  }
-
   plan
 }
 
@@ -72,13 +62,6 @@ proof fn listing_is_known(outage: Outage, request: Request, listing: Listing) {
   same_routes(outage, request)
   if listing.broken_by.first() is some(part) {
     prove outage.parts.has(part) and passes(listing.route, part)
-    prove every route: Route {
-      if is_route(outage.graph, request, route) and route.edges == listing.route.edges {
-        passes(route, part)
-      }
-    } by {
-      edges_settle_nodes(outage.graph, request, route, listing.route)
-    }
   } else {
     prove is_up(outage.parts, listing.route)
   }
@@ -113,10 +96,6 @@ pub proof fn independence_is_least(graph: Graph, request: Request, routes: [Rout
     if are_routes(graph, request, other) { is_no_worse(graph, request, routes, other) }
   } by {
     no_overlap_is_independence(graph, request, other)
-  }
-
-  prove every route in routes {
-    route.edges.size > 0 and 0 <= route.edges[0] < graph.edges.size
   }
 
   pigeonhole_in_range(routes, route => route.edges.first() else 0, 0, graph.edges.size)

@@ -2,9 +2,7 @@
 
 import ./graphs { Graph }
 import ./routes { Request, Route }
-import ./terms {
-  are_routes, edge_cost, has_no_repeats, have_true_costs, is_route, leads, true_cost,
-}
+import ./terms { are_routes, has_no_repeats, have_true_costs, is_route, true_cost }
 
 pub fn are_valid(graph: Graph, request: Request, routes: [Route]) -> Bool {
   claim never panics

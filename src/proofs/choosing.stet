@@ -29,24 +29,6 @@ spec fn kept_positions(in_service: [List<Int>], routes: [Route], count: Size) ->
   if is_kept(in_service, routes, last) { before + [last] } else { before }
 }
 
-proof fn chosen_copies(listings: [Listing], choice: [Size], edges: List<Int>) {
-  require every position in choice { position < listings.size }
-  decreases choice.size
-  claim copies_of(routes_at(listings, choice), edges)
-    == choice.count(position => listings[position].route.edges == edges)
-}
-
-proof fn one_more_copy(listings: [Listing], choice: [Size], position: Size) {
-  claim every edges: List<Int> {
-    copies_of(routes_at(listings, choice + [position]), edges)
-      == copies_of(routes_at(listings, choice), edges)
-        + Int(route_at(listings, position).edges == edges)
-  }
-
-  prove routes_at(listings, choice + [position])
-    == routes_at(listings, choice) + [route_at(listings, position)]
-}
-
 // Routes keep as many listings of some edges as there are, or as they have copies for.
 proof fn keeps_all_it_can(listings: [Listing], routes: [Route], count: Size, edges: List<Int>) {
   require count <= listings.size
@@ -54,13 +36,7 @@ proof fn keeps_all_it_can(listings: [Listing], routes: [Route], count: Size, edg
   claim copies_of(routes_at(listings, kept_positions(edges_of(listings), routes, count)), edges)
     == min(times_listed(edges_of(listings), count, edges), copies_of(routes, edges))
 
-  if count > 0 {
-    keeps_all_it_can(listings, routes, count - 1, edges)
-    one_more_copy(listings, kept_positions(edges_of(listings), routes, count - 1), count - 1)
-    prove times_listed(edges_of(listings), count, edges)
-      == times_listed(edges_of(listings), count - 1, edges)
-        + Int(listings[count - 1].route.edges == edges)
-  }
+  if count > 0 { keeps_all_it_can(listings, routes, count - 1, edges) }
 }
 
 // Its listings are up, and routes that include them keep at least that many of the first `count`.
@@ -138,21 +114,6 @@ proof fn choice_grows(listings: [Listing], choice: [Size], position: Size) {
   claim if listings[position].broken_by.size == 0 and can_take(listings, choice, position) {
     is_choice(listings, choice + [position], position + 1)
   }
-
-  one_more_copy(listings, choice, position)
-  prove every routes: List<Route> {
-    kept_among(edges_of(listings), routes, position + 1)
-      == kept_among(edges_of(listings), routes, position)
-        + Int(is_kept(edges_of(listings), routes, position))
-  }
-
-  prove every routes: List<Route> {
-    if can_take(listings, choice, position)
-        and includes(routes, routes_at(listings, choice + [position])) {
-      includes(routes, routes_at(listings, choice))
-        and is_kept(edges_of(listings), routes, position)
-    }
-  }
 }
 
 proof fn one_more_listing(
@@ -179,19 +140,12 @@ proof fn one_more_listing(
     choice_grows(listings, choice, position)
   }
 
-  prove every choice in after { is_choice(listings, choice, position + 1) }
   prove every routes: List<Route> {
     if keep_nothing_broken(listings, routes) {
       after.has(kept_positions(edges_of(listings), routes, position + 1))
     }
   } by {
-    own = kept_positions(edges_of(listings), routes, position)
-    prove before.has(own)
     keeps_all_it_can(listings, routes, position, listings[position].route.edges)
-    if is_kept(edges_of(listings), routes, position) {
-      prove listings[position].broken_by.size == 0 and can_take(listings, own, position)
-      prove longer_choices(listings, before, position, before.size).has(own + [position])
-    }
   }
 }
 

@@ -6,17 +6,6 @@ part of kept
 pub proof fn edges_settle_nodes(graph: Graph, request: Request, a: Route, b: Route) {
   require is_route(graph, request, a) and is_route(graph, request, b) and a.edges == b.edges
   claim a.nodes == b.nodes
-
-  agree_up_to(graph, request, a, b, a.edges.size)
-}
-
-proof fn agree_up_to(graph: Graph, request: Request, a: Route, b: Route, steps: Int) {
-  require is_route(graph, request, a) and is_route(graph, request, b) and a.edges == b.edges
-  require 0 <= steps <= a.edges.size
-  decreases steps
-  claim every i in 0..=steps { a.nodes[i] == b.nodes[i] }
-
-  if steps > 0 { agree_up_to(graph, request, a, b, steps - 1) }
 }
 
 // The whole costs what the two lists do together, and has as many users of each part.
@@ -49,17 +38,8 @@ pub proof fn rest_remains(graph: Graph, request: Request, routes: [Route], kept:
   claim is_made_of(graph, routes, kept, without_kept(routes, kept))
 
   if kept.last() is some(last) {
-    prove copies_of(kept, last.edges) > 0
-    prove copies_of(routes, last.edges) > 0
     if routes.find_where(route => route.edges == last.edges) is some(at) {
       edges_settle_nodes(graph, request, routes[at], last)
-      prove every edges: List<Int> {
-        copies_of(routes.without(at), edges) == copies_of(routes, edges) - Int(last.edges == edges)
-      }
-
-      prove every edges: List<Int> {
-        copies_of(kept[..kept.size - 1], edges) == copies_of(kept, edges) - Int(last.edges == edges)
-      }
 
       prove every edge: Int {
         edge_users(routes.without(at), edge) == edge_users(routes, edge) - Int(last.edges.has(edge))
@@ -135,9 +115,4 @@ pub proof fn divides(graph: Graph, request: Request, kept: Kept, routes: [Route]
 
   rest_remains(graph, request, routes, kept.routes)
   overlaps_add_up(graph, request, kept, routes, rest)
-}
-
-pub proof fn nothing_kept(graph: Graph, request: Request) {
-  require request.count >= 0
-  claim Kept {}.suits(graph, request) and every routes: List<Route> { includes(routes, []) }
 }

@@ -21,14 +21,6 @@ proof fn same_route(outage: Outage, request: Request, route: Route) {
         and not outage.down.has(:node(route.nodes[i]))
         and not outage.down.has(:node(route.nodes[i + 1]))
     }
-
-    prove every i, node in route.nodes { not outage.down.has(:node(node)) } by {
-      if i > 0 {
-        prove leads(outage.up, route.edges[i - 1], route.nodes[i - 1], route.nodes[i])
-      } else {
-        prove leads(outage.up, route.edges[0], route.nodes[0], route.nodes[1])
-      }
-    }
   }
 
   if is_route_up(outage.graph, request, outage.parts, route) {
@@ -38,10 +30,6 @@ proof fn same_route(outage: Outage, request: Request, route: Route) {
 
     prove every edge in route.edges {
       passes(route, :edge(edge)) and not outage.down.has(:edge(edge))
-    }
-
-    prove every i, edge in route.edges {
-      leads(outage.up, edge, route.nodes[i], route.nodes[i + 1])
     }
   }
 }
@@ -57,32 +45,15 @@ pub proof fn same_routes(outage: Outage, request: Request) {
 
   claim every route: Route {
     true_cost(outage.up, route) == true_cost(outage.graph, route)
-  } by {
-    sum_same(route.edges, edge => edge_cost(outage.up, edge), edge => edge_cost(outage.graph, edge))
   }
 
   claim every routes: List<Route> {
     total_cost(outage.up, routes) == total_cost(outage.graph, routes)
-  } by {
-    same_cost(outage, routes)
   }
 
   claim every routes: List<Route> {
     true_overlap(outage.up, request, routes) == true_overlap(outage.graph, request, routes)
   }
-}
-
-proof fn same_cost(outage: Outage, routes: [Route]) {
-  require outage.is_applied()
-  claim total_cost(outage.up, routes) == total_cost(outage.graph, routes)
-
-  prove every route in routes {
-    true_cost(outage.up, route) == true_cost(outage.graph, route)
-  } by {
-    sum_same(route.edges, edge => edge_cost(outage.up, edge), edge => edge_cost(outage.graph, edge))
-  }
-
-  sum_same(routes, route => true_cost(outage.up, route), route => true_cost(outage.graph, route))
 }
 
 // A smallest bottleneck has no part that's down, since it would block as much without that.

@@ -87,14 +87,4 @@ pub proof fn with_nothing_taken(graph: Graph, request: Request, routes: [Route])
 pub proof fn nothing_is_shared(request: Request, routes: [Route]) {
   require are_independent(request, routes)
   claim every part: Part { not is_shared(request, routes, part) }
-
-  prove every edge: Int { edge_users(routes, edge) <= 1 } by {
-    at_most_one(routes, route => route.edges.has(edge))
-  }
-
-  prove every node: Int {
-    if is_forbidden_node(request, node) { node_users(routes, node) <= 1 }
-  } by {
-    at_most_one(routes, route => route.nodes.has(node))
-  }
 }

@@ -115,7 +115,7 @@ Limit a count or a `node_count` that comes from outside. A call that runs out of
 - A refusal takes a search for each part of its bottleneck. One of 20,000 parts can take 25 seconds, on a graph of only 40,000 edges.
 - Replanning first plans afresh around the outage, on a copy of the graph, and a refusal ends there. If every route that's up can be kept, it then makes one more plan, for just the new routes. So it usually takes up to twice as long as a fresh plan. Repairing one of 8 routes across a million edges takes 2.1 seconds, where a fresh plan takes 1.8.
 - That second plan's searches can be longer than the first's. It's much slower if the fresh routes lie close to the ends, and the kept ones force many new routes far across a large graph. With one kept route that blocks 20 short ones, finding 19 more across a million edges takes 4.3 seconds, where a fresh plan takes 0.2.
-- **At worst,** when routes that are up have to be given up, replanning makes a plan for each subset of them. With 8 in service, that's 256 plans in all, or several minutes on a million edges. It skips subsets that share too much among themselves, outnumber your count, or are smaller than one that can be kept.
+- **At worst,** when routes that are up have to be given up, replanning makes a plan for each subset of them. With 8 in service, that's 256 plans in all. On 100,000 edges, that took 27 seconds where a fresh plan took 0.2. It skips subsets that share too much among themselves, outnumber your count, or are smaller than one that can be kept.
 - A call needs up to about 80 bytes for every node, even one with no edges, so number the nodes without gaps. `least_shared` also holds every step of every route.
 
 ## How far to trust it

@@ -19,19 +19,19 @@ const time_limit = 20s
 const most_times_fresh = 6
 
 // A square grid with costs from 1 to 1000. Its corners have two edges each.
-fn grid() -> Graph {
+fn grid(width: Int) -> Graph {
   var rng = random.new(1), edges = List<Edge>()
-  for node in 0..side * side {
-    if node % side < side - 1 {
+  for node in 0..width * width {
+    if node % width < width - 1 {
       edges.push(Edge.two_way(node, node + 1, 1 + rng.below(1000)))
     }
 
-    if node / side < side - 1 {
-      edges.push(Edge.two_way(node, node + side, 1 + rng.below(1000)))
+    if node / width < width - 1 {
+      edges.push(Edge.two_way(node, node + width, 1 + rng.below(1000)))
     }
   }
 
-  Graph.new(side * side, edges)
+  Graph.new(width * width, edges)
 }
 
 // Each node has two edges to the next, which cost 1 and 2.
@@ -44,15 +44,18 @@ fn chain() -> Graph {
   Graph.new(chain_length + 1, edges)
 }
 
-// The grid, and two more nodes, each with ten edges to one of its sides.
-fn terminals(square: Graph) -> Graph {
-  (west, east) = (side * side, side * side + 1)
-  var edges = copy square.edges
-  for row in 0..side by side / 10 {
-    edges.extend([Edge.two_way(west, row * side, 1), Edge.two_way(east, row * side + side - 1, 1)])
+// A grid, and two more nodes, each with ten edges to one of its sides.
+fn terminals(width: Int) -> Graph {
+  (west, east) = (width * width, width * width + 1)
+  var edges = copy grid(width).edges
+  for row in 0..width by width / 10 {
+    edges.extend([
+      Edge.two_way(west, row * width, 1),
+      Edge.two_way(east, row * width + width - 1, 1),
+    ])
   }
 
-  Graph.new(side * side + 2, edges)
+  Graph.new(width * width + 2, edges)
 }
 
 data WrongAnswer { name: Text }
@@ -75,11 +78,12 @@ fn timed_against<E>(fresh: Duration, name: Str, is_right: fn() -> Bool fails E) 
 }
 
 // Eight routes are in service, and then one of them loses a node.
-fn time_repairs(graph: Graph) {
-  eight = Request { from: side * side, to: side * side + 1, count: 8, separation: :nodes }
+fn time_repairs(width: Int) {
+  graph = terminals(width)
+  eight = Request { from: width * width, to: width * width + 1, count: 8, separation: :nodes }
   :routes(before) = independent(graph, eight) else fail WrongAnswer { name: "8 routes" }
   in_service = before.map(route => route.edges)
-  outage: List<Part> = [:node(before[0].nodes[side / 2])]
+  outage: List<Part> = [:node(before[0].nodes[width / 2])]
 
   fresh = time_of("terminals, 8 afresh", () => replan_independent(graph, eight, outage) is :plan(_))
   timed_against(fresh, "terminals, 8 repaired", () => {
@@ -109,7 +113,7 @@ fn time_repairs(graph: Graph) {
 }
 
 fn main() {
-  square = grid()
+  square = grid(side)
   for separation in Separation.all {
     pair = Request { from: 0, to: side * side - 1, count: 2, separation }
     timed("grid by {separation.name}, 2 routes", () => independent(square, pair) is :routes([_, _]))
@@ -159,5 +163,6 @@ fn main() {
     plan.fates == [:kept(0)] and plan.shared.size == outage.size
   })
 
-  time_repairs(terminals(square))
+  // These take some sixty searches between them, so their grid is a quarter of the size.
+  time_repairs(side / 2)
 }

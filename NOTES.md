@@ -1,7 +1,8 @@
 # Notes
 
 ## Open questions about the spec
-- **Does the limit on time hold when the kept routes force long searches?** An answer that keeps every route that's up should take at most a few times as long as a fresh plan. Here it takes two plans, but the second one's searches can be far longer than the first's. If a kept route blocks 20 short routes, and the other 19 have to cross a million edges, it takes about 20 times as long. Those routes have to be found and be the cheapest, so I see no way around it, and rule 10 comes first. Is it enough that README.md says so?
+- **What if the active route leaves no room for enough independent routes, though they exist without it?** The ticket says to keep it, but a plan that kept it would break rule 2, and a refusal would break rule 4. So `replan_independent` gives it up, says so, and plans as if no route were active. That moves the traffic. With the ticket's graph, [0, 1, 2] active, edge 5 down and a count of 2, the routes are [0, 4] and [3, 2]. A caller who would rather share or have fewer routes has to check the first fate, and ask again. Should there be a new kind of answer for this instead?
+- **What if the outage breaks the active route?** Keeping it would break rule 9. So both calls report it as broken, and plan as if no route were active. Should the first standby that's up become active instead?
 
 ## Rules that must always hold
 1. Every route that I get leads from my start to my end along real edges, in a direction that they allow, and visits no node twice.
@@ -13,12 +14,15 @@
 7. A graph or a request within the limits that README.md gives is always accepted, and I get an answer, given enough memory.
 8. A refusal is as small as it can be, and neither it nor the shared parts name anything twice.
 9. With an outage, those rules hold for the network that's still up. No route that I get uses a part that's down, and a bottleneck names only parts that are up, and blocks every route that's up.
-10. With routes in service, keeping them comes before the cost in rules 3 and 5. No other set that shares as little keeps more of my routes, and none that also keeps as many costs less. They never cause a refusal, enlarge a bottleneck or add overlap.
+10. With routes in service, keeping them comes before the cost in rules 3 and 5. No other set that shares as little keeps more of my routes, and none that also keeps as many costs less. They never cause a refusal or enlarge a bottleneck, and only an active one can add overlap.
 11. A route that's called kept is returned exactly as I gave it, and every route in service is reported truly.
+12. If I say that my first route in service is active, and the count is 1 or more, it's kept and counts toward my total. The only exceptions are that it's broken, or that I ask for independent routes and no such set includes it.
+13. When my active route is kept, rules 3, 5 and 10 compare only the answers that keep it. Of those, none shares less than mine, none that shares as little keeps more of my routes, and none that also keeps as many costs less.
+14. If I don't say that a route is active, I get the same answer as before there were active routes.
 
 ## Other rules that a user would notice
 - A count of 0 gives no routes, and is never refused, even if the ends aren't connected or one is down. Each route in service is then broken or given up.
-- If several sets of routes or several bottlenecks are equally good, which one is returned isn't promised, but the same graph, request, outage and routes in service always give the same one.
+- If several sets of routes or several bottlenecks are equally good, which one is returned isn't promised, but the same arguments always give the same one.
 - With node separation, a bottleneck names an edge only if it joins the two ends directly. With edge separation, it names only edges.
 - `shared` lists edges and then nodes, each in order of their numbers. With edge separation, a node where routes meet isn't marked.
 - In the overlap, a shared edge weighs as much as a shared node.

@@ -4,7 +4,9 @@ import backup_routes {
   Edge, Graph, Part, Plan, Request, Route, Separation, independent, least_shared,
   replan_independent, replan_least_shared,
 }
+import codec
 import random
+import sha256
 import ./model
 
 // Costs are drawn from a narrow range, or are all 0, so that ties and free cycles are common.
@@ -265,4 +267,23 @@ test "with nothing down, replanning gives the very routes that planning does" (s
     :plan(plan) => independent(graph, request) == :routes(plan.routes)
     :bottleneck(parts) => independent(graph, request) == :bottleneck(parts)
   }
+}
+
+// Where plans tie, the model allows any of them, so it wouldn't notice a change in which is chosen.
+// This digest is of the answers that the package gave before a route could be active.
+test "with no active route, replanning gives the answers that it always has" {
+  var rng = random.new(1), answers = ""
+  for _ in 0..2000 {
+    graph = random_graph(edit rng)
+    request = random_request(edit rng, graph)
+    (outage, in_service) =
+      (random_outage(edit rng, graph), random_service(edit rng, graph, request))
+    answers.add("{replan_independent(graph, request, outage, in_service)}\n")
+    if replan_least_shared(graph, request, outage, in_service) is some(plan) {
+      answers.add("{plan}\n")
+    }
+  }
+
+  expect codec.hex(sha256.sha256(answers))
+    == "09cc475c0bebdab117e7a6215e6cda819647181308a45e199e3e44d504cbafe2"
 }

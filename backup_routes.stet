@@ -4,6 +4,7 @@
 pub module
 
 import ./src/bottlenecks { bottleneck, bottleneck_limits_routes }
+import ./src/choosing { keep_first }
 import ./src/completing { complete }
 import ./src/graphs
 import ./src/kept { Kept }
@@ -16,11 +17,11 @@ import ./src/routes
 import ./src/search { search }
 import ./src/sharing { mark_shared, no_overlap_is_independence, nothing_is_shared }
 import ./src/terms {
-  accounts_for_each_route, are_best_up, are_cheapest, are_cheapest_first, are_in_order,
-  are_independent, are_least_shared, are_routes, are_routes_up, blocks_all_up, can_be_replanned,
-  has_independent_routes, has_true_fates, have_true_costs, is_bottleneck, is_route, is_route_up,
-  is_shared, is_true_of, is_true_of_replan, makes_sense, may_be_blamed, names_each_once,
-  true_overlap,
+  accounts_for_each_route, are_best_keeping_first, are_best_up, are_cheapest, are_cheapest_first,
+  are_in_order, are_independent, are_least_shared, are_routes, are_routes_up, blocks_all_up,
+  can_be_replanned, has_independent_routes, has_true_fates, have_true_costs, is_bottleneck,
+  is_route, is_route_up, is_shared, is_true_of, is_true_of_replan, makes_sense, may_be_blamed,
+  names_each_once, true_overlap,
 }
 import ./src/validity { are_valid }
 
@@ -259,7 +260,7 @@ pub fn replan_independent(
       proof independence_is_least(up, request, found)
       proof nothing_is_shared(request, found)
       fresh = SharedRoutes { routes: found, shared: [], overlap: 0 }
-      plan = replan(up, request, listings, fresh, proof_only(applied))
+      plan = replan(up, request, listings, false, fresh, proof_only(applied))
       proof no_overlap_is_independence(graph, request, plan.routes)
       proof nothing_is_shared(request, plan.routes)
       prove plan.shared.first() is none
@@ -280,11 +281,15 @@ pub fn replan_independent(
 
 // Like `least_shared`, with an outage and routes in service as for `replan_independent`. The
 // least overlap comes first, then keeping the most routes, and then the cost.
+//
+// With `first_is_active`, keeping the first route in service comes before all of those. It's kept
+// unless it's broken or the count is 0, and then the plan is as if no route were active.
 pub fn replan_least_shared(
   graph: Graph,
   request: Request,
   outage: [Part] = [],
   in_service: [List<Int>] = [],
+  first_is_active: Bool = false,
 ) -> Plan? fails RequestError | ReplanError uses nothing {
   claim terminates
   claim never panics
@@ -304,9 +309,19 @@ pub fn replan_least_shared(
   }
 
   // No other routes that are up share less. None that share as little keep more of those in
-  // service, and none that also keep as many cost less.
+  // service, and none that also keep as many cost less. If an active route is kept, that's of the
+  // routes that keep it.
   claim if succeeds and result is some(plan) {
-    are_best_up(graph, request, outage, in_service, plan.routes)
+    if first_is_active and plan.fates.first() is some(:kept(_)) {
+      are_best_keeping_first(graph, request, outage, in_service, plan.routes)
+    } else {
+      are_best_up(graph, request, outage, in_service, plan.routes)
+    }
+  }
+
+  // If any route is wanted, an active one is never given up.
+  claim if succeeds and result is some(plan) and first_is_active and request.count > 0 {
+    plan.fates.first() is not some(:given_up)
   }
 
   // Every route in service is reported truly, and so is which routes are new.
@@ -331,12 +346,18 @@ pub fn replan_least_shared(
   routes.validate(request, graph)
   down = parts_down(graph, outage)
   listings = listings_of(graph, request, down, in_service)
+  if request.count > graphs.max_size { fail :count_too_high }
+
   up = still_up(graph, down)
   spec applied = Outage { graph, parts: outage, down, up }
+  if first_is_active and keep_first(up, request, listings) is some(baseline) {
+    return replan(up, request, listings, true, baseline, proof_only(applied))
+  }
+
   fresh = least_shared(up, request) else {
     proof same_routes(applied, request)
     return none
   }
 
-  replan(up, request, listings, fresh, proof_only(applied))
+  replan(up, request, listings, false, fresh, proof_only(applied))
 }

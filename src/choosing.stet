@@ -12,32 +12,53 @@ import ./listings { Listing, copies_before, edges_of }
 import ./routes { Request, Route }
 import ./sharing { SharedRoutes }
 import ./terms {
-  are_least_shared, are_routes, copies_of, have_true_costs, is_kept, is_no_worse_plan, is_route,
+  are_routes, copies_of, have_true_costs, is_kept, is_no_worse, is_no_worse_plan, is_route,
   kept_count, makes_sense, times_listed, total_cost, true_cost, true_overlap,
 }
 
-// `graph` is the network that's still up, and `fresh` is its best answer with nothing in service.
-// Of the answers that share as little, returns one that keeps the most, and of those the cheapest.
+// Of the answers that keep the first listing, returns one that has the least overlap, and of those
+// the least cost. It returns none if there's no such listing, it's broken, or no route is wanted.
+pub fn keep_first(graph: Graph, request: Request, listings: [Listing]) -> SharedRoutes? {
+  proved require makes_sense(graph, request) and request.count <= 1 << 29
+  proved require every listing in listings { is_known_in(graph, request, listing) }
+  claim never panics
+  claim terminates
+  claim (result is none)
+    == (request.count == 0 or listings.size == 0 or listings[0].broken_by.size > 0)
+  claim if result is some(answer) {
+    is_baseline(graph, request, edges_of(listings), true, answer)
+  }
+
+  first = try listings.first()
+  if request.count == 0 or not first.broken_by.is_empty() { return none }
+  complete(graph, request, Kept.of(graph, request, [first.route]))
+}
+
+// `graph` is the network that's still up. An answer is allowed unless it gives up the first listing
+// and `must_keep_first` is set. `baseline` is the best allowed answer by overlap and then cost. Of
+// those that share as little, returns one that keeps the most, and of those the cheapest.
 pub fn keep_most(
   graph: Graph,
   request: Request,
   listings: [Listing],
-  take fresh: SharedRoutes,
+  must_keep_first: Bool,
+  take baseline: SharedRoutes,
 ) -> SharedRoutes {
   spec in_service = edges_of(listings)
   proved require makes_sense(graph, request) and request.count <= 1 << 29 and listings.size <= 8
   proved require every listing in listings { is_known_in(graph, request, listing) }
-  proved require fresh.is_sound(graph, request) and are_least_shared(graph, request, fresh.routes)
+  proved require is_baseline(graph, request, in_service, must_keep_first, baseline)
   claim never panics
   claim terminates
-  claim result.is_sound(graph, request) and result.overlap == old fresh.overlap
+  claim result.is_sound(graph, request) and result.overlap == old baseline.overlap
+  claim is_allowed(in_service, must_keep_first, result.routes)
   claim every other: List<Route> {
-    if are_routes(graph, request, other) {
+    if are_routes(graph, request, other) and is_allowed(in_service, must_keep_first, other) {
       is_no_worse_plan(graph, request, in_service, result.routes, other)
     }
   }
 
-  spec first = fresh
+  spec first = baseline
   choices = choices_of(listings).sorted_by(choice => -choice.size)
   prove every other: List<Route> {
     if are_routes(graph, request, other) {
@@ -51,16 +72,21 @@ pub fn keep_most(
     has_its_own_choice(graph, request, listings, other)
   }
 
-  var best = fresh, most_kept = 0
+  // The baseline is already the best answer for the choice of just what must be kept.
+  least_kept = if must_keep_first { 1 } else { 0 }
+  var best = baseline, most_kept = least_kept
   for done, choice in choices {
     invariant best.is_sound(graph, request) and best.overlap == first.overlap
-    invariant 0 <= most_kept <= kept_count(in_service, best.routes)
-    invariant most_kept > 0 or total_cost(graph, best.routes) == total_cost(graph, first.routes)
+    invariant is_allowed(in_service, must_keep_first, best.routes)
+    invariant least_kept <= most_kept <= kept_count(in_service, best.routes)
+    invariant most_kept > least_kept
+      or total_cost(graph, best.routes) == total_cost(graph, first.routes)
 
-    // No answer whose own choice has been tried is better.
+    // No allowed answer whose own choice has been tried is better.
     invariant every other: List<Route> {
       own = kept_positions(in_service, other, listings.size)
       if are_routes(graph, request, other)
+          and is_allowed(in_service, must_keep_first, other)
           and true_overlap(graph, request, other) == first.overlap
           and choices[..done].has(own) {
         own.size < most_kept
@@ -68,7 +94,8 @@ pub fn keep_most(
       }
     }
 
-    if choice.is_empty() or not most_kept <= choice.size <= request.count { continue }
+    if must_keep_first and not choice.has(0) { continue }
+    if choice.size == least_kept or not most_kept <= choice.size <= request.count { continue }
 
     answer = answer_keeping(graph, request, listings, choice, best.overlap) else continue
     if choice.size > most_kept
@@ -98,6 +125,7 @@ fn answer_keeping(
     answer.is_sound(graph, request)
       and answer.overlap <= most_overlap
       and kept_count(edges_of(listings), answer.routes) >= choice.size
+      and is_allowed(edges_of(listings), choice.has(0), answer.routes)
   }
 
   claim every other: List<Route> {
@@ -171,6 +199,27 @@ fn cost_of(graph: ProofOnly<Graph>, routes: [Route]) -> i128 {
   claim if have_true_costs(graph, routes) { result == total_cost(graph, routes) }
 
   routes.sum(route => i128(route.cost))
+}
+
+pub spec fn is_allowed(in_service: [List<Int>], must_keep_first: Bool, routes: [Route]) -> Bool {
+  not must_keep_first or is_kept(in_service, routes, 0)
+}
+
+// The answer is allowed. No other that is has less overlap, and none with as little costs less.
+pub spec fn is_baseline(
+  graph: Graph,
+  request: Request,
+  in_service: [List<Int>],
+  must_keep_first: Bool,
+  answer: SharedRoutes,
+) -> Bool {
+  answer.is_sound(graph, request)
+    and is_allowed(in_service, must_keep_first, answer.routes)
+    and every other: List<Route> {
+      if are_routes(graph, request, other) and is_allowed(in_service, must_keep_first, other) {
+        is_no_worse(graph, request, answer.routes, other)
+      }
+    }
 }
 
 // The listing is one of the graph's routes if it's up, and otherwise none has its edges.

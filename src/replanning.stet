@@ -1,6 +1,6 @@
-// Turns the best fresh answer for the network that's up into a plan for the routes in service.
+// Turns the best answer by overlap and cost into a plan for the routes in service.
 
-import ./choosing { is_known_in, keep_most }
+import ./choosing { is_baseline, is_known_in, keep_most }
 import ./graphs { Graph }
 import ./kept { edges_settle_nodes }
 import ./listings { Listing, edges_of }
@@ -9,34 +9,41 @@ import ./plans { Plan, is_fate_of, plan_of }
 import ./routes { Part, Request, Route }
 import ./sharing { SharedRoutes, no_overlap_is_independence }
 import ./terms {
-  accounts_for_each_route, are_best_up, are_cheapest, are_cheapest_first, are_in_order,
-  are_independent, are_least_shared, are_routes, are_routes_up, has_true_fates, have_true_costs,
-  is_no_worse, is_route, is_shared, is_true_fate, is_up, makes_sense, passes, true_overlap,
+  accounts_for_each_route, are_best_keeping_first, are_best_up, are_cheapest, are_cheapest_first,
+  are_in_order, are_independent, are_least_shared, are_routes, are_routes_up, has_true_fates,
+  have_true_costs, is_no_worse, is_route, is_shared, is_true_fate, is_up, makes_sense, passes,
+  true_overlap,
 }
 
 pub fn replan(
   up: Graph,
   request: Request,
   listings: [Listing],
-  take fresh: SharedRoutes,
+  must_keep_first: Bool,
+  take baseline: SharedRoutes,
   outage: ProofOnly<Outage>,
 ) -> Plan {
   spec graph = outage.graph
   proved require outage.is_applied() and identical(outage.up, up)
   proved require makes_sense(graph, request) and request.count <= 1 << 29 and listings.size <= 8
   proved require every listing in listings { listing.is_true(graph, request, outage.down) }
-  proved require fresh.is_sound(up, request) and are_least_shared(up, request, fresh.routes)
+  proved require is_baseline(up, request, edges_of(listings), must_keep_first, baseline)
   claim never panics
   claim terminates
   claim are_routes_up(graph, request, outage.parts, result.routes)
   claim have_true_costs(graph, result.routes) and are_cheapest_first(result.routes)
-  claim result.overlap == old fresh.overlap
+  claim result.overlap == old baseline.overlap
     and result.overlap == true_overlap(graph, request, result.routes)
   claim are_in_order(result.shared) and every part: Part {
     result.shared.has(part) == is_shared(request, result.routes, part)
   }
 
-  claim are_best_up(graph, request, outage.parts, edges_of(listings), result.routes)
+  claim if must_keep_first {
+    are_best_keeping_first(graph, request, outage.parts, edges_of(listings), result.routes)
+  } else {
+    are_best_up(graph, request, outage.parts, edges_of(listings), result.routes)
+  }
+
   claim has_true_fates(graph, request, outage.parts, edges_of(listings), result)
     and accounts_for_each_route(result)
 
@@ -44,7 +51,7 @@ pub fn replan(
     listing_is_known(outage, request, listing)
   }
 
-  plan = plan_of(keep_most(up, request, listings, fresh), listings)
+  plan = plan_of(keep_most(up, request, listings, must_keep_first, baseline), listings)
   proof {
     fates_are_true(outage, request, listings, plan)
     same_routes(outage, request)

@@ -325,6 +325,21 @@ pub spec fn are_best_up(
   }
 }
 
+// They keep the first route in service, and no others that are up and keep it are better.
+pub spec fn are_best_keeping_first(
+  graph: Graph,
+  request: Request,
+  outage: [Part],
+  in_service: [List<Int>],
+  routes: [Route],
+) -> Bool {
+  is_kept(in_service, routes, 0) and every other: List<Route> {
+    if are_routes_up(graph, request, outage, other) and is_kept(in_service, other, 0) {
+      is_no_worse_plan(graph, request, in_service, routes, other)
+    }
+  }
+}
+
 // These are just the route's parts that are down, each once and in order.
 pub spec fn are_down_on(outage: [Part], route: Route, parts: [Part]) -> Bool {
   are_in_order(parts) and every part: Part {

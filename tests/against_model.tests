@@ -184,14 +184,28 @@ fn check_replanning(graph: Graph, request: Request, outage: [Part], in_service: 
   }
 }
 
-fn check_plan(graph: Graph, request: Request, outage: [Part], in_service: [List<Int>], plan: Plan) {
+// With `keeps_first`, the plan has to keep the first route in service, and be the best that does.
+fn check_plan(
+  graph: Graph,
+  request: Request,
+  outage: [Part],
+  in_service: [List<Int>],
+  plan: Plan,
+  keeps_first: Bool = false,
+) {
   (routes, candidates) = (plan.routes, model.routes_up(graph, request, outage))
   expect routes.size == request.count and routes.all(route => candidates.has(route))
   expect routes.map(route => route.cost).is_sorted()
   expect plan.overlap == model.overlap(request, routes)
   expect plan.shared == model.shared_parts(graph, request, routes)
-  expect model.best_score(request, in_service, candidates)
-    == model.score(request, in_service, routes)
+
+  score = model.score(request, in_service, routes)
+  if keeps_first {
+    expect plan.fates[0] is :kept(_)
+    expect model.best_score_keeping(request, in_service, candidates, in_service[0]) == score
+  } else {
+    expect model.best_score(request, in_service, candidates) == score
+  }
 
   // Each listing in turn gets a route of its own, if one is left. The rest of the routes are new.
   expect plan.fates.size == in_service.size
@@ -220,6 +234,37 @@ test "replanning agrees with the model, also when the costs add up to the limit"
     request = random_request(edit rng, graph)
     outage = random_outage(edit rng, graph)
     check_replanning(graph, request, outage, random_service(edit rng, graph, request))
+  }
+}
+
+// Where no answer could keep the active route, saying that it's active changes nothing.
+fn check_active(graph: Graph, request: Request, outage: [Part], in_service: [List<Int>]) {
+  candidates = model.routes_up(graph, request, outage)
+  best = if in_service.is_empty() {
+    none
+  } else {
+    model.best_score_keeping(request, in_service, candidates, in_service[0])
+  }
+
+  shared = replan_least_shared(graph, request, outage, in_service, first_is_active: true)
+  if best is none {
+    expect shared == replan_least_shared(graph, request, outage, in_service)
+  } else {
+    plan = shared else panic("the active route connects the ends")
+    check_plan(graph, request, outage, in_service, plan, keeps_first: true)
+  }
+}
+
+test "replanning with an active route agrees with the model, also at the highest costs" (
+  seed: u32,
+) {
+  var rng = random.new(seed)
+  for round in 0..20 {
+    cheap = random_graph(edit rng)
+    graph = if round % 4 == 0 { with_highest_total(edit rng, cheap) } else { cheap }
+    request = random_request(edit rng, graph)
+    outage = random_outage(edit rng, graph)
+    check_active(graph, request, outage, random_service(edit rng, graph, request))
   }
 }
 

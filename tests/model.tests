@@ -124,6 +124,18 @@ pub fn best_score(
   scores.min()
 }
 
+// The best score of the answers that have this route, or none if there aren't any.
+pub fn best_score_keeping(
+  request: Request,
+  in_service: [List<Int>],
+  candidates: [Route],
+  edges: List<Int>,
+) -> (Int, Int, i128)? {
+  if request.count == 0 { return none }
+  route = try candidates.first_where(candidate => candidate.edges == edges)
+  best_score(request, in_service, candidates, [route])
+}
+
 // Edges and then nodes, each in order of their numbers.
 pub fn shared_parts(graph: Graph, request: Request, routes: [Route]) -> List<Part> {
   parts = List.filled_by(graph.edges.size, edge => Part.edge(edge))

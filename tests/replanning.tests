@@ -6,7 +6,7 @@ import backup_routes {
 }
 
 // From 0 to 3, the cheapest route is [0, 1, 2], and its only backup is the dear edge 5.
-fn network() -> Graph {
+pub fn network() -> Graph {
   Graph.new(4, [
     Edge.two_way(0, 1, 1),
     Edge.two_way(1, 2, 1),
@@ -17,11 +17,11 @@ fn network() -> Graph {
   ])
 }
 
-fn across(count: Int, separation: Separation = :nodes) -> Request {
+pub fn across(count: Int, separation: Separation = :nodes) -> Request {
   Request { from: 0, to: 3, count, separation }
 }
 
-fn edges_and_costs(plan: Plan) -> List<(List<Int>, Int)> {
+pub fn edges_and_costs(plan: Plan) -> List<(List<Int>, Int)> {
   plan.routes.map(route => (route.edges, route.cost))
 }
 

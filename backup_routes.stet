@@ -19,7 +19,7 @@ import ./src/sharing { mark_shared, no_overlap_is_independence, nothing_is_share
 import ./src/terms {
   accounts_for_each_route, are_best_keeping_first, are_best_up, are_cheapest, are_cheapest_first,
   are_in_order, are_independent, are_least_shared, are_routes, are_routes_up, blocks_all_up,
-  can_be_replanned, has_independent_routes, has_true_fates, have_true_costs, is_bottleneck,
+  can_be_replanned, has_independent_routes, has_true_fates, have_true_costs, is_bottleneck, is_kept,
   is_route, is_route_up, is_shared, is_true_of, is_true_of_replan, makes_sense, may_be_blamed,
   names_each_once, true_overlap,
 }
@@ -190,11 +190,16 @@ pub fn least_shared(graph: Graph, request: Request) -> SharedRoutes? fails Reque
 // Like `independent`, for the network that's still up when the parts in `outage` are down. Each
 // route `in_service` is given as its edges' numbers, and the plan says what becomes of it. The plan
 // keeps as many of those as independence allows, and is the cheapest that keeps so many.
+//
+// With `first_is_active`, keeping the first route in service comes before both of those. If it's
+// broken, or no set of `count` independent routes includes it, the answer is as if no route were
+// active. So check its fate before you act on the plan.
 pub fn replan_independent(
   graph: Graph,
   request: Request,
   outage: [Part] = [],
   in_service: [List<Int>] = [],
+  first_is_active: Bool = false,
 ) -> ReplanOutcome fails RequestError | ReplanError uses nothing {
   claim terminates
   claim never panics
@@ -213,9 +218,23 @@ pub fn replan_independent(
   }
 
   // No other routes that are up share less. None that share as little keep more of those in
-  // service, and none that also keep as many cost less.
+  // service, and none that also keep as many cost less. If an active route is kept, that's of the
+  // routes that keep it.
   claim if succeeds and result is :plan(plan) {
-    are_best_up(graph, request, outage, in_service, plan.routes)
+    if first_is_active and plan.fates.first() is some(:kept(_)) {
+      are_best_keeping_first(graph, request, outage, in_service, plan.routes)
+    } else {
+      are_best_up(graph, request, outage, in_service, plan.routes)
+    }
+  }
+
+  // An active route is kept if any independent routes that are up would keep it.
+  claim if succeeds and result is :plan(plan) and first_is_active {
+    plan.fates.first() is some(:kept(_)) or every other: List<Route> {
+      not (are_routes_up(graph, request, outage, other)
+        and are_independent(request, other)
+        and is_kept(in_service, other, 0))
+    }
   }
 
   // Every route in service is reported truly, and so is which routes are new.
@@ -259,8 +278,17 @@ pub fn replan_independent(
     :routes(found) => {
       proof independence_is_least(up, request, found)
       proof nothing_is_shared(request, found)
-      fresh = SharedRoutes { routes: found, shared: [], overlap: 0 }
-      plan = replan(up, request, listings, false, fresh, proof_only(applied))
+
+      // An active route that's in the way is given up. No bottleneck could justify a refusal, since
+      // the routes exist.
+      around_active = if first_is_active { keep_first(up, request, listings) } else { none }
+      plan = if around_active is some(baseline) and baseline.overlap == 0 {
+        replan(up, request, listings, true, baseline, proof_only(applied))
+      } else {
+        fresh = SharedRoutes { routes: found, shared: [], overlap: 0 }
+        replan(up, request, listings, false, fresh, proof_only(applied))
+      }
+
       proof no_overlap_is_independence(graph, request, plan.routes)
       proof nothing_is_shared(request, plan.routes)
       prove plan.shared.first() is none

@@ -1,11 +1,51 @@
 // Examples of replanning when the first route in service is active.
 
-import backup_routes { Part, Plan, Request, replan_least_shared }
+import backup_routes { Part, Plan, Request, Separation, replan_independent, replan_least_shared }
 import ./replanning { across, edges_and_costs, network }
 
 fn shared_plan(request: Request, in_service: [List<Int>], outage: [Part] = []) -> Plan {
   replan_least_shared(network(), request, outage, in_service, first_is_active: true)
     else panic("the ends are connected")
+}
+
+fn independent_plan(request: Request, in_service: [List<Int>], outage: [Part] = []) -> Plan {
+  :plan(plan) = replan_independent(network(), request, outage, in_service, first_is_active: true)
+    else panic("there are enough routes")
+  expect plan.shared == [] and plan.overlap == 0
+  plan
+}
+
+// For a request whose answer doesn't depend on the separation, or on whether sharing is accepted.
+fn replanned(count: Int, in_service: [List<Int>], outage: [Part] = []) -> Plan {
+  plan = independent_plan(across(count), in_service, outage)
+  for separation in Separation.all {
+    expect independent_plan(across(count, separation), in_service, outage) == plan
+    expect shared_plan(across(count, separation), in_service, outage) == plan
+  }
+
+  plan
+}
+
+test "keeping the active route comes before keeping the most" {
+  in_service: List<List<Int>> = [[0, 1, 2], [0, 4], [3, 2]]
+  plan = replanned(2, in_service)
+  expect edges_and_costs(plan) == [([0, 1, 2], 3), ([5], 20)]
+  expect plan.fates == [:kept(0), :given_up, :given_up] and plan.new_routes == [1]
+
+  expect replan_independent(network(), across(2), [], in_service, first_is_active: false)
+      is :plan(usual)
+    and edges_and_costs(usual) == [([0, 4], 5), ([3, 2], 6)]
+}
+
+test "keeping the active route comes before the cost, and it needn't be route 0" {
+  in_service: List<List<Int>> = [[5], [3, 2], [0, 4]]
+  alone = replanned(1, in_service)
+  expect edges_and_costs(alone) == [([5], 20)]
+  expect alone.fates == [:kept(0), :given_up, :given_up] and alone.new_routes == []
+
+  pair = replanned(2, in_service)
+  expect edges_and_costs(pair) == [([0, 4], 5), ([5], 20)]
+  expect pair.fates == [:kept(1), :given_up, :kept(0)] and pair.new_routes == []
 }
 
 test "keeping the active route comes before the overlap" {
@@ -28,6 +68,45 @@ test "around the active route, the overlap comes first, then keeping the most, t
   expect edges_and_costs(plan) == [([0, 1, 2], 3), ([3, 2], 6)]
   expect plan.shared == [:edge(2), :node(2)] and plan.overlap == 2
   expect plan.fates == [:kept(0), :given_up, :kept(1)] and plan.new_routes == []
+}
+
+test "a broken standby is replaced" {
+  plan = replanned(2, [[3, 2], [0, 4]], [:edge(4)])
+  expect edges_and_costs(plan) == [([3, 2], 6), ([5], 20)]
+  expect plan.fates == [:kept(0), :broken([:edge(4)])] and plan.new_routes == [1]
+}
+
+test "an active route that's listed twice is kept under its first listing" {
+  plan = replanned(1, [[5], [5], [0, 1, 2]])
+  expect edges_and_costs(plan) == [([5], 20)]
+  expect plan.fates == [:kept(0), :given_up, :given_up] and plan.new_routes == []
+}
+
+test "with a count of 0 or nothing in service, there's nothing to keep" {
+  empty = replanned(0, [[5]])
+  expect empty.routes == [] and empty.fates == [:given_up] and empty.new_routes == []
+
+  fresh = replanned(2, [])
+  expect edges_and_costs(fresh) == [([0, 4], 5), ([3, 2], 6)]
+  expect fresh.fates == [] and fresh.new_routes == [0, 1]
+}
+
+test "a broken active route isn't used, and no standby becomes active in its place" {
+  plan = replanned(2, [[5], [0, 1, 2]], [:edge(5)])
+  expect edges_and_costs(plan) == [([0, 4], 5), ([3, 2], 6)]
+  expect plan.fates == [:broken([:edge(5)]), :given_up] and plan.new_routes == [0, 1]
+}
+
+test "an active route that's in the way of independent routes is given up, and causes no refusal" {
+  plan = independent_plan(across(2, each(Separation.all)), [[0, 1, 2], [3, 2]], [:edge(5)])
+  expect edges_and_costs(plan) == [([0, 4], 5), ([3, 2], 6)]
+  expect plan.fates == [:given_up, :kept(1)] and plan.new_routes == [0]
+}
+
+test "a refusal names the same bottleneck with an active route, however high the count" {
+  request = across(each(3, Int.max_value()))
+  expect replan_independent(network(), request, [:node(1)], [[3, 2]], first_is_active: true)
+    == :bottleneck([:node(2), :edge(5)])
 }
 
 test "a count that's too high fails with an active route too, after any other fault" {

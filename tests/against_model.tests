@@ -253,6 +253,14 @@ fn check_active(graph: Graph, request: Request, outage: [Part], in_service: [Lis
     plan = shared else panic("the active route connects the ends")
     check_plan(graph, request, outage, in_service, plan, keeps_first: true)
   }
+
+  outcome = replan_independent(graph, request, outage, in_service, first_is_active: true)
+  if best is some((0, _, _)) {
+    :plan(plan) = outcome else panic("there are enough independent routes")
+    check_plan(graph, request, outage, in_service, plan, keeps_first: true)
+  } else {
+    expect outcome == replan_independent(graph, request, outage, in_service)
+  }
 }
 
 test "replanning with an active route agrees with the model, also at the highest costs" (
@@ -300,6 +308,30 @@ test "a plan that's in service stays as it is, and repeats, until something else
 
     again = replan_least_shared(graph, request, outage, plan.routes.map(route => route.edges))
     expect again?.new_routes == some([])
+  }
+}
+
+// This doesn't use the model's ranking either. It follows the traffic through one failure after
+// another.
+test "traffic stays on its route through any repairs, until that route itself fails" (seed: u32) {
+  var rng = random.new(seed)
+  for _ in 0..10 {
+    graph = random_graph(edit rng)
+    request = Request { ..random_request(edit rng, graph), count: 1 + rng.below(8) }
+    routes = model.all_routes(graph, request)
+    active = rng.choice(routes) else continue
+    var in_service: List<List<Int>> = [active.edges], outage = List<Part>()
+    for _ in 0..4 {
+      outage.append(random_outage(edit rng, graph))
+      if outage.any(part => active.uses(part)) { break }
+
+      plan = replan_least_shared(graph, request, outage, in_service, first_is_active: true)
+        else panic("the active route connects the ends")
+      :kept(index) = plan.fates[0] else panic("the traffic was moved")
+      expect plan.routes[index] == active
+      in_service = plan.routes.map(route => route.edges)
+      in_service.swap(0, index)
+    }
   }
 }
 

@@ -92,9 +92,23 @@ fn time_repairs(width: Int) {
       and plan.new_routes.size == 1
   })
 
+  // The dearest route is the active one here.
+  dearest_first = in_service.reversed()
+  timed_against(fresh, "terminals, 8 repaired around an active route", () => {
+    replan_independent(graph, eight, outage, dearest_first, first_is_active: true) is :plan(plan)
+      and plan.fates[0] is :kept(_)
+      and plan.new_routes.size == 1
+  })
+
   eleven = Request { ..eight, count: 11 }
   timed_against(fresh, "terminals, 11 refused with 8 in service", () => {
     replan_independent(graph, eleven, outage, in_service) is :bottleneck(parts) and parts.size == 10
+  })
+
+  timed_against(fresh, "terminals, 11 refused with an active route", () => {
+    replan_independent(graph, eleven, outage, dearest_first, first_is_active: true)
+        is :bottleneck(parts)
+      and parts.size == 10
   })
 
   // These are part of a best answer, so they can all be kept.
@@ -102,6 +116,12 @@ fn time_repairs(width: Int) {
   most_of_crowd = crowd.routes[3..].map(route => route.edges)
   timed_against(fresh, "terminals, 11 shared with 8 kept", () => {
     plan = replan_least_shared(graph, eleven, [], most_of_crowd) else return false
+    plan.overlap == 4 and plan.new_routes.size == 3
+  })
+
+  timed_against(fresh, "terminals, 11 shared with 8 kept, one of them active", () => {
+    plan =
+      replan_least_shared(graph, eleven, [], most_of_crowd, first_is_active: true) else return false
     plan.overlap == 4 and plan.new_routes.size == 3
   })
 
@@ -163,6 +183,6 @@ fn main() {
     plan.fates == [:kept(0)] and plan.shared.size == outage.size
   })
 
-  // These take some sixty searches between them, so their grid is a quarter of the size.
+  // These take some hundred searches between them, so their grid is a quarter of the size.
   time_repairs(side / 2)
 }

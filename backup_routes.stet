@@ -12,7 +12,7 @@ import ./src/listings { listings_of }
 import ./src/optimality { check_cheapest }
 import ./src/outages { Outage, parts_down, same_bottleneck, same_routes, still_up }
 import ./src/plans
-import ./src/replanning { independence_is_least, replan }
+import ./src/replanning { independence_is_least, listings_are_known, replan }
 import ./src/routes
 import ./src/search { search }
 import ./src/sharing { mark_shared, no_overlap_is_independence, nothing_is_shared }
@@ -278,17 +278,31 @@ pub fn replan_independent(
     :routes(found) => {
       proof independence_is_least(up, request, found)
       proof nothing_is_shared(request, found)
+      proof listings_are_known(applied, request, listings)
+      var baseline = SharedRoutes { routes: found, shared: [], overlap: 0 }, must_keep_first = false
 
       // An active route that's in the way is given up. No bottleneck could justify a refusal, since
       // the routes exist.
-      around_active = if first_is_active { keep_first(up, request, listings) } else { none }
-      plan = if around_active is some(baseline) and baseline.overlap == 0 {
-        replan(up, request, listings, true, baseline, proof_only(applied))
-      } else {
-        fresh = SharedRoutes { routes: found, shared: [], overlap: 0 }
-        replan(up, request, listings, false, fresh, proof_only(applied))
+      if first_is_active
+          and keep_first(up, request, listings) is some(around)
+          and around.overlap == 0 {
+        baseline = around
+        must_keep_first = true
       }
 
+      prove every other: List<Route> {
+        if first_is_active
+            and are_routes_up(graph, request, outage, other)
+            and are_independent(request, other)
+            and is_kept(in_service, other, 0) {
+          must_keep_first
+        }
+      } by {
+        same_routes(applied, request)
+        no_overlap_is_independence(up, request, other)
+      }
+
+      plan = replan(up, request, listings, must_keep_first, baseline, proof_only(applied))
       proof no_overlap_is_independence(graph, request, plan.routes)
       proof nothing_is_shared(request, plan.routes)
       prove plan.shared.first() is none
@@ -378,6 +392,7 @@ pub fn replan_least_shared(
 
   up = still_up(graph, down)
   spec applied = Outage { graph, parts: outage, down, up }
+  proof listings_are_known(applied, request, listings)
   if first_is_active and keep_first(up, request, listings) is some(baseline) {
     return replan(up, request, listings, true, baseline, proof_only(applied))
   }

@@ -25,6 +25,12 @@ pub fn keep_first(graph: Graph, request: Request, listings: [Listing]) -> Shared
   claim terminates
   claim (result is none)
     == (request.count == 0 or listings.size == 0 or listings[0].broken_by.size > 0)
+  claim if result is none {
+    every other: List<Route> {
+      not (are_routes(graph, request, other) and is_kept(edges_of(listings), other, 0))
+    }
+  }
+
   claim if result is some(answer) {
     is_baseline(graph, request, edges_of(listings), true, answer)
   }
@@ -66,6 +72,7 @@ pub fn keep_most(
       choices.has(own)
         and own.size == kept_count(in_service, other)
         and own.size <= request.count
+        and is_allowed(in_service, must_keep_first, other) == (not must_keep_first or own.has(0))
         and includes(other, routes_at(listings, own))
     }
   } by {

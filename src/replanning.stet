@@ -39,7 +39,8 @@ pub fn replan(
   }
 
   claim if must_keep_first {
-    are_best_keeping_first(graph, request, outage.parts, edges_of(listings), result.routes)
+    result.fates.first() is some(:kept(_))
+      and are_best_keeping_first(graph, request, outage.parts, edges_of(listings), result.routes)
   } else {
     are_best_up(graph, request, outage.parts, edges_of(listings), result.routes)
   }
@@ -47,17 +48,27 @@ pub fn replan(
   claim has_true_fates(graph, request, outage.parts, edges_of(listings), result)
     and accounts_for_each_route(result)
 
-  prove every listing in listings { is_known_in(up, request, listing) } by {
-    listing_is_known(outage, request, listing)
-  }
-
+  proof listings_are_known(outage, request, listings)
   plan = plan_of(keep_most(up, request, listings, must_keep_first, baseline), listings)
   proof {
     fates_are_true(outage, request, listings, plan)
     same_routes(outage, request)
   }
 
+  prove if must_keep_first { plan.fates.first() is some(:kept(_)) } by {
+    prove is_known_in(up, request, listings[0])
+      and is_fate_of(listings, 0, plan.routes, plan.fates[0])
+  }
+
   plan
+}
+
+pub proof fn listings_are_known(outage: Outage, request: Request, listings: [Listing]) {
+  require outage.is_applied() and request.from != request.to
+  require every listing in listings { listing.is_true(outage.graph, request, outage.down) }
+  claim every listing in listings { is_known_in(outage.up, request, listing) } by {
+    listing_is_known(outage, request, listing)
+  }
 }
 
 proof fn listing_is_known(outage: Outage, request: Request, listing: Listing) {

@@ -22,6 +22,7 @@ spec fn kept_among(in_service: [List<Int>], routes: [Route], count: Int) -> Int 
 spec fn kept_positions(in_service: [List<Int>], routes: [Route], count: Size) -> List<Size> {
   decreases count
   claim result.size == kept_among(in_service, routes, count)
+  claim result.has(0) == (count > 0 and is_kept(in_service, routes, 0))
 
   if count == 0 { return [] }
   last: Size = count - 1

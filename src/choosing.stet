@@ -84,10 +84,13 @@ pub fn keep_most(
   var best = baseline, most_kept = least_kept
   for done, choice in choices {
     invariant best.is_sound(graph, request) and best.overlap == first.overlap
-    invariant is_allowed(in_service, must_keep_first, best.routes)
     invariant least_kept <= most_kept <= kept_count(in_service, best.routes)
     invariant most_kept > least_kept
       or total_cost(graph, best.routes) == total_cost(graph, first.routes)
+
+    // If the first listing must be kept, the baseline keeps it, and so does each choice that's
+    // tried.
+    invariant is_allowed(in_service, must_keep_first, best.routes)
 
     // No allowed answer whose own choice has been tried is better.
     invariant every other: List<Route> {

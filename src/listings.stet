@@ -38,8 +38,6 @@ pub fn listings_of(
 
   var listings = List<Listing>()
   for position, edges in in_service {
-    invariant listings.size == position
-
     route = follow(graph, request, edges) else fail :invalid_route(position)
     listings.push(Listing { broken_by: broken_by(route, down), route })
   }

@@ -55,10 +55,7 @@ pub fn replan(
     same_routes(outage, request)
   }
 
-  prove if must_keep_first { plan.fates.first() is some(:kept(_)) } by {
-    prove is_known_in(up, request, listings[0])
-      and is_fate_of(listings, 0, plan.routes, plan.fates[0])
-  }
+  prove if must_keep_first { plan.fates.first() is some(:kept(_)) }
 
   plan
 }

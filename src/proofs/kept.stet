@@ -45,6 +45,7 @@ pub proof fn rest_remains(graph: Graph, request: Request, routes: [Route], kept:
         edge_users(routes.without(at), edge) == edge_users(routes, edge) - Int(last.edges.has(edge))
       }
 
+      // The same goes for nodes.
       prove every node: Int {
         node_users(routes.without(at), node) == node_users(routes, node) - Int(last.nodes.has(node))
       }

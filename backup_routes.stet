@@ -4,7 +4,6 @@
 pub module
 
 import ./src/bottlenecks { bottleneck, bottleneck_limits_routes }
-import ./src/choosing { keep_first }
 import ./src/completing { complete }
 import ./src/graphs
 import ./src/kept { Kept }
@@ -12,7 +11,7 @@ import ./src/listings { listings_of }
 import ./src/optimality { check_cheapest }
 import ./src/outages { Outage, parts_down, same_bottleneck, same_routes, still_up }
 import ./src/plans
-import ./src/replanning { independence_is_least, listings_are_known, replan }
+import ./src/replanning { independence_is_least, replan }
 import ./src/routes
 import ./src/search { search }
 import ./src/sharing { mark_shared, no_overlap_is_independence, nothing_is_shared }
@@ -278,31 +277,24 @@ pub fn replan_independent(
     :routes(found) => {
       proof independence_is_least(up, request, found)
       proof nothing_is_shared(request, found)
-      proof listings_are_known(applied, request, listings)
-      var baseline = SharedRoutes { routes: found, shared: [], overlap: 0 }, must_keep_first = false
-
-      // An active route that's in the way is given up. No bottleneck could justify a refusal, since
-      // the routes exist.
-      if first_is_active
-          and keep_first(up, request, listings) is some(around)
-          and around.overlap == 0 {
-        baseline = around
-        must_keep_first = true
-      }
-
+      fresh = SharedRoutes { routes: found, shared: [], overlap: 0 }
+      plan = replan(
+        up,
+        request,
+        listings,
+        fresh,
+        first_is_active,
+        may_add_overlap: false,
+        outage: proof_only(applied),
+      )
       prove every other: List<Route> {
-        if first_is_active
-            and are_routes_up(graph, request, outage, other)
-            and are_independent(request, other)
-            and is_kept(in_service, other, 0) {
-          must_keep_first
+        if are_routes_up(graph, request, outage, other) and are_independent(request, other) {
+          true_overlap(graph, request, other) == 0
         }
       } by {
-        same_routes(applied, request)
-        no_overlap_is_independence(up, request, other)
+        no_overlap_is_independence(graph, request, other)
       }
 
-      plan = replan(up, request, listings, must_keep_first, baseline, proof_only(applied))
       proof no_overlap_is_independence(graph, request, plan.routes)
       proof nothing_is_shared(request, plan.routes)
       prove plan.shared.first() is none
@@ -388,19 +380,20 @@ pub fn replan_least_shared(
   routes.validate(request, graph)
   down = parts_down(graph, outage)
   listings = listings_of(graph, request, down, in_service)
-  if request.count > graphs.max_size { fail :count_too_high }
-
   up = still_up(graph, down)
   spec applied = Outage { graph, parts: outage, down, up }
-  proof listings_are_known(applied, request, listings)
-  if first_is_active and keep_first(up, request, listings) is some(baseline) {
-    return replan(up, request, listings, true, baseline, proof_only(applied))
-  }
-
   fresh = least_shared(up, request) else {
     proof same_routes(applied, request)
     return none
   }
 
-  replan(up, request, listings, false, fresh, proof_only(applied))
+  replan(
+    up,
+    request,
+    listings,
+    fresh,
+    first_is_active,
+    may_add_overlap: true,
+    outage: proof_only(applied),
+  )
 }

@@ -16,15 +16,120 @@ import ./terms {
   kept_count, makes_sense, times_listed, total_cost, true_cost, true_overlap,
 }
 
+// `graph` is the network that's still up, and `fresh` is its best answer with nothing in service.
+// Returns the answer with the least overlap, then the most kept, and then the least cost. Keeping
+// an active route comes before the last two, and before the first if it `may_add_overlap`.
+pub fn choose(
+  graph: Graph,
+  request: Request,
+  listings: [Listing],
+  take fresh: SharedRoutes,
+  first_is_active: Bool,
+  may_add_overlap: Bool,
+) -> SharedRoutes {
+  spec in_service = edges_of(listings)
+  proved require makes_sense(graph, request) and request.count <= 1 << 29 and listings.size <= 8
+  proved require every listing in listings { is_known_in(graph, request, listing) }
+  proved require is_baseline(graph, request, in_service, false, fresh)
+  claim never panics
+  claim terminates
+  claim result.is_sound(graph, request) and (may_add_overlap or result.overlap == old fresh.overlap)
+  claim every other: List<Route> {
+    keeps_active = first_is_active and is_kept(in_service, result.routes, 0)
+    if are_routes(graph, request, other) and is_allowed(in_service, keeps_active, other) {
+      is_no_worse_plan(graph, request, in_service, result.routes, other)
+    }
+  }
+
+  claim if first_is_active and may_add_overlap and can_keep_first(request, listings) {
+    is_kept(in_service, result.routes, 0)
+  }
+
+  claim every other: List<Route> {
+    if first_is_active
+        and are_routes(graph, request, other)
+        and is_kept(in_service, other, 0)
+        and true_overlap(graph, request, other) == old fresh.overlap {
+      is_kept(in_service, result.routes, 0)
+    }
+  }
+
+  if first_is_active {
+    // This comes first because `keep_first` searches for every other route, which can take far
+    // longer than a fresh plan even if they're all in service already.
+    if keep_all(graph, request, listings, fresh.overlap) is some(answer) { return answer }
+
+    // An active route that's in the way of independent ones is given up. No bottleneck could
+    // justify a refusal, since the routes exist.
+    if keep_first(graph, request, listings) is some(baseline)
+        and (may_add_overlap or baseline.overlap == fresh.overlap) {
+      return keep_most(graph, request, listings, true, baseline)
+    }
+  }
+
+  keep_most(graph, request, listings, false, fresh)
+}
+
+// The best answer, if it keeps every listing that's up and has the least overlap that any can have.
+fn keep_all(
+  graph: Graph,
+  request: Request,
+  listings: [Listing],
+  least_overlap: Int,
+) -> SharedRoutes? {
+  spec in_service = edges_of(listings)
+  proved require makes_sense(graph, request) and request.count <= 1 << 29 and listings.size <= 8
+  proved require every listing in listings { is_known_in(graph, request, listing) }
+  proved require every other: List<Route> {
+    if are_routes(graph, request, other) { least_overlap <= true_overlap(graph, request, other) }
+  }
+
+  claim never panics
+  claim terminates
+  claim if result is some(answer) {
+    answer.is_sound(graph, request)
+      and answer.overlap == least_overlap
+      and is_kept(in_service, answer.routes, 0)
+  }
+
+  claim every other: List<Route> {
+    if result is some(answer) and are_routes(graph, request, other) {
+      is_no_worse_plan(graph, request, in_service, answer.routes, other)
+    }
+  }
+
+  var all_up = List<Size>()
+  for position, listing in listings {
+    invariant all_up == positions_up(listings, position)
+
+    if listing.broken_by.is_empty() { all_up.push(position) }
+  }
+
+  if not all_up.has(0) or all_up.size > request.count { return none }
+
+  proof all_up_is_a_choice(graph, request, listings, listings.size)
+  prove every other: List<Route> {
+    if are_routes(graph, request, other) {
+      kept_count(in_service, other) < all_up.size
+        or (kept_count(in_service, other) == all_up.size
+          and includes(other, routes_at(listings, all_up)))
+    }
+  } by {
+    has_its_own_choice(graph, request, listings, other)
+    none_keeps_more(listings, other, listings.size)
+  }
+
+  answer_keeping(graph, request, listings, all_up, least_overlap)
+}
+
 // Of the answers that keep the first listing, returns one that has the least overlap, and of those
 // the least cost. It returns none if there's no such listing, it's broken, or no route is wanted.
-pub fn keep_first(graph: Graph, request: Request, listings: [Listing]) -> SharedRoutes? {
+fn keep_first(graph: Graph, request: Request, listings: [Listing]) -> SharedRoutes? {
   proved require makes_sense(graph, request) and request.count <= 1 << 29
   proved require every listing in listings { is_known_in(graph, request, listing) }
   claim never panics
   claim terminates
-  claim (result is none)
-    == (request.count == 0 or listings.size == 0 or listings[0].broken_by.size > 0)
+  claim (result is not none) == can_keep_first(request, listings)
   claim if result is none {
     every other: List<Route> {
       not (are_routes(graph, request, other) and is_kept(edges_of(listings), other, 0))
@@ -40,10 +145,10 @@ pub fn keep_first(graph: Graph, request: Request, listings: [Listing]) -> Shared
   complete(graph, request, Kept.of(graph, request, [first.route]))
 }
 
-// `graph` is the network that's still up. An answer is allowed unless it gives up the first listing
+// An answer is allowed unless it gives up the first listing
 // and `must_keep_first` is set. `baseline` is the best allowed answer by overlap and then cost. Of
 // those that share as little, returns one that keeps the most, and of those the cheapest.
-pub fn keep_most(
+fn keep_most(
   graph: Graph,
   request: Request,
   listings: [Listing],
@@ -211,12 +316,17 @@ fn cost_of(graph: ProofOnly<Graph>, routes: [Route]) -> i128 {
   routes.sum(route => i128(route.cost))
 }
 
-pub spec fn is_allowed(in_service: [List<Int>], must_keep_first: Bool, routes: [Route]) -> Bool {
+// A route is wanted, and the first listing is up.
+spec fn can_keep_first(request: Request, listings: [Listing]) -> Bool {
+  request.count > 0 and listings.first() is some(first) and first.broken_by.size == 0
+}
+
+spec fn is_allowed(in_service: [List<Int>], must_keep_first: Bool, routes: [Route]) -> Bool {
   not must_keep_first or is_kept(in_service, routes, 0)
 }
 
 // The answer is allowed. No other that is has less overlap, and none with as little costs less.
-pub spec fn is_baseline(
+spec fn is_baseline(
   graph: Graph,
   request: Request,
   in_service: [List<Int>],

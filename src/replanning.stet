@@ -1,6 +1,6 @@
-// Turns the best answer by overlap and cost into a plan for the routes in service.
+// Turns the best fresh answer for the network that's up into a plan for the routes in service.
 
-import ./choosing { is_baseline, is_known_in, keep_most }
+import ./choosing { choose, is_known_in }
 import ./graphs { Graph }
 import ./kept { edges_settle_nodes }
 import ./listings { Listing, edges_of }
@@ -11,61 +11,68 @@ import ./sharing { SharedRoutes, no_overlap_is_independence }
 import ./terms {
   accounts_for_each_route, are_best_keeping_first, are_best_up, are_cheapest, are_cheapest_first,
   are_in_order, are_independent, are_least_shared, are_routes, are_routes_up, has_true_fates,
-  have_true_costs, is_no_worse, is_route, is_shared, is_true_fate, is_up, makes_sense, passes,
-  true_overlap,
+  have_true_costs, is_kept, is_no_worse, is_route, is_shared, is_true_fate, is_up, makes_sense,
+  passes, true_overlap,
 }
 
 pub fn replan(
   up: Graph,
   request: Request,
   listings: [Listing],
-  must_keep_first: Bool,
-  take baseline: SharedRoutes,
+  take fresh: SharedRoutes,
+  first_is_active: Bool,
+  may_add_overlap: Bool,
   outage: ProofOnly<Outage>,
 ) -> Plan {
   spec graph = outage.graph
   proved require outage.is_applied() and identical(outage.up, up)
   proved require makes_sense(graph, request) and request.count <= 1 << 29 and listings.size <= 8
   proved require every listing in listings { listing.is_true(graph, request, outage.down) }
-  proved require is_baseline(up, request, edges_of(listings), must_keep_first, baseline)
+  proved require fresh.is_sound(up, request) and are_least_shared(up, request, fresh.routes)
   claim never panics
   claim terminates
   claim are_routes_up(graph, request, outage.parts, result.routes)
   claim have_true_costs(graph, result.routes) and are_cheapest_first(result.routes)
-  claim result.overlap == old baseline.overlap
+  claim (may_add_overlap or result.overlap == old fresh.overlap)
     and result.overlap == true_overlap(graph, request, result.routes)
   claim are_in_order(result.shared) and every part: Part {
     result.shared.has(part) == is_shared(request, result.routes, part)
   }
 
-  claim if must_keep_first {
-    result.fates.first() is some(:kept(_))
-      and are_best_keeping_first(graph, request, outage.parts, edges_of(listings), result.routes)
+  claim if first_is_active and result.fates.first() is some(:kept(_)) {
+    are_best_keeping_first(graph, request, outage.parts, edges_of(listings), result.routes)
   } else {
     are_best_up(graph, request, outage.parts, edges_of(listings), result.routes)
+  }
+
+  claim if first_is_active and may_add_overlap and request.count > 0 {
+    result.fates.first() is not some(:given_up)
+  }
+
+  claim every other: List<Route> {
+    if first_is_active
+        and are_routes_up(graph, request, outage.parts, other)
+        and is_kept(edges_of(listings), other, 0)
+        and true_overlap(graph, request, other) == old fresh.overlap {
+      result.fates.first() is some(:kept(_))
+    }
   }
 
   claim has_true_fates(graph, request, outage.parts, edges_of(listings), result)
     and accounts_for_each_route(result)
 
-  proof listings_are_known(outage, request, listings)
-  plan = plan_of(keep_most(up, request, listings, must_keep_first, baseline), listings)
+  prove every listing in listings { is_known_in(up, request, listing) } by {
+    listing_is_known(outage, request, listing)
+  }
+
+  plan = plan_of(choose(up, request, listings, fresh, first_is_active, may_add_overlap), listings)
   proof {
     fates_are_true(outage, request, listings, plan)
     same_routes(outage, request)
   }
 
-  prove if must_keep_first { plan.fates.first() is some(:kept(_)) }
-
+  prove (plan.fates.first() is some(:kept(_))) == is_kept(edges_of(listings), plan.routes, 0)
   plan
-}
-
-pub proof fn listings_are_known(outage: Outage, request: Request, listings: [Listing]) {
-  require outage.is_applied() and request.from != request.to
-  require every listing in listings { listing.is_true(outage.graph, request, outage.down) }
-  claim every listing in listings { is_known_in(outage.up, request, listing) } by {
-    listing_is_known(outage, request, listing)
-  }
 }
 
 proof fn listing_is_known(outage: Outage, request: Request, listing: Listing) {

@@ -132,6 +132,31 @@ fn time_repairs(width: Int) {
   })
 }
 
+// The first route in service blocks seven short ones, so its six standbys cross the grid. They can
+// all stay, and searching for them again would take about ten times as long as a fresh plan.
+fn time_far_standbys(width: Int) {
+  (west, east, first_stop) = (width * width, width * width + 1, width * width + 2)
+  var edges = copy terminals(width).edges, active = List<Int>()
+  for stop in first_stop..first_stop + 7 {
+    active.push(edges.size)
+    edges.push(Edge.two_way(if stop == first_stop { west } else { stop - 1 }, stop, 1))
+    edges.extend([Edge.two_way(west, stop, 1), Edge.two_way(stop, east, 1)])
+  }
+
+  active.push(edges.size - 1)
+  graph = Graph.new(first_stop + 7, edges)
+  seven = Request { from: west, to: east, count: 7, separation: :nodes }
+  :plan(before) = replan_independent(graph, seven, [], [active], first_is_active: true)
+    else fail WrongAnswer { name: "far standbys" }
+  in_service = before.routes.map(route => route.edges)
+
+  fresh = time_of("far standbys, afresh", () => replan_independent(graph, seven) is :plan(_))
+  timed_against(fresh, "far standbys, all kept with an active route", () => {
+    replan_independent(graph, seven, [], in_service, first_is_active: true) is :plan(plan)
+      and plan.routes == before.routes
+  })
+}
+
 fn main() {
   square = grid(side)
   for separation in Separation.all {
@@ -185,4 +210,5 @@ fn main() {
 
   // These take some hundred searches between them, so their grid is a quarter of the size.
   time_repairs(side / 2)
+  time_far_standbys(side)
 }

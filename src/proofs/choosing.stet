@@ -170,3 +170,48 @@ proof fn has_its_own_choice(graph: Graph, request: Request, listings: [Listing],
     rest_remains(graph, request, routes, routes_at(listings, own))
   }
 }
+
+// Which of the first `count` listings are up.
+spec fn positions_up(listings: [Listing], count: Size) -> List<Size> {
+  decreases count
+
+  if count == 0 { return [] }
+  last: Size = count - 1
+  before = positions_up(listings, last)
+  if listings.get(last) is some(listing) and listing.broken_by.size == 0 {
+    before + [last]
+  } else {
+    before
+  }
+}
+
+// Identical listings are all up or all broken, so these have each one's earlier copies.
+proof fn all_up_is_a_choice(graph: Graph, request: Request, listings: [Listing], count: Size) {
+  require count <= listings.size
+    and every listing in listings { is_known_in(graph, request, listing) }
+  decreases count
+  claim is_choice(listings, positions_up(listings, count), count)
+  claim every listing in listings {
+    if listing.broken_by.size == 0 {
+      copies_of(routes_at(listings, positions_up(listings, count)), listing.route.edges)
+        == times_listed(edges_of(listings), count, listing.route.edges)
+    }
+  }
+
+  if count > 0 {
+    all_up_is_a_choice(graph, request, listings, count - 1)
+    choice_grows(listings, positions_up(listings, count - 1), count - 1)
+  }
+}
+
+// Routes keep just the listings that are up, or else fewer.
+proof fn none_keeps_more(listings: [Listing], routes: [Route], count: Size) {
+  spec own = kept_positions(edges_of(listings), routes, count)
+
+  require count <= listings.size and keep_nothing_broken(listings, routes)
+  decreases count
+
+  claim own == positions_up(listings, count) or own.size < positions_up(listings, count).size
+
+  if count > 0 { none_keeps_more(listings, routes, count - 1) }
+}

@@ -41,6 +41,7 @@ pub proof fn rest_remains(graph: Graph, request: Request, routes: [Route], kept:
     if routes.find_where(route => route.edges == last.edges) is some(at) {
       edges_settle_nodes(graph, request, routes[at], last)
 
+      // Taking out the match leaves one user fewer on each edge of the kept route.
       prove every edge: Int {
         edge_users(routes.without(at), edge) == edge_users(routes, edge) - Int(last.edges.has(edge))
       }

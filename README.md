@@ -87,7 +87,55 @@ set up [5], which costs 20
 
 - The outage lists nodes and edges that are down, and may repeat them. No route uses one, whatever the separation and even if it has to share. A bottleneck is a smallest one for the routes that are up, and names only parts that are up. If an end is down, the ends aren't connected.
 - At most 8 routes can be in service, each given as its edges' numbers from your start to your end. They may share parts, be identical or outnumber your count, which is the total that you want afterwards.
-- The least overlap comes first, then keeping the most routes in service, and then the least total cost. So routes in service never cause a refusal or add overlap, but one that's up may be given up if it's in the way. Each listing needs a route of its own, and of identical ones the earlier are kept first.
+- The least overlap comes first, then keeping the most routes in service, and then the least total cost. So with no active route, routes in service never cause a refusal or add overlap, but one that's up may be given up if it's in the way. Each listing needs a route of its own, and of identical ones the earlier are kept first.
+
+## Leaving the active route where it is
+
+If your first route in service carries the traffic, pass `first_is_active: true` to either call. This is demo/active.stet:
+
+```stet
+import net/backup_routes { Edge, Graph, Request, replan_least_shared }
+
+fn main() {
+  graph = Graph.new(4, [
+    Edge.two_way(0, 1, 1),
+    Edge.two_way(1, 2, 1),
+    Edge.two_way(2, 3, 1),
+    Edge.two_way(0, 2, 5),
+    Edge.one_way(1, 3, 4),
+    Edge.two_way(0, 3, 20),
+  ])
+
+  // The traffic is on the first route, and its standby has failed. With no active route, the plan
+  // would move the traffic, since [0, 4] and [3, 2] share nothing.
+  request = Request { from: 0, to: 3, count: 2, separation: :nodes }
+  in_service: List<List<Int>> = [[0, 1, 2], [5]]
+  plan = replan_least_shared(graph, request, [:edge(5)], in_service, first_is_active: true) else {
+    Console.print("no route is up")
+    return
+  }
+
+  match plan.fates[0] {
+    :kept(index) => Console.print("the traffic stays on {plan.routes[index].edges}")
+    :broken(_) | :given_up => Console.print("move the traffic to {plan.routes[0].edges}")
+  }
+
+  for index in plan.new_routes { Console.print("set up {plan.routes[index].edges}") }
+  Console.print("the routes share {plan.shared}")
+}
+```
+```text
+the traffic stays on [0, 1, 2]
+set up [0, 4]
+the routes share [edge(0), node(1)]
+```
+
+- Keeping the active route comes before keeping the most routes and before the cost. With `replan_least_shared`, it comes before the overlap too. Among the answers that keep it, the usual order applies.
+- It counts toward your total. Routes still come cheapest first, so it needn't be route 0.
+- **Check `fates[0]`, since there are two cases where it can't be kept.** In both, you get the answer that you would with no active route.
+  - The outage breaks it. It's reported as `:broken`, and no standby becomes active in its place.
+  - You call `replan_independent`, and there are enough independent routes, but no set of them includes it. It's then `:given_up`, as it would be above, since it never causes a refusal. To leave the traffic where it is, call `replan_least_shared` or ask for fewer routes.
+- With a count of 0 or nothing in service, `first_is_active` changes nothing.
 
 ## The calls
 
@@ -96,8 +144,8 @@ set up [5], which costs 20
 | `Graph.new(node_count, edges)` | A graph on the nodes `0..node_count`. An edge's number is its index in `edges`. One-way and two-way edges can be mixed, and parallel edges, loops and costs of 0 are fine. |
 | `independent(graph, request)` | `:routes`, cheapest first, or else `:bottleneck`, with a smallest set of parts that block every route. Its size is the most independent routes that there are, so it's empty if the ends aren't connected. |
 | `least_shared(graph, request)` | The `routes` that share the least, cheapest first, with the `shared` parts and their `overlap`. It's none if the ends aren't connected. |
-| `replan_independent(graph, request, outage, in_service)` | `:plan`, or else `:bottleneck`. Either of the last two arguments can be left out. |
-| `replan_least_shared(graph, request, outage, in_service)` | A plan, or none if the ends aren't connected. |
+| `replan_independent(graph, request, outage, in_service, first_is_active)` | `:plan`, or else `:bottleneck`. Any of the last three arguments can be left out. |
+| `replan_least_shared(graph, request, outage, in_service, first_is_active)` | A plan, or none if the ends aren't connected. |
 | `route.uses(part)` | Whether a route passes a part, which is a `:node(n)` or an `:edge(n)`. A route also has `nodes`, `edges` and a `cost`. |
 
 - A `Plan` has `routes`, `shared` and `overlap` as `least_shared` does, over kept and new routes alike. `new_routes` has the indexes of the new ones. `fates` has one of these for each route in service, in your order: `:kept(index)`, `:broken(parts)` with its edges and then its nodes that are down, or `:given_up`.
@@ -116,6 +164,7 @@ Limit a count or a `node_count` that comes from outside. A call that runs out of
 - Replanning first plans afresh around the outage, on a copy of the graph, and a refusal ends there. If every route that's up can be kept, it then makes one more plan, for just the new routes. So it usually takes up to twice as long as a fresh plan. Repairing one of 8 routes across a million edges takes 2.1 seconds, where a fresh plan takes 1.8.
 - That second plan's searches can be longer than the first's. It's much slower if the fresh routes lie close to the ends, and the kept ones force many new routes far across a large graph. With one kept route that blocks 20 short ones, finding 19 more across a million edges takes 4.3 seconds, where a fresh plan takes 0.2.
 - **At worst,** when routes that are up have to be given up, replanning makes a plan for each subset of them. With 8 in service, that's 256 plans in all. On 100,000 edges, that took 27 seconds where a fresh plan took 0.2. It skips subsets that share too much among themselves, outnumber your count, or are smaller than one that can be kept.
+- An active route adds no time if every route that's up can be kept at the least overlap. Otherwise it adds up to two plans, whose searches can be long in the same way. Once it's known that it can be kept, only the subsets that include it are tried.
 - A call needs up to about 80 bytes for every node, even one with no edges, so number the nodes without gaps. `least_shared` also holds every step of every route.
 
 ## How far to trust it
@@ -130,7 +179,8 @@ Limit a count or a `node_count` that comes from outside. A call that runs out of
 - No set of routes has less overlap than those from `least_shared`, and none with as little costs less. It only returns none if you ask for a route and there's none at all.
 - `shared` has every part of a forbidden kind that's used by more than one of the routes, and no other. It lists each once, edges and then nodes, in order of their numbers. `overlap` is counted right.
 - Both kinds of plan use no part that's down. Their routes are as above, and so are their `shared` and `overlap`. A plan from `replan_independent` shares nothing.
-- No other routes that are up have less overlap than a plan's. None with as little keep more of your routes in service, and none that also keep as many cost less.
+- No other routes that are up have less overlap than a plan's. None with as little keep more of your routes in service, and none that also keep as many cost less. If your active route is kept, that compares only the answers that keep it.
+- For a count of 1 or more, `replan_least_shared` keeps an active route unless it's broken. `replan_independent` keeps it if any set of that many independent routes that are up includes it.
 - A route that's called kept has just the edges that you gave, and is kept for one listing only, the earliest that has none yet. A broken one names just its parts that are down, each once and in order. One that's given up is up, and the plan has no copy of it left. `new_routes` has just the routes that aren't kept.
 - Replanning is only refused if there aren't enough independent routes that are up, and only returns none if you ask for a route and none is up. Its bottleneck has fewer parts than your count, names each once and only if it's up, and blocks every route that's up. No smaller one does.
 - `route.uses` is true of the route's own nodes and edges, and no others.
@@ -142,8 +192,9 @@ Limit a count or a `node_count` that comes from outside. A call that runs out of
 **Only tested.**
 - If `least_shared` returns two routes or more, they all use a part of a forbidden kind only if there's no way around it.
 - The same arguments always give the same answer. With no outage and nothing in service, replanning gives the very routes or bottleneck that planning does.
+- With no active route, replanning breaks ties as it did before a route could be active. Where an active route can't be kept, or there's nothing to keep, the answer is the very one that you'd get with none.
 - A plan whose routes are all in service is returned with nothing new.
 - `Edge.one_way` and `Edge.two_way` keep what they're given, and each error's text gives its reason.
-- Each call in test/large.stet, on graphs of up to a million edges, finishes within 20 seconds. With 8 routes in service there, a refusal or a plan that keeps all that are up takes at most 6 times as long as a fresh plan.
+- Each call in test/large.stet, on graphs of up to a million edges, finishes within 20 seconds. With 8 routes in service there, a refusal or a plan that keeps all that are up, with or without an active one, takes at most 6 times as long as a fresh plan.
 
 The tests also compare the package with a model that tries every set of routes on small graphs, and with another flow solver on larger ones, with up to 500 routes and costs up to the limit. Those don't use src/terms.stet, so they're a check on its definitions too.

@@ -175,25 +175,32 @@ Limit a count or a `node_count` that comes from outside. A call that runs out of
 - There are as many routes as you asked for, cheapest first. Each leads from your start to your end along the graph's edges, visits no node twice, and states its true cost.
 - Routes from `independent` share nothing of the forbidden kind, and no other such set costs less in total.
 - A bottleneck has fewer parts than your count, and together they block every route. So the routes that you asked for don't exist.
-- A bottleneck's size is the most independent routes that there are, and no smaller one exists. It names each part once, and only parts of a forbidden kind that are in the graph. With `:nodes`, an edge in it joins the two ends.
+- A bottleneck names each part once, and only parts of a forbidden kind that are in the graph. With `:nodes`, an edge in it joins the two ends.
+- A bottleneck's size is the most independent routes that there are, and no smaller set of parts of a forbidden kind blocks every route. With `:edges` that compares only edges, so one node may still block every route.
 - No set of routes has less overlap than those from `least_shared`, and none with as little costs less. It only returns none if you ask for a route and there's none at all.
 - `shared` has every part of a forbidden kind that's used by more than one of the routes, and no other. It lists each once, edges and then nodes, in order of their numbers. `overlap` is counted right.
-- Both kinds of plan use no part that's down. Their routes are as above, and so are their `shared` and `overlap`. A plan from `replan_independent` shares nothing.
-- No other routes that are up have less overlap than a plan's. None with as little keep more of your routes in service, and none that also keep as many cost less. If your active route is kept, that compares only the answers that keep it.
-- For a count of 1 or more, `replan_least_shared` keeps an active route unless it's broken. `replan_independent` keeps it if any set of that many independent routes that are up includes it.
-- A route that's called kept has just the edges that you gave, and is kept for one listing only, the earliest that has none yet. A broken one names just its parts that are down, each once and in order. One that's given up is up, and the plan has no copy of it left. `new_routes` has just the routes that aren't kept.
-- Replanning is only refused if there aren't enough independent routes that are up, and only returns none if you ask for a route and none is up. Its bottleneck has fewer parts than your count, names each once and only if it's up, and blocks every route that's up. No smaller one does.
 - `route.uses` is true of the route's own nodes and edges, and no others.
+
+**Also proved, for replanning.**
+- A plan has as many routes as you asked for, cheapest first. Each is a real route with its true cost, and uses no part that's down. `shared` and `overlap` are right, and routes from `replan_independent` share nothing of the forbidden kind.
+- No other set of routes that are up has less overlap than a plan. None with as little keeps more of your routes in service, and none that also keeps as many costs less. If your active route is kept, the plan is compared only with the sets that keep it.
+- For a count of 1 or more, `replan_least_shared` keeps an active route unless it's broken. `replan_independent` keeps it if any set of that many independent routes that are up includes it. Otherwise it isn't kept, even if it's up.
+- Each route in service is reported truly, and `new_routes` has just the plan's routes that aren't kept ones.
+  - A kept route is in the plan, edge for edge. Identical listings each need a route of their own, and the earlier ones are kept first.
+  - A broken route names just its parts that are down, each once and in order.
+  - A route that's given up is up. It isn't in the plan, unless it's kept there for an earlier, identical listing.
+- `replan_independent` only refuses if too few independent routes are up. Its bottleneck has fewer parts than your count, names each once and only if it's up, and blocks every route that's up. No smaller set of parts of a forbidden kind does.
+- `replan_least_shared` only returns none if you ask for a route and none is up.
 
 **Where the proofs stop.** They don't say how much time or memory a call takes, and a call can still run out of memory. They also take the claims of Stet's standard library and its `big` package as given.
 
-**Also checked on every call.** Each call checks the routes that it returns, in linear time, and that a bottleneck has fewer parts than your count. Those checks are proved never to fail. They remain so that a change to the search that hasn't been proved yet panics instead of returning routes that are invalid or not the best. Replanning checks each search in the same way, but not how it applies the outage, chooses what to keep or reports it.
+**Also checked on every call.** `independent` and `least_shared` check the routes that they return, in linear time, and that a bottleneck has fewer parts than your count. Those checks are proved never to fail. They remain so that a change to the search that hasn't been proved yet panics instead of returning routes that are invalid or not the best. Replanning checks each search in the same way, but not how it applies the outage, chooses what to keep or reports it.
 
 **Only tested.**
-- If `least_shared` returns two routes or more, they all use a part of a forbidden kind only if there's no way around it.
+- If `least_shared` returns two routes or more, no one part of a forbidden kind takes them all out, unless there's no way around that part. A plan that keeps an active route doesn't promise this.
 - The same arguments always give the same answer. With no outage and nothing in service, replanning gives the very routes or bottleneck that planning does.
 - With no active route, replanning breaks ties as it did before a route could be active. Where an active route can't be kept, or there's nothing to keep, the answer is the very one that you'd get with none.
-- A plan whose routes are all in service is returned with nothing new.
+- If you put the routes from `replan_least_shared` in service and ask again, with the same outage and no active route, it sets up nothing new.
 - `Edge.one_way` and `Edge.two_way` keep what they're given, and each error's text gives its reason.
 - Each call in test/large.stet, on graphs of up to a million edges, finishes within 20 seconds. With 8 routes in service there, a refusal or a plan that keeps all that are up, with or without an active one, takes at most 6 times as long as a fresh plan.
 

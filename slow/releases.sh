@@ -1,6 +1,7 @@
 #!/bin/sh
 # Releases separate programs that add the package, and checks what each one prints. Run it from the
-# project's top, after any change to a claim, a proof or README.md's examples.
+# project's top, after any change to a claim, a proof or README.md's examples. With an argument,
+# it only releases the programs whose names contain that.
 #
 # A caller's release proves the package's claims again, and one that passes here can fail there.
 # Each program starts with nothing cached, as a new user's would, and takes about a minute.
@@ -32,20 +33,23 @@ awk -v work="$work" '
   file { print > file }
 ' README.md
 
-# Writes a program that imports the calls in $2, and prints whether the condition in $3 holds.
+# Writes a program that imports the calls in $2, and prints whether the condition in $3 holds. Any
+# claim in $4 is made of the function that tests it.
 caller() {
   echo true > "$work/$1.txt"
   cat > "$work/$1.stet" <<END
 import net/backup_routes { Edge, Graph, Request, $2 }
 
-fn is_answered(graph: Graph, request: Request) -> Bool {
+fn is_answered(graph: Graph) -> Bool {
+  ${4-}
+
+  request = Request { from: 0, to: 1, count: 2, separation: :nodes }
   $3
 }
 
 fn main() {
   graph = Graph.new(2, [Edge.two_way(0, 1, 1), Edge.two_way(0, 1, 2), Edge.two_way(0, 1, 3)])
-  request = Request { from: 0, to: 1, count: 2, separation: :nodes }
-  Console.print("{is_answered(graph, request)}")
+  Console.print("{is_answered(graph)}")
 }
 END
 }
@@ -59,8 +63,23 @@ caller all_four 'independent, least_shared, replan_independent, replan_least_sha
     and replan_independent(graph, request, [:edge(0)], [[1]]) is :plan(_)
     and replan_least_shared(graph, request, [], [[2]], first_is_active: true) is some(_)'
 
+# A release only proves the claims that its program needs. So each call also gets a program of its
+# own, which needs the claims that it never panics, that it ends, and that it has enough routes.
+relying_on() {
+  caller "relying_on_$1" "$1" "$2" 'claim never panics
+  claim terminates'
+}
+
+relying_on independent 'independent(graph, request) is :routes(routes) and routes[1].cost == 2'
+relying_on least_shared \
+  'least_shared(graph, request) is some(answer) and answer.routes[1].cost == 2'
+relying_on replan_independent \
+  'replan_independent(graph, request, [], [[2]]) is :plan(plan) and plan.routes[1].cost == 3'
+relying_on replan_least_shared \
+  'replan_least_shared(graph, request, [], [[2]]) is some(plan) and plan.routes[1].cost == 3'
+
 status=0
-for program in "$work"/*.stet; do
+for program in "$work"/*"${1-}"*.stet; do
   release "$(basename "$program" .stet)" || status=1
 done
 

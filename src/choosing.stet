@@ -275,6 +275,7 @@ fn answer_keeping(
 // Each subset of the listings that are up, as their positions. Of identical listings, a subset only
 // has the first few, since any others would give the same routes.
 fn choices_of(listings: [Listing]) -> List<List<Size>> {
+  proved require listings.size <= 8
   claim never panics
   claim terminates
   claim are_all_choices(listings, result, listings.size)

@@ -123,7 +123,9 @@ proof fn one_more_listing(
   after: [List<Size>],
   position: Size,
 ) {
-  require position < listings.size and are_all_choices(listings, before, position)
+  // A proof's lists can be of any size. Without a limit, a caller's release can't show that
+  // `position + 1` is a Size, though the package's own does.
+  require position < listings.size <= 8 and are_all_choices(listings, before, position)
   require if listings[position].broken_by.size == 0 {
     is_extended(listings, before, after, position, before.size)
   } else {

@@ -2,7 +2,7 @@
 // if one takes far too long.
 
 import backup_routes {
-  Edge, Graph, Part, Request, Separation, independent, least_shared, replan_independent,
+  Edge, Graph, Part, Plan, Request, Separation, independent, least_shared, replan_independent,
   replan_least_shared,
 }
 import random
@@ -157,6 +157,74 @@ fn time_far_standbys(width: Int) {
   })
 }
 
+// Eight routes, each with a dear way around its middle node. The first route's middle is on one
+// spare path, and the other seven's are all on another. A grid hangs off the start, for size.
+fn crossed(width: Int) -> Graph {
+  var edges = List<Edge>()
+  for i in 0..8 { edges.extend(path_through([0, 10 + i, 30 + i, 20 + i, 1])) }
+  for i in 0..8 { edges.push(Edge.two_way(10 + i, 20 + i, 5)) }
+  edges.extend(path_through([0, 30, 1]))
+  edges.extend(path_through([0, 31, 32, 33, 34, 35, 36, 37, 1]))
+  edges.extend(path_through([0, 40]))
+  for edge in grid(width).edges {
+    edges.push(Edge { ..edge, from: 40 + edge.from, to: 40 + edge.to })
+  }
+
+  Graph.new(40 + width * width, edges)
+}
+
+fn path_through(nodes: [Int]) -> List<Edge> {
+  List.filled_by(nodes.size - 1, at => Edge.two_way(nodes[at], nodes[at + 1], 1))
+}
+
+// The least of three times, since these calls are too short for one to be trusted. Each call has to
+// keep just the listings in `kept`, and share nothing.
+fn time_to_keep<E>(name: Str, kept: [Int], cost: Int, replan: fn() -> Plan? fails E) -> Duration {
+  var least = time_limit
+  for _ in 0..3 {
+    least = min(least, time_of(name, () => {
+      plan = replan() else return false
+      plan.overlap == 0
+        and plan.routes.sum(route => route.cost) == cost
+        and plan.fates.map(fate => fate is :given_up) == List.filled_by(8, at => not kept.has(at))
+    }))
+  }
+
+  least
+}
+
+// Giving up routes that can't be kept at all shouldn't take much longer than giving up one.
+fn time_hopeless_routes<E>(name: Str, replan: fn(Request, [List<Int>], Bool) -> Plan? fails E) {
+  in_service = List.filled_by(8, i => List.filled_by(4, step => 4 * i + step))
+  nine = Request { from: 0, to: 1, count: 9, separation: :nodes }
+  yardstick = time_to_keep("{name}, 1 given up", [1, 2, 3, 4, 5, 6, 7], 37, () => {
+    replan(nine, in_service, false)
+  })
+
+  active = time_to_keep("{name}, 7 given up", [0], 61, () => replan(nine, in_service, true))
+  nothing = time_to_keep("{name}, 8 given up", [], 66, () => {
+    replan(Request { ..nine, count: 10 }, in_service, false)
+  })
+
+  took = max(active, nothing)
+  if took > yardstick * 4 { fail TooSlow { name, took } }
+}
+
+fn time_crossed() {
+  graph = crossed(224)
+  if graph.edges.size != 99_955 { fail WrongAnswer { name: "the crossed graph" } }
+
+  time_hopeless_routes("crossed, independent", (request, in_service, first_is_active) => {
+    :plan(plan) =
+      replan_independent(graph, request, [], in_service, first_is_active) else return none
+    plan
+  })
+
+  time_hopeless_routes("crossed, shared", (request, in_service, first_is_active) => {
+    replan_least_shared(graph, request, [], in_service, first_is_active)
+  })
+}
+
 fn main() {
   square = grid(side)
   for separation in Separation.all {
@@ -211,4 +279,5 @@ fn main() {
   // These take some hundred searches between them, so their grid is a quarter of the size.
   time_repairs(side / 2)
   time_far_standbys(side)
+  time_crossed()
 }

@@ -6,6 +6,7 @@ import backup_routes {
 import codec
 import random
 import sha256
+import sim
 
 data Repair {
   graph: Graph,
@@ -101,4 +102,27 @@ test "replanning gives the answers that it always has, however many routes are g
 
   expect codec.hex(sha256.sha256(answers))
     == "4b33d568c9ccbb04702b0e2194f42d76d6549587cdaf0e4c98c6ffe3c3df9f89"
+}
+
+// Each plan builds its own network, so the bytes that a call allocates show how many it made.
+// Unlike a time, they're the same in every run.
+fn Repair.work(self, in_service: [List<Int>], first_is_active: Bool) -> Int {
+  sim.bytes_allocated(() => { _ = @plan(in_service, first_is_active) })
+}
+
+// README.md allows them the time of 20 plans.
+test "routes that can't be kept even alone add little work, however many there are" (seed: u32) {
+  var rng = random.new(seed)
+  repair = random_repair(edit rng, 2000)
+  plan = repair.plan(repair.in_service, repair.first_is_active) else return
+  keeps_active = repair.first_is_active and plan.fates[0] is :kept(_)
+  active = repair.in_service[..Int(keeps_active)]
+  hopeful = copy active + repair.in_service[active.size..].filter(edges => {
+    repair.plan(copy active + [edges], keeps_active)?.fates.last() is some(:kept(_))
+  })
+
+  added =
+    repair.work(repair.in_service, repair.first_is_active) - repair.work(hopeful, keeps_active)
+  plans_added = added / repair.work([], false)
+  expect plans_added <= 20
 }

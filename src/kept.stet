@@ -4,15 +4,17 @@ part proofs/kept
 
 import ./graphs { Graph }
 import ./routes { Part, Request, Route }
-import ./sharing { added_on_edge, added_on_node, added_overlap, mark_shared }
+import ./sharing { added_on_edge, added_on_node, added_overlap, is_selection, route_is_selection }
 import ./terms {
-  are_routes, copies_of, edge_overlap, edge_users, have_true_costs, is_forbidden_node, is_no_worse,
-  is_route, node_overlap, node_users, total_cost, true_cost, true_overlap,
+  are_routes, copies_of, edge_overlap, edge_users, has_no_repeats, have_true_costs,
+  is_forbidden_node, is_no_worse, is_route, node_overlap, node_users, total_cost, true_cost,
+  true_overlap,
 }
 
 // `parts` has each part of the forbidden kind that the routes use, and `overlap` is their own.
 pub data Kept { routes: List<Route> = [], parts: Set<Part> = Set(), overlap: Int = 0 }
 
+// This takes time for just the routes, and not the graph, since a call may ask about every subset.
 pub fn Kept.of(graph: Graph, request: Request, take routes: List<Route>) -> Kept {
   proved require 0 <= request.from < graph.node_count and routes.size <= request.count <= 1 << 29
   proved require have_true_costs(graph, routes)
@@ -21,21 +23,28 @@ pub fn Kept.of(graph: Graph, request: Request, take routes: List<Route>) -> Kept
   claim terminates
   claim result.routes == old routes and result.suits(graph, request)
 
-  var parts = Set<Part>()
+  var parts = Set<Part>(), overlap = 0
   for at, route in routes {
     invariant every part: Part { parts.has(part) == is_taken(request, routes[..at], part) }
+    invariant overlap == true_overlap(graph, request, routes[..at])
+      and 0 <= overlap <= at * (1 << 30)
 
+    proof one_more_route(graph, request, routes[..at], route)
+    spec before = overlap
     for step, edge in route.edges {
+      invariant overlap == before + edges_taken(request, routes[..at], route.edges[..step])
       invariant every part: Part {
         parts.has(part)
           == (is_taken(request, routes[..at], part)
             or (part is :edge(done) and route.edges[..step].has(done)))
       }
 
-      parts.add(:edge(edge))
+      if not parts.add(:edge(edge)) { overlap += 1 }
     }
 
+    spec with_edges = overlap
     for step, node in route.nodes {
+      invariant overlap == with_edges + nodes_taken(request, routes[..at], route.nodes[..step])
       invariant every part: Part {
         parts.has(part)
           == (is_taken(request, routes[..at], part) or match part {
@@ -44,12 +53,11 @@ pub fn Kept.of(graph: Graph, request: Request, take routes: List<Route>) -> Kept
           })
       }
 
-      if request.separates(node) { parts.add(:node(node)) }
+      if request.separates(node) and not parts.add(:node(node)) { overlap += 1 }
     }
   }
 
-  marked = mark_shared(graph, Request { ..request, count: routes.size }, routes)
-  Kept { routes: marked.routes, parts, overlap: marked.overlap }
+  Kept { routes, parts, overlap }
 }
 
 // Asks for the routes that are still needed.

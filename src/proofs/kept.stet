@@ -8,6 +8,74 @@ pub proof fn edges_settle_nodes(graph: Graph, request: Request, a: Route, b: Rou
   claim a.nodes == b.nodes
 }
 
+spec fn edges_taken(request: Request, routes: [Route], edges: [Int]) -> Int {
+  edges.count(edge => is_taken(request, routes, :edge(edge)))
+}
+
+spec fn nodes_taken(request: Request, routes: [Route], nodes: [Int]) -> Int {
+  nodes.count(node => is_taken(request, routes, :node(node)))
+}
+
+// A route adds to the overlap once for each of its parts that the others have taken.
+proof fn one_more_route(graph: Graph, request: Request, routes: [Route], route: Route) {
+  require is_route(graph, request, route) and 0 <= request.from < graph.node_count
+  claim true_overlap(graph, request, routes + [route])
+    == true_overlap(graph, request, routes)
+      + edges_taken(request, routes, route.edges)
+      + nodes_taken(request, routes, route.nodes)
+  claim has_no_repeats(route.edges) and route.nodes.size <= graph.node_count
+
+  route_is_selection(graph, request, route)
+  pigeonhole_in_range(route.nodes, node => node, 0, graph.node_count)
+  terms_grow(
+    graph.edges.size,
+    route.edges,
+    edge => is_taken(request, routes, :edge(edge)),
+    edge => edge_overlap(routes, edge),
+    edge => edge_overlap(routes + [route], edge),
+  )
+  terms_grow(
+    graph.node_count,
+    route.nodes,
+    node => is_taken(request, routes, :node(node)),
+    node => node_overlap(request, routes, node),
+    node => node_overlap(request, routes + [route], node),
+  )
+}
+
+proof fn terms_grow(
+  count: Int,
+  numbers: [Int],
+  grows: fn(Int) -> Bool,
+  before: fn(Int) -> Int,
+  after: fn(Int) -> Int,
+) {
+  require count >= 0 and is_selection(numbers, count)
+  require every i in 0..count { after(i) == before(i) + Int(numbers.has(i) and grows(i)) }
+  claim range_list(0, count).sum(after) == range_list(0, count).sum(before) + numbers.count(grows)
+
+  counted_by_part(count, numbers, grows)
+  terms_add_up(count, after, before, i => Int(numbers.has(i) and grows(i)))
+}
+
+proof fn counted_by_part(count: Int, numbers: [Int], is_counted: fn(Int) -> Bool) {
+  require count >= 0 and is_selection(numbers, count)
+  decreases numbers.size
+  claim numbers.count(is_counted)
+    == range_list(0, count).sum(i => Int(numbers.has(i) and is_counted(i)))
+
+  if numbers.last() is some(last) {
+    rest = numbers[..numbers.size - 1]
+    counted_by_part(count, rest, is_counted)
+    sum_differs_at(
+      range_list(0, count),
+      last,
+      i => Int(numbers.has(i) and is_counted(i)),
+      i => Int(rest.has(i) and is_counted(i)),
+    )
+  }
+}
+
 // The whole costs what the two lists do together, and has as many users of each part.
 pub spec fn is_made_of(graph: Graph, whole: [Route], kept: [Route], rest: [Route]) -> Bool {
   whole.size == kept.size + rest.size

@@ -2,6 +2,9 @@
 //
 // A flow can't be asked to keep a route whole or not at all. So this tries the subsets of them,
 // from the largest down, and has a flow make up the count around each.
+//
+// A listing is *hopeless* if it can't be kept even alone, or with just an active route that must
+// be. Each of those would double the subsets that fail, so once many have, this looks for them.
 
 part proofs/choosing
 
@@ -9,7 +12,8 @@ import ./completing { complete }
 import ./graphs { Graph }
 import ./kept { Kept, divides, includes, rest_remains }
 import ./listings { Listing, copies_before, edges_of }
-import ./routes { Request, Route }
+import ./plans { fate_of, is_fate_of }
+import ./routes { Request, Route, max_in_service }
 import ./sharing { SharedRoutes }
 import ./terms {
   are_routes, copies_of, have_true_costs, is_kept, is_no_worse, is_no_worse_plan, is_route,
@@ -119,7 +123,14 @@ fn keep_all(
     none_keeps_more(listings, other, listings.size)
   }
 
-  answer_keeping(graph, request, listings, all_up, least_overlap)
+  prove are_up(listings, all_up)
+  kept = kept_for(graph, request, listings, all_up)
+  answer = try answer_keeping(graph, request, kept, least_overlap)
+  prove kept_among(in_service, answer.routes, listings.size) >= all_up.size
+  proof keeps_the_first(listings, all_up, answer.routes)
+  prove kept_count(in_service, answer.routes) >= all_up.size
+  prove answer.overlap == least_overlap
+  answer
 }
 
 // Of the answers that keep the first listing, returns one that has the least overlap, and of those
@@ -187,6 +198,12 @@ fn keep_most(
   // The baseline is already the best answer for the choice of just what must be kept.
   least_kept = if must_keep_first { 1 } else { 0 }
   var best = baseline, most_kept = least_kept
+
+  // Looking for hopeless listings can take a plan for each, which would slow an ordinary repair. So
+  // it waits until failed choices have taken more work than that, counted in parts. A repair that
+  // gives up just one of the routes that are up never gets so far.
+  part_count = graph.node_count + graph.edges.size
+  var patience = max_in_service * part_count, hopeless = List<Size>()
   for done, choice in choices {
     invariant best.is_sound(graph, request) and best.overlap == first.overlap
     invariant least_kept <= most_kept <= kept_count(in_service, best.routes)
@@ -196,6 +213,8 @@ fn keep_most(
     // If the first listing must be kept, the baseline keeps it, and so does each choice that's
     // tried.
     invariant is_allowed(in_service, must_keep_first, best.routes)
+
+    invariant are_hopeless(graph, request, in_service, must_keep_first, first.overlap, hopeless)
 
     // No allowed answer whose own choice has been tried is better.
     invariant every other: List<Route> {
@@ -211,8 +230,26 @@ fn keep_most(
 
     if must_keep_first and not choice.has(0) { continue }
     if choice.size == least_kept or not most_kept <= choice.size <= request.count { continue }
+    if choice.any(position => hopeless.has(position)) { continue }
 
-    answer = answer_keeping(graph, request, listings, choice, best.overlap) else continue
+    prove is_choice(listings, choice, listings.size)
+    kept = kept_for(graph, request, listings, choice)
+    answer = answer_keeping(graph, request, kept, best.overlap) else {
+      // The smallest choices come last, and leave nothing to rule out.
+      if patience >= 0 and choice.size > least_kept + 1 {
+        patience -= if kept.overlap > best.overlap { kept.parts.size } else { part_count }
+        if patience < 0 {
+          hopeless = find_hopeless(graph, request, listings, must_keep_first, best)
+        }
+      }
+
+      continue
+    }
+
+    prove kept_among(in_service, answer.routes, listings.size) >= choice.size
+    proof keeps_the_first(listings, choice, answer.routes)
+    prove is_allowed(in_service, must_keep_first, answer.routes)
+    prove answer.overlap == first.overlap
     if choice.size > most_kept
         or cost_of(proof_only(graph), answer.routes) < cost_of(proof_only(graph), best.routes) {
       best = answer
@@ -223,38 +260,89 @@ fn keep_most(
   best
 }
 
-// The best answer that keeps the chosen listings, or none if its overlap would be over the limit.
-fn answer_keeping(
+// The positions of listings that no allowed answer keeps, unless it has more overlap than `best`.
+fn find_hopeless(
   graph: Graph,
   request: Request,
   listings: [Listing],
-  choice: [Size],
-  most_overlap: Int,
-) -> SharedRoutes? {
-  proved require makes_sense(graph, request) and 0 < choice.size <= request.count <= 1 << 29
+  must_keep_first: Bool,
+  best: SharedRoutes,
+) -> List<Size> {
+  spec in_service = edges_of(listings)
+  proved require makes_sense(graph, request) and 2 <= request.count <= 1 << 29
   proved require every listing in listings { is_known_in(graph, request, listing) }
-  proved require is_choice(listings, choice, listings.size)
+  proved require best.is_sound(graph, request)
+    and is_allowed(in_service, must_keep_first, best.routes)
+  claim never panics
+  claim terminates
+  claim are_hopeless(graph, request, in_service, must_keep_first, best.overlap, result)
+
+  proof if must_keep_first { first_is_up(graph, request, listings, best.routes) }
+  var hopeless = List<Size>()
+  for position in Int(must_keep_first)..listings.size {
+    invariant are_hopeless(graph, request, in_service, must_keep_first, best.overlap, hopeless)
+
+    // A listing that's broken, or that `best` keeps, needs no plan.
+    if fate_of(listings, position, best.routes) != :given_up { continue }
+
+    prove is_fate_of(listings, position, best.routes, :given_up)
+    prove listings[position].broken_by.size == 0 and not is_kept(in_service, best.routes, position)
+    alone: List<Size> = if must_keep_first { [0, position] } else { [position] }
+    prove every other: List<Route> {
+      if is_allowed(in_service, must_keep_first, other) and is_kept(in_service, other, position) {
+        includes(other, routes_at(listings, alone))
+      }
+    } by {
+      includes_alone(listings, must_keep_first, position, alone, other)
+    }
+
+    kept = kept_for(graph, request, listings, alone)
+    if answer_keeping(graph, request, kept, best.overlap) is none {
+      prove every other: List<Route> {
+        if are_routes(graph, request, other) and includes(other, routes_at(listings, alone)) {
+          true_overlap(graph, request, other) > best.overlap
+        }
+      }
+
+      hopeless.push(position)
+    }
+  }
+
+  hopeless
+}
+
+fn kept_for(graph: Graph, request: Request, listings: [Listing], choice: [Size]) -> Kept {
+  proved require makes_sense(graph, request) and choice.size <= request.count <= 1 << 29
+  proved require every listing in listings { is_known_in(graph, request, listing) }
+  proved require are_up(listings, choice)
+  claim never panics
+  claim terminates
+  claim result.routes == routes_at(listings, choice) and result.suits(graph, request)
+
+  Kept.of(graph, request, choice.map(position => listings[position].route))
+}
+
+// The best answer that includes the kept routes, or none if its overlap would be over the limit.
+fn answer_keeping(graph: Graph, request: Request, kept: Kept, most_overlap: Int) -> SharedRoutes? {
+  proved require makes_sense(graph, request) and request.count <= 1 << 29
+  proved require kept.suits(graph, request) and kept.routes.size > 0
   claim never panics
   claim terminates
   claim if result is some(answer) {
     answer.is_sound(graph, request)
       and answer.overlap <= most_overlap
-      and kept_count(edges_of(listings), answer.routes) >= choice.size
-      and is_allowed(edges_of(listings), choice.has(0), answer.routes)
+      and includes(answer.routes, kept.routes)
   }
 
   claim every other: List<Route> {
     if are_routes(graph, request, other)
-        and includes(other, routes_at(listings, choice))
+        and includes(other, kept.routes)
         and true_overlap(graph, request, other) <= most_overlap {
       result is some(answer)
         and (answer.overlap < true_overlap(graph, request, other)
           or total_cost(graph, answer.routes) <= total_cost(graph, other))
     }
   }
-
-  kept = Kept.of(graph, request, choice.map(position => listings[position].route))
-  prove kept.routes == routes_at(listings, choice)
 
   // More routes can only add to the overlap.
   prove every other: List<Route> {
@@ -324,6 +412,24 @@ spec fn can_keep_first(request: Request, listings: [Listing]) -> Bool {
 
 spec fn is_allowed(in_service: [List<Int>], must_keep_first: Bool, routes: [Route]) -> Bool {
   not must_keep_first or is_kept(in_service, routes, 0)
+}
+
+// No allowed answer within the limit on overlap keeps a listing at any of these positions.
+spec fn are_hopeless(
+  graph: Graph,
+  request: Request,
+  in_service: [List<Int>],
+  must_keep_first: Bool,
+  most_overlap: Int,
+  positions: [Size],
+) -> Bool {
+  every other: List<Route> {
+    if are_routes(graph, request, other)
+        and is_allowed(in_service, must_keep_first, other)
+        and true_overlap(graph, request, other) <= most_overlap {
+      every position in positions { not is_kept(in_service, other, position) }
+    }
+  }
 }
 
 // The answer is allowed. No other that is has less overlap, and none with as little costs less.

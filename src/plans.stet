@@ -53,7 +53,7 @@ pub fn plan_of(take chosen: SharedRoutes, listings: [Listing]) -> Plan {
 }
 
 // Identical listings take the route's copies in turn, until those run out.
-fn fate_of(listings: [Listing], position: Size, routes: [Route]) -> Fate {
+pub fn fate_of(listings: [Listing], position: Size, routes: [Route]) -> Fate {
   proved require position < listings.size
   claim never panics
   claim terminates

@@ -111,7 +111,7 @@ fn Repair.work(self, in_service: [List<Int>], first_is_active: Bool) -> Int {
 }
 
 // README.md allows them the time of 20 plans.
-test "routes that can't be kept even alone add little work, however many there are" (seed: u32) {
+fn check_added_work(seed: u32) {
   var rng = random.new(seed)
   repair = random_repair(edit rng, 2000)
   plan = repair.plan(repair.in_service, repair.first_is_active) else return
@@ -126,3 +126,10 @@ test "routes that can't be kept even alone add little work, however many there a
   plans_added = added / repair.work([], false)
   expect plans_added <= 20
 }
+
+test "routes that can't be kept even alone add little work, however many there are" (seed: u32) {
+  check_added_work(seed)
+}
+
+// In this repair, most subsets share too much among themselves.
+test "subsets that need no search add little work too" { check_added_work(1282) }

@@ -22,6 +22,7 @@ spec fn kept_among(in_service: [List<Int>], routes: [Route], count: Int) -> Int 
 spec fn kept_positions(in_service: [List<Int>], routes: [Route], count: Size) -> List<Size> {
   decreases count
   claim result.size == kept_among(in_service, routes, count)
+  claim every position in result { is_kept(in_service, routes, position) }
   claim result.has(0) == (count > 0 and is_kept(in_service, routes, 0))
 
   if count == 0 { return [] }
@@ -40,16 +41,65 @@ proof fn keeps_all_it_can(listings: [Listing], routes: [Route], count: Size, edg
   if count > 0 { keeps_all_it_can(listings, routes, count - 1, edges) }
 }
 
+spec fn are_up(listings: [Listing], choice: [Size]) -> Bool {
+  every position in choice {
+    position < listings.size and listings[position].broken_by.size == 0
+  }
+}
+
 // Its listings are up, and routes that include them keep at least that many of the first `count`.
 spec fn is_choice(listings: [Listing], choice: [Size], count: Int) -> Bool {
-  (every position in choice {
-    position < listings.size and listings[position].broken_by.size == 0
-  })
-    and every routes: List<Route> {
-      if includes(routes, routes_at(listings, choice)) {
-        kept_among(edges_of(listings), routes, count) >= choice.size
-      }
+  are_up(listings, choice) and every routes: List<Route> {
+    if includes(routes, routes_at(listings, choice)) {
+      kept_among(edges_of(listings), routes, count) >= choice.size
     }
+  }
+}
+
+proof fn keeps_the_first(listings: [Listing], choice: [Size], routes: [Route]) {
+  require are_up(listings, choice) and includes(routes, routes_at(listings, choice))
+  claim is_allowed(edges_of(listings), choice.has(0), routes)
+
+  if choice.find(0) is some(at) {
+    prove routes_at(listings, choice)[at].edges == listings[0].route.edges
+    prove copies_of(routes_at(listings, choice), listings[0].route.edges) >= 1
+    prove copies_of(routes, listings[0].route.edges) >= 1
+  }
+}
+
+proof fn first_is_up(graph: Graph, request: Request, listings: [Listing], routes: [Route]) {
+  require are_routes(graph, request, routes) and is_kept(edges_of(listings), routes, 0)
+  require every listing in listings { is_known_in(graph, request, listing) }
+  claim listings[0].broken_by.size == 0
+
+  prove copies_of(routes, listings[0].route.edges) > 0
+  prove any route in routes { route.edges == listings[0].route.edges }
+}
+
+// Routes that keep a listing, and the first one too if they must, include just those.
+proof fn includes_alone(
+  listings: [Listing],
+  must_keep_first: Bool,
+  position: Size,
+  alone: [Size],
+  routes: [Route],
+) {
+  require position < listings.size
+  require if must_keep_first {
+    position > 0 and alone == [0, position]
+  } else {
+    alone == [position]
+  }
+
+  require is_allowed(edges_of(listings), must_keep_first, routes)
+    and is_kept(edges_of(listings), routes, position)
+  claim includes(routes, routes_at(listings, alone))
+
+  (first, listed) = (listings[0].route, listings[position].route)
+  prove routes_at(listings, alone) == if must_keep_first { [first, listed] } else { [listed] }
+  prove if position > 0 and first.edges == listed.edges {
+    times_listed(edges_of(listings), position, listed.edges) >= 1
+  }
 }
 
 spec fn keep_nothing_broken(listings: [Listing], routes: [Route]) -> Bool {

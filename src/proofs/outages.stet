@@ -62,6 +62,9 @@ pub proof fn same_bottleneck(outage: Outage, request: Request, parts: [Part]) {
     and request.from != request.to
     and is_bottleneck(outage.up, request, parts)
   require every part in parts { may_be_blamed(outage.up, request, part) }
+
+  // Any list in the code is this short. Without a limit, the proof only holds at a second try.
+  require parts.size <= 1 << 48
   require every other: List<Part> {
     if is_bottleneck(outage.up, request, other) { parts.size <= other.size }
   }

@@ -165,7 +165,12 @@ Limit a count or a `node_count` that comes from outside. A call that runs out of
 - That second plan's searches can be longer than the first's. It's much slower if the fresh routes lie close to the ends, and the kept ones force many new routes far across a large graph. With one kept route that blocks 20 short ones, finding 19 more across a million edges takes 4.3 seconds, where a fresh plan takes 0.2.
 - **At worst,** when routes that are up have to be given up, replanning makes a plan for each subset of them. With 8 in service, that's 256 plans in all. On 100,000 edges, that took 27 seconds where a fresh plan took 0.2. It skips subsets that share too much among themselves, outnumber your count, or are smaller than one that can be kept.
 - An active route adds no time if every route that's up can be kept at the least overlap. Otherwise it adds up to two plans, whose searches can be long in the same way. Once it's known that it can be kept, only the subsets that include it are tried.
-- A call needs up to about 80 bytes for every node, even one with no edges, so number the nodes without gaps. `least_shared` also holds every step of every route.
+
+For memory, allow 2 MB and the sum of these. That covers the graph and any one of the four calls, however the nodes are numbered.
+- 250 bytes for every node, even one with no edges.
+- 300 bytes for every edge.
+- 100 bytes for every part in the outage.
+- 400 bytes for every route that you ask for or have in service, and 200 bytes for every step along one. A replan holds the fresh plan and others that it tries, so count the steps of the longest. Independent routes have no more steps between them than the graph has edges, but shared ones can each have a step for every node.
 
 ## How far to trust it
 
@@ -202,6 +207,7 @@ Limit a count or a `node_count` that comes from outside. A call that runs out of
 - With no active route, replanning breaks ties as it did before a route could be active. Where an active route can't be kept, or there's nothing to keep, the answer is the very one that you'd get with none.
 - If you put the routes from `replan_least_shared` in service and ask again, with the same outage and no active route, it sets up nothing new.
 - `Edge.one_way` and `Edge.two_way` keep what they're given, and each error's text gives its reason.
+- The four calls stay within the memory above on the inputs in test/memory.stet, which have up to ten million nodes.
 - Each call in test/large.stet, on graphs of up to a million edges, finishes within 20 seconds. With 8 routes in service there, a refusal or a plan that keeps all that are up, with or without an active one, takes at most 6 times as long as a fresh plan.
 
 The tests also compare the package with a model that tries every set of routes on small graphs, and with another flow solver on larger ones, with up to 500 routes and costs up to the limit. Those don't use src/terms.stet, so they're a check on its definitions too.

@@ -33,6 +33,11 @@ awk -v work="$work" '
   file { print > file }
 ' README.md
 
+if ! grep -q 'claim never panics' "$work"/example_*.stet; then
+  echo "FAILED: no example in README.md shows that a caller never panics"
+  exit 1
+fi
+
 # Writes a program that imports the calls in $2, and prints whether the condition in $3 holds. Any
 # claim in $4 is made of the function that tests it.
 caller() {

@@ -32,7 +32,7 @@ pub fn Kept.of(graph: Graph, request: Request, take routes: List<Route>) -> Kept
     proof one_more_route(graph, request, routes[..at], route)
     spec before = overlap
     for step, edge in route.edges {
-      invariant overlap == before + edges_taken(request, routes[..at], route.edges[..step])
+      invariant overlap == before + edges_taken(routes[..at], route.edges[..step])
       invariant every part: Part {
         parts.has(part)
           == (is_taken(request, routes[..at], part)

@@ -87,6 +87,7 @@ proof fn paid_by_part(tolls: [i128], numbers: [Int]) {
 
 // Together, the routes pay a part's toll once if it's free, and once for each unit of overlap.
 proof fn paid_together(
+  count: Size,
   tolls: [i128],
   highest: i128,
   routes: [Route],
@@ -94,7 +95,8 @@ proof fn paid_together(
   overlap_of: fn(Int) -> Int,
   free_toll_of: fn(Int) -> Int,
 ) {
-  require every route in routes { is_selection(parts_of(route), tolls.size) }
+  require tolls.size == count
+  require every route in routes { is_selection(parts_of(route), count) }
   require every part, toll in tolls {
     users = routes.count(route => parts_of(route).has(part))
     0 <= toll <= highest
@@ -104,10 +106,9 @@ proof fn paid_together(
   }
 
   claim routes.sum(route => paid(tolls, parts_of(route)))
-    <= range_list(0, tolls.size).sum(free_toll_of)
-      + highest * range_list(0, tolls.size).sum(overlap_of)
+    <= range_list(0, count).sum(free_toll_of) + highest * range_list(0, count).sum(overlap_of)
 
-  parts = range_list(0, tolls.size)
+  parts = range_list(0, count)
   prove every route in routes {
     paid(tolls, parts_of(route))
       == parts.sum(part => if parts_of(route).has(part) { toll_at(tolls, part) } else { 0 })
@@ -151,6 +152,7 @@ proof fn routes_pay(
 
   each_route_pays(graph, request, tolls, routes)
   paid_together(
+    graph.edges.size,
     tolls.on_edges,
     tolls.highest,
     routes,
@@ -159,6 +161,7 @@ proof fn routes_pay(
     edge => free_edge_toll(graph, request, tolls.heights, taken, edge),
   )
   paid_together(
+    graph.node_count,
     tolls.on_nodes,
     tolls.highest,
     routes,

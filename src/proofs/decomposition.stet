@@ -109,6 +109,7 @@ pub spec fn routes_within(
   count: Int,
 ) -> List<Route> {
   require are_loads(graph, loads) and 0 <= from < graph.node_count and count >= 0
+  require 0 <= to < graph.node_count
   require every node in 0..graph.node_count {
     node == to or net_outflow(graph, loads, node) == if node == from { count } else { 0 }
   }

@@ -8,12 +8,12 @@ pub proof fn edges_settle_nodes(graph: Graph, request: Request, a: Route, b: Rou
   claim a.nodes == b.nodes
 }
 
-spec fn edges_taken(request: Request, routes: [Route], edges: [Int]) -> Int {
-  edges.count(edge => is_taken(request, routes, :edge(edge)))
+spec fn edges_taken(routes: [Route], edges: [Int]) -> Int {
+  edges.count(edge => edge_users(routes, edge) > 0)
 }
 
 spec fn nodes_taken(request: Request, routes: [Route], nodes: [Int]) -> Int {
-  nodes.count(node => is_taken(request, routes, :node(node)))
+  nodes.count(node => is_forbidden_node(request, node) and node_users(routes, node) > 0)
 }
 
 // A route adds to the overlap once for each of its parts that the others have taken.
@@ -21,7 +21,7 @@ proof fn one_more_route(graph: Graph, request: Request, routes: [Route], route: 
   require is_route(graph, request, route) and 0 <= request.from < graph.node_count
   claim true_overlap(graph, request, routes + [route])
     == true_overlap(graph, request, routes)
-      + edges_taken(request, routes, route.edges)
+      + edges_taken(routes, route.edges)
       + nodes_taken(request, routes, route.nodes)
   claim has_no_repeats(route.edges) and route.nodes.size <= graph.node_count
 
@@ -30,38 +30,39 @@ proof fn one_more_route(graph: Graph, request: Request, routes: [Route], route: 
   terms_grow(
     graph.edges.size,
     route.edges,
-    edge => is_taken(request, routes, :edge(edge)),
+    edge => edge_users(routes, edge) > 0,
     edge => edge_overlap(routes, edge),
     edge => edge_overlap(routes + [route], edge),
   )
   terms_grow(
     graph.node_count,
     route.nodes,
-    node => is_taken(request, routes, :node(node)),
+    node => is_forbidden_node(request, node) and node_users(routes, node) > 0,
     node => node_overlap(request, routes, node),
     node => node_overlap(request, routes + [route], node),
   )
 }
 
 proof fn terms_grow(
-  count: Int,
+  count: Size,
   numbers: [Int],
   grows: fn(Int) -> Bool,
   before: fn(Int) -> Int,
   after: fn(Int) -> Int,
 ) {
-  require count >= 0 and is_selection(numbers, count)
+  require is_selection(numbers, count)
   require every i in 0..count { after(i) == before(i) + Int(numbers.has(i) and grows(i)) }
-  claim range_list(0, count).sum(after) == range_list(0, count).sum(before) + numbers.count(grows)
+  claim range_list(0, count).sum(after)
+    == range_list(0, count).sum(before) + numbers.count(i => 0 <= i < count and grows(i))
 
   counted_by_part(count, numbers, grows)
   terms_add_up(count, after, before, i => Int(numbers.has(i) and grows(i)))
 }
 
-proof fn counted_by_part(count: Int, numbers: [Int], is_counted: fn(Int) -> Bool) {
-  require count >= 0 and is_selection(numbers, count)
+proof fn counted_by_part(count: Size, numbers: [Int], is_counted: fn(Int) -> Bool) {
+  require is_selection(numbers, count)
   decreases numbers.size
-  claim numbers.count(is_counted)
+  claim numbers.count(i => 0 <= i < count and is_counted(i))
     == range_list(0, count).sum(i => Int(numbers.has(i) and is_counted(i)))
 
   if numbers.last() is some(last) {
@@ -155,12 +156,12 @@ pub proof fn overlaps_add_up(
 }
 
 proof fn terms_add_up(
-  count: Int,
+  count: Size,
   whole: fn(Int) -> Int,
   kept: fn(Int) -> Int,
   added: fn(Int) -> Int,
 ) {
-  require count >= 0 and every i in 0..count { whole(i) == kept(i) + added(i) and added(i) >= 0 }
+  require every i in 0..count { whole(i) == kept(i) + added(i) and added(i) >= 0 }
   decreases count
   claim range_list(0, count).sum(whole)
     == range_list(0, count).sum(kept) + range_list(0, count).sum(added)

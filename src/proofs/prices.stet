@@ -106,14 +106,14 @@ proof fn node_pays(solved: Solved, routes: [Route], heights: [Height], node: Int
 
 // Adds up an inequality of this shape, with a term for each number below `count`.
 proof fn add_up(
-  count: Int,
+  count: Size,
   factor: Int,
   cost: fn(Int) -> Int,
   overlap: fn(Int) -> Int,
   toll: fn(Int) -> Int,
   climb: fn(Int) -> Int,
 ) {
-  require count >= 0 and every i in 0..count { cost(i) + factor * overlap(i) + toll(i) <= climb(i) }
+  require every i in 0..count { cost(i) + factor * overlap(i) + toll(i) <= climb(i) }
   decreases count
   claim range_list(0, count).sum(cost)
       + factor * range_list(0, count).sum(overlap)

@@ -174,6 +174,48 @@ For memory, allow 2 MB and the sum of these. That covers the graph and any one o
 - 100 bytes for every part in the outage.
 - 400 bytes for every route that you ask for or have in service, and 200 bytes for every step along one. A replan holds the fresh plan and others that it tries, so count the steps of the longest. Independent routes have no more steps between them than the graph has edges, but shared ones can each have a step for every node.
 
+## Showing that your own code never panics
+
+No call panics, but **a module that's marked `must not panic` can't be released if it makes any of the four.** That line counts every `panic` and guard in the package, even though they're proved never to fail.
+
+Write `claim never panics` in your own function instead. Your release then proves it from the package's claims, along with all else that the function does. The module can still be marked `must only panic explicitly`. This is demo/no_panic.stet:
+
+```stet
+must only panic explicitly
+
+import net/backup_routes {
+  Edge, Graph, Request, independent, least_shared, replan_independent, replan_least_shared,
+}
+
+// Which of the four calls find routes. A request that makes no sense fails, which isn't a panic.
+fn answers(graph: Graph, request: Request, in_service: [List<Int>]) -> List<Bool> {
+  claim never panics
+
+  [
+    independent(graph, request) is :routes(_),
+    least_shared(graph, request) is not none,
+    replan_independent(graph, request, [:edge(0)], in_service) is :plan(_),
+    replan_least_shared(graph, request, [:edge(0)], in_service) is not none,
+  ]
+}
+
+fn main() {
+  graph = Graph.new(2, [Edge.two_way(0, 1, 1), Edge.two_way(0, 1, 2)])
+  for to in [1, 7] {
+    found = answers(graph, Request { from: 0, to, count: 2, separation: :edges }, [[1]]) catch e {
+      Console.print("refused: {e}")
+      continue
+    }
+
+    Console.print("{found}")
+  }
+}
+```
+```text
+[true, true, false, true]
+refused: node 7 isn't in the graph
+```
+
 ## How far to trust it
 
 **Proved, for every graph and request.** The claims are on the four calls in backup_routes.stet and on `Graph.new` and `route.uses`, and the calls' terms are defined in src/terms.stet.
@@ -209,6 +251,7 @@ For memory, allow 2 MB and the sum of these. That covers the graph and any one o
 - Replanning breaks ties as it always has. Where an active route can't be kept, or there's nothing to keep, the answer is the very one that you'd get with none.
 - If you put the routes from `replan_least_shared` in service and ask again, with the same outage and no active route, it sets up nothing new.
 - `Edge.one_way` and `Edge.two_way` keep what they're given, and each error's text gives its reason.
+- A separate program that adds the package can be released. slow/releases.sh tries each example here, and each call by itself. It takes over ten minutes, so `stet test --scripts` leaves it out.
 - The four calls stay within the memory above on the inputs in test/memory.stet, which have up to ten million nodes.
 - Each call in test/large.stet, on graphs of up to a million edges, finishes within 20 seconds. With 8 routes in service there, a refusal or a plan that keeps all that are up, with or without an active one, takes at most 6 times as long as a fresh plan.
 - Routes that can't be kept even alone add at most the work of 20 plans, on drawn networks. In test/large.stet, giving up 7 or 8 of them takes at most 4 times as long as giving up one route. The worst cases of 264 and 147 plans are counted from the code, and aren't tested.

@@ -133,9 +133,49 @@ the routes share [edge(0), node(1)]
 - Keeping the active route comes before keeping the most routes and before the cost. With `replan_least_shared`, it comes before the overlap too. Among the answers that keep it, the usual order applies.
 - It counts toward your total. Routes still come cheapest first, so it needn't be route 0.
 - **Check `fates[0]`, since there are two cases where it can't be kept.** In both, you get the answer that you would with no active route.
-  - The outage breaks it. It's reported as `:broken`, and no standby becomes active in its place.
+  - The outage breaks it. It's reported as `:broken`, and no standby becomes active in its place. To protect a survivor, list it first.
   - You call `replan_independent`, and there are enough independent routes, but no set of them includes it. It's then `:given_up`, as it would be above, since it never causes a refusal. To leave the traffic where it is, call `replan_least_shared` or ask for fewer routes.
 - With a count of 0 or nothing in service, `first_is_active` changes nothing.
+
+### One failure may take out every route
+
+**Around an active route, `replan_least_shared` may put every route on the same edge or node, even where it could be avoided.** If that part fails, you lose the traffic and all of its standbys at once. The plan has the least overlap, then keeps the most, and then costs the least, and surviving a failure is no part of that order.
+
+To tell, look for a part in `plan.shared` that every route uses. This is demo/weak_spot.stet:
+
+```stet
+import net/backup_routes { Edge, Graph, Request, replan_least_shared }
+
+fn main() {
+  graph = Graph.new(4, [
+    Edge.two_way(0, 1, 1),
+    Edge.two_way(1, 2, 1),
+    Edge.two_way(2, 3, 1),
+    Edge.two_way(0, 2, 5),
+    Edge.one_way(1, 3, 4),
+    Edge.one_way(1, 3, 4),
+  ])
+
+  // Taking [3, 2] in place of [0, 5] would avoid edge 0 with no more overlap, but it costs 1 more.
+  request = Request { from: 0, to: 3, count: 3, separation: :edges }
+  plan = replan_least_shared(graph, request, [], [[0, 1, 2]], first_is_active: true) else return
+  for route in plan.routes { Console.print("{route.edges} costs {route.cost}") }
+  Console.print("the routes share {plan.shared}, for an overlap of {plan.overlap}")
+
+  for part in plan.shared {
+    if plan.routes.all(route => route.uses(part)) { Console.print("{part} carries every route") }
+  }
+}
+```
+```text
+[0, 1, 2] costs 3
+[0, 5] costs 5
+[0, 4] costs 5
+the routes share [edge(0)], for an overlap of 2
+edge(0) carries every route
+```
+
+That check is for two routes or more, and finds parts of the kind that you keep apart. With `separation: :edges`, try the nodes along one route in the same way.
 
 ## The calls
 
@@ -251,7 +291,7 @@ refused: node 7 isn't in the graph
 - Replanning breaks ties as it always has. Where an active route can't be kept, or there's nothing to keep, the answer is the very one that you'd get with none.
 - If you put the routes from `replan_least_shared` in service and ask again, with the same outage and no active route, it sets up nothing new.
 - `Edge.one_way` and `Edge.two_way` keep what they're given, and each error's text gives its reason.
-- A separate program that adds the package can be released. slow/releases.sh tries each example here, and each call by itself. It takes over ten minutes, so `stet test --scripts` leaves it out.
+- A separate program that adds the package can be released. slow/releases.sh tries each example here, and each call by itself. It takes over ten minutes, so `stet test --scripts` leaves it out, and only looks for the kind of proof that has stopped a release before.
 - The four calls stay within the memory above on the inputs in test/memory.stet, which have up to ten million nodes.
 - Each call in test/large.stet, on graphs of up to a million edges, finishes within 20 seconds. With 8 routes in service there, a refusal or a plan that keeps all that are up, with or without an active one, takes at most 6 times as long as a fresh plan.
 - Routes that can't be kept even alone add at most the work of 20 plans, on drawn networks. In test/large.stet, giving up 7 or 8 of them takes at most 4 times as long as giving up one route. The worst cases of 264 and 147 plans are counted from the code, and aren't tested.

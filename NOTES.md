@@ -1,8 +1,7 @@
 # Notes
 
 ## Open questions about the spec
-- **What if the active route leaves no room for enough independent routes, though they exist without it?** The ticket says to keep it, but a plan that kept it would break rule 2, and a refusal would break rule 4. So `replan_independent` gives it up, says so, and plans as if no route were active. That moves the traffic. With the ticket's graph, [0, 1, 2] active, edge 5 down and a count of 2, the routes are [0, 4] and [3, 2]. A caller who would rather share or have fewer routes has to check the first fate, and ask again. Should there be a new kind of answer for this instead?
-- **What if the outage breaks the active route?** Keeping it would break rule 9. So both calls report it as broken, and plan as if no route were active. Should the first standby that's up become active instead?
+- **How few are "a few plans" for a route that can't be kept even alone?** Trying each route alone costs about a fresh plan, which would slow the ordinary repair that gives up one route. So that waits until about 9 subsets have failed. Such routes then add at most 20 plans between them, but just one of them can add 8, or most of the 20 if other routes clash too. A repair that gives up two routes or more for clashing in groups may take up to 8 plans more than it used to. Should they be tried sooner, at that cost to ordinary repairs?
 
 ## Rules that must always hold
 1. Every route that I get leads from my start to my end along real edges, in a direction that they allow, and visits no node twice.
@@ -19,6 +18,14 @@
 12. If I say that my first route in service is active, and the count is 1 or more, it's kept and counts toward my total. The only exceptions are that it's broken, or that I ask for independent routes and no such set includes it.
 13. When my active route is kept, rules 3, 5 and 10 compare only the answers that keep it. Of those, none shares less than mine, none that shares as little keeps more of my routes, and none that also keeps as many costs less.
 14. If I don't say that a route is active, I get the same answer as before there were active routes.
+15. A separate program that adds the package, and uses any of its calls as README.md shows, can be released.
+16. No call takes more time or memory than README.md says.
+17. A route in service that can't be kept even alone, or with just the active route that's being kept, adds a few plans at most, and doesn't double the time. Routes that only clash in larger groups may be slow.
+18. A change for speed leaves every answer as it was, ties included, and ordinary plans and repairs no slower.
+19. An active route that no independent set includes is given up by `replan_independent`, and reported so. There's no other kind of answer for it.
+20. A broken active route is reported as broken, and no standby becomes active. I can list a survivor first.
+21. Around an active route, the order in rule 13 holds even if one part then carries every route.
+22. The limits on counts and sizes are those in README.md, even though a call within them can run out of memory.
 
 ## Other rules that a user would notice
 - A count of 0 gives no routes, and is never refused, even if the ends aren't connected or one is down. Each route in service is then broken or given up.

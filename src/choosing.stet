@@ -123,13 +123,10 @@ fn keep_all(
     none_keeps_more(listings, other, listings.size)
   }
 
-  prove are_up(listings, all_up)
   kept = kept_for(graph, request, listings, all_up)
   answer = try answer_keeping(graph, request, kept, least_overlap)
   prove kept_among(in_service, answer.routes, listings.size) >= all_up.size
   proof keeps_the_first(listings, all_up, answer.routes)
-  prove kept_count(in_service, answer.routes) >= all_up.size
-  prove answer.overlap == least_overlap
   answer
 }
 
@@ -232,7 +229,6 @@ fn keep_most(
     if choice.size == least_kept or not most_kept <= choice.size <= request.count { continue }
     if choice.any(position => hopeless.has(position)) { continue }
 
-    prove is_choice(listings, choice, listings.size)
     kept = kept_for(graph, request, listings, choice)
     answer = answer_keeping(graph, request, kept, best.overlap) else {
       // The smallest choices come last, and leave nothing to rule out.
@@ -246,9 +242,7 @@ fn keep_most(
       continue
     }
 
-    prove kept_among(in_service, answer.routes, listings.size) >= choice.size
     proof keeps_the_first(listings, choice, answer.routes)
-    prove is_allowed(in_service, must_keep_first, answer.routes)
     prove answer.overlap == first.overlap
     if choice.size > most_kept
         or cost_of(proof_only(graph), answer.routes) < cost_of(proof_only(graph), best.routes) {
@@ -280,13 +274,12 @@ fn find_hopeless(
   proof if must_keep_first { first_is_up(graph, request, listings, best.routes) }
   var hopeless = List<Size>()
   for position in Int(must_keep_first)..listings.size {
+    // A listing is only added once a plan has shown that it can't be kept.
     invariant are_hopeless(graph, request, in_service, must_keep_first, best.overlap, hopeless)
 
     // A listing that's broken, or that `best` keeps, needs no plan.
     if fate_of(listings, position, best.routes) != :given_up { continue }
 
-    prove is_fate_of(listings, position, best.routes, :given_up)
-    prove listings[position].broken_by.size == 0 and not is_kept(in_service, best.routes, position)
     alone: List<Size> = if must_keep_first { [0, position] } else { [position] }
     prove every other: List<Route> {
       if is_allowed(in_service, must_keep_first, other) and is_kept(in_service, other, position) {
@@ -297,15 +290,7 @@ fn find_hopeless(
     }
 
     kept = kept_for(graph, request, listings, alone)
-    if answer_keeping(graph, request, kept, best.overlap) is none {
-      prove every other: List<Route> {
-        if are_routes(graph, request, other) and includes(other, routes_at(listings, alone)) {
-          true_overlap(graph, request, other) > best.overlap
-        }
-      }
-
-      hopeless.push(position)
-    }
+    if answer_keeping(graph, request, kept, best.overlap) is none { hopeless.push(position) }
   }
 
   hopeless

@@ -59,21 +59,12 @@ spec fn is_choice(listings: [Listing], choice: [Size], count: Int) -> Bool {
 proof fn keeps_the_first(listings: [Listing], choice: [Size], routes: [Route]) {
   require are_up(listings, choice) and includes(routes, routes_at(listings, choice))
   claim is_allowed(edges_of(listings), choice.has(0), routes)
-
-  if choice.find(0) is some(at) {
-    prove routes_at(listings, choice)[at].edges == listings[0].route.edges
-    prove copies_of(routes_at(listings, choice), listings[0].route.edges) >= 1
-    prove copies_of(routes, listings[0].route.edges) >= 1
-  }
 }
 
 proof fn first_is_up(graph: Graph, request: Request, listings: [Listing], routes: [Route]) {
   require are_routes(graph, request, routes) and is_kept(edges_of(listings), routes, 0)
   require every listing in listings { is_known_in(graph, request, listing) }
   claim listings[0].broken_by.size == 0
-
-  prove copies_of(routes, listings[0].route.edges) > 0
-  prove any route in routes { route.edges == listings[0].route.edges }
 }
 
 // Routes that keep a listing, and the first one too if they must, include just those.

@@ -25,7 +25,6 @@ proof fn one_more_route(graph: Graph, request: Request, routes: [Route], route: 
       + nodes_taken(request, routes, route.nodes)
   claim has_no_repeats(route.edges) and route.nodes.size <= graph.node_count
 
-  route_is_selection(graph, request, route)
   pigeonhole_in_range(route.nodes, node => node, 0, graph.node_count)
   terms_grow(
     graph.edges.size,
@@ -56,7 +55,6 @@ proof fn terms_grow(
     == range_list(0, count).sum(before) + numbers.count(i => 0 <= i < count and grows(i))
 
   counted_by_part(count, numbers, grows)
-  terms_add_up(count, after, before, i => Int(numbers.has(i) and grows(i)))
 }
 
 proof fn counted_by_part(count: Size, numbers: [Int], is_counted: fn(Int) -> Bool) {

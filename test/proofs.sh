@@ -6,5 +6,5 @@
 # lemma its limit in a `require` or a type. slow/releases.sh tries the releases themselves.
 
 set -eu
-report=$(stet prove backup_routes.stet -v 2>&1) || { echo "$report"; exit 1; }
+report=$(stet prove -v 2>&1) || { echo "$report"; exit 1; }
 ! echo "$report" | grep "for values that code can hold"

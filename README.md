@@ -203,9 +203,9 @@ Limit a count or a `node_count` that comes from outside. A call that runs out of
 - A refusal takes a search for each part of its bottleneck. One of 20,000 parts can take 25 seconds, on a graph of only 40,000 edges.
 - Replanning first plans afresh around the outage, on a copy of the graph, and a refusal ends there. If every route that's up can be kept, it then makes one more plan, for just the new routes. So it usually takes up to twice as long as a fresh plan. Repairing one of 8 routes across a million edges takes 2.1 seconds, where a fresh plan takes 1.8.
 - That second plan's searches can be longer than the first's. It's much slower if the fresh routes lie close to the ends, and the kept ones force many new routes far across a large graph. With one kept route that blocks 20 short ones, finding 19 more across a million edges takes 4.3 seconds, where a fresh plan takes 0.2.
-- When routes that are up have to be given up, replanning makes a plan for each subset of them, from the largest down. It skips subsets that share too much among themselves, outnumber your count, or are smaller than one that can be kept. **Each of those plans may search the whole graph for each new route,** even if the fresh plan didn't. Giving up one route of 8 takes 10 plans in all.
+- When routes that are up have to be given up, replanning makes a plan for each subset of them, from the largest down. It skips subsets that share too much among themselves, outnumber your count, or are smaller than one that can be kept. **Each of those plans may search the whole graph for each new route,** even if the fresh plan didn't. Giving up one route of 8 takes 10 plans in all, or 11 around an active route.
 - Routes that can't be kept even alone, or even with just the active route that's being kept, add at most 20 plans between them. On 100,000 edges, giving up 8 of those takes 0.7 seconds, where giving up one takes 0.3 and a fresh plan takes 0.04. The search for them starts once about 9 subsets have failed, and takes up to 8 plans even if there are none.
-- **At worst,** each of 8 routes can be kept alone, but few of them together. With no active route, that takes **264 plans** in all. On 100,000 edges it has taken from 8 seconds to half a minute, or up to 600 times as long as a fresh plan. On a million edges, expect minutes.
+- **At worst,** each of 8 routes can be kept alone, but few of them together. With no active route, that takes **264 plans** in all. On 100,000 edges it has taken from 8 seconds to half a minute, where a fresh plan took from 0.02 to 0.2. On a million edges, expect minutes.
 - **With an active route, the worst is 147 plans,** or a little over half as long. It adds no time if every route that's up can be kept at the least overlap. Otherwise it can bring on that worst case, even where the same request with no active route is quick, since other subsets have to be tried.
 
 For memory, allow 2 MB and the sum of these. That covers the graph and any one of the four calls, however the nodes are numbered.
@@ -291,7 +291,7 @@ refused: node 7 isn't in the graph
 - Replanning breaks ties as it always has. Where an active route can't be kept, or there's nothing to keep, the answer is the very one that you'd get with none.
 - If you put the routes from `replan_least_shared` in service and ask again, with the same outage and no active route, it sets up nothing new.
 - `Edge.one_way` and `Edge.two_way` keep what they're given, and each error's text gives its reason.
-- A separate program that adds the package can be released. slow/releases.sh tries each example here, and each call by itself. It takes over ten minutes, so `stet test --scripts` leaves it out, and only looks for the kind of proof that has stopped a release before.
+- A separate program that adds the package can be released. slow/releases.sh tries each example here, and each call by itself. It takes about ten minutes, so `stet test --scripts` leaves it out, and only looks for the kind of proof that has stopped a release before.
 - The four calls stay within the memory above on the inputs in test/memory.stet, which have up to ten million nodes.
 - Each call in test/large.stet, on graphs of up to a million edges, finishes within 20 seconds. With 8 routes in service there, a refusal or a plan that keeps all that are up, with or without an active one, takes at most 6 times as long as a fresh plan.
 - Routes that can't be kept even alone add at most the work of 20 plans, on drawn networks. In test/large.stet, giving up 7 or 8 of them takes at most 4 times as long as giving up one route. The worst cases of 264 and 147 plans are counted from the code, and aren't tested.

@@ -6,6 +6,7 @@ import backup_routes {
   replan_least_shared,
 }
 import random
+import /tests/outcomes { plan_in }
 
 const side = 700
 const chain_length = 300_000
@@ -215,9 +216,7 @@ fn time_crossed() {
   if graph.edges.size != 99_955 { fail WrongAnswer { name: "the crossed graph" } }
 
   time_hopeless_routes("crossed, independent", (request, in_service, first_is_active) => {
-    :plan(plan) =
-      replan_independent(graph, request, [], in_service, first_is_active) else return none
-    plan
+    plan_in(replan_independent(graph, request, [], in_service, first_is_active))
   })
 
   time_hopeless_routes("crossed, shared", (request, in_service, first_is_active) => {

@@ -1,34 +1,17 @@
 // Examples of replanning when the first route in service is active.
 
 import backup_routes { Part, Plan, Request, Separation, replan_independent, replan_least_shared }
-import ./replanning { across, edges_and_costs, network }
+import ./example_network { across, edges_and_costs, network, replanned }
+import ./outcomes { plan_in }
 
 fn shared_plan(request: Request, in_service: [List<Int>], outage: [Part] = []) -> Plan {
   replan_least_shared(network(), request, outage, in_service, first_is_active: true)
     else panic("the ends are connected")
 }
 
-fn independent_plan(request: Request, in_service: [List<Int>], outage: [Part] = []) -> Plan {
-  :plan(plan) = replan_independent(network(), request, outage, in_service, first_is_active: true)
-    else panic("there are enough routes")
-  expect plan.shared == [] and plan.overlap == 0
-  plan
-}
-
-// For a request whose answer doesn't depend on the separation, or on whether sharing is accepted.
-fn replanned(count: Int, in_service: [List<Int>], outage: [Part] = []) -> Plan {
-  plan = independent_plan(across(count), in_service, outage)
-  for separation in Separation.all {
-    expect independent_plan(across(count, separation), in_service, outage) == plan
-    expect shared_plan(across(count, separation), in_service, outage) == plan
-  }
-
-  plan
-}
-
 test "keeping the active route comes before keeping the most" {
   in_service: List<List<Int>> = [[0, 1, 2], [0, 4], [3, 2]]
-  plan = replanned(2, in_service)
+  plan = replanned(2, in_service, first_is_active: true)
   expect edges_and_costs(plan) == [([0, 1, 2], 3), ([5], 20)]
   expect plan.fates == [:kept(0), :given_up, :given_up] and plan.new_routes == [1]
 
@@ -39,11 +22,11 @@ test "keeping the active route comes before keeping the most" {
 
 test "keeping the active route comes before the cost, and it needn't be route 0" {
   in_service: List<List<Int>> = [[5], [3, 2], [0, 4]]
-  alone = replanned(1, in_service)
+  alone = replanned(1, in_service, first_is_active: true)
   expect edges_and_costs(alone) == [([5], 20)]
   expect alone.fates == [:kept(0), :given_up, :given_up] and alone.new_routes == []
 
-  pair = replanned(2, in_service)
+  pair = replanned(2, in_service, first_is_active: true)
   expect edges_and_costs(pair) == [([0, 4], 5), ([5], 20)]
   expect pair.fates == [:kept(1), :given_up, :kept(0)] and pair.new_routes == []
 }
@@ -71,34 +54,38 @@ test "around the active route, the overlap comes first, then keeping the most, t
 }
 
 test "a broken standby is replaced" {
-  plan = replanned(2, [[3, 2], [0, 4]], [:edge(4)])
+  plan = replanned(2, [[3, 2], [0, 4]], [:edge(4)], first_is_active: true)
   expect edges_and_costs(plan) == [([3, 2], 6), ([5], 20)]
   expect plan.fates == [:kept(0), :broken([:edge(4)])] and plan.new_routes == [1]
 }
 
 test "an active route that's listed twice is kept under its first listing" {
-  plan = replanned(1, [[5], [5], [0, 1, 2]])
+  plan = replanned(1, [[5], [5], [0, 1, 2]], first_is_active: true)
   expect edges_and_costs(plan) == [([5], 20)]
   expect plan.fates == [:kept(0), :given_up, :given_up] and plan.new_routes == []
 }
 
 test "with a count of 0 or nothing in service, there's nothing to keep" {
-  empty = replanned(0, [[5]])
+  empty = replanned(0, [[5]], first_is_active: true)
   expect empty.routes == [] and empty.fates == [:given_up] and empty.new_routes == []
 
-  fresh = replanned(2, [])
+  fresh = replanned(2, [], first_is_active: true)
   expect edges_and_costs(fresh) == [([0, 4], 5), ([3, 2], 6)]
   expect fresh.fates == [] and fresh.new_routes == [0, 1]
 }
 
 test "a broken active route isn't used, and no standby becomes active in its place" {
-  plan = replanned(2, [[5], [0, 1, 2]], [:edge(5)])
+  plan = replanned(2, [[5], [0, 1, 2]], [:edge(5)], first_is_active: true)
   expect edges_and_costs(plan) == [([0, 4], 5), ([3, 2], 6)]
   expect plan.fates == [:broken([:edge(5)]), :given_up] and plan.new_routes == [0, 1]
 }
 
 test "an active route that's in the way of independent routes is given up, and causes no refusal" {
-  plan = independent_plan(across(2, each(Separation.all)), [[0, 1, 2], [3, 2]], [:edge(5)])
+  request = across(2, each(Separation.all))
+  outcome =
+    replan_independent(network(), request, [:edge(5)], [[0, 1, 2], [3, 2]], first_is_active: true)
+  plan = plan_in(outcome) else panic("there are enough routes")
+  expect plan.shared == [] and plan.overlap == 0
   expect edges_and_costs(plan) == [([0, 4], 5), ([3, 2], 6)]
   expect plan.fates == [:given_up, :kept(1)] and plan.new_routes == [0]
 }

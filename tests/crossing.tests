@@ -7,6 +7,7 @@ import codec
 import random
 import sha256
 import sim
+import ./outcomes { plan_in }
 
 data Repair {
   graph: Graph,
@@ -22,9 +23,7 @@ fn Repair.plan(self, in_service: [List<Int>], first_is_active: Bool) -> Plan? {
     return replan_least_shared(@graph, @request, @outage, in_service, first_is_active)
   }
 
-  :plan(plan) =
-    replan_independent(@graph, @request, @outage, in_service, first_is_active) else return none
-  plan
+  plan_in(replan_independent(@graph, @request, @outage, in_service, first_is_active))
 }
 
 // Adds edges through the nodes, and returns their numbers. The costs often tie.

@@ -1,29 +1,9 @@
 // Examples of planning around an outage and routes in service.
 
 import backup_routes {
-  Edge, Graph, Part, Plan, ReplanError, Request, Separation, replan_independent,
-  replan_least_shared,
+  Edge, Graph, Part, ReplanError, Request, replan_independent, replan_least_shared,
 }
-
-// From 0 to 3, the cheapest route is [0, 1, 2], and its only backup is the dear edge 5.
-pub fn network() -> Graph {
-  Graph.new(4, [
-    Edge.two_way(0, 1, 1),
-    Edge.two_way(1, 2, 1),
-    Edge.two_way(2, 3, 1),
-    Edge.two_way(0, 2, 5),
-    Edge.one_way(1, 3, 4),
-    Edge.two_way(0, 3, 20),
-  ])
-}
-
-pub fn across(count: Int, separation: Separation = :nodes) -> Request {
-  Request { from: 0, to: 3, count, separation }
-}
-
-pub fn edges_and_costs(plan: Plan) -> List<(List<Int>, Int)> {
-  plan.routes.map(route => (route.edges, route.cost))
-}
+import ./example_network { across, edges_and_costs, network, replanned }
 
 test "routes avoid a node that's down, even if only edges are kept apart" {
   expect replan_independent(network(), across(2, :edges), [:node(1)]) is :plan(plan)
@@ -47,16 +27,6 @@ test "the ends aren't connected if one is down" {
   expect replan_independent(network(), across(1), outage) == :bottleneck([])
   expect replan_least_shared(network(), across(1), outage) is none
   expect replan_independent(network(), across(0), outage) is :plan(plan) and plan.routes == []
-}
-
-fn replanned(count: Int, in_service: [List<Int>], outage: [Part] = []) -> Plan {
-  :plan(plan) = replan_independent(network(), across(count), outage, in_service)
-    else panic("there are enough routes")
-
-  // Accepting sharing changes nothing if there's no need to share.
-  expect replan_least_shared(network(), across(count), outage, in_service) == plan
-  expect plan.shared == [] and plan.overlap == 0
-  plan
 }
 
 test "a backup is added to the route in service, though a fresh pair would cost less" {

@@ -40,3 +40,8 @@ test "each error says what's wrong with the graph" {
   expect "{GraphError.negative_cost(3)}" == "edge 3 has a negative cost"
   expect "{GraphError.costs_too_high}" == "the edges' costs add up to more than an Int can hold"
 }
+
+test "of several faults, the first edge's comes first, and its nodes come before its cost" {
+  expect Graph.new(2, [Edge.two_way(0, 1, -1), Edge.two_way(0, 5, 1)]) fails :negative_cost(0)
+  expect Graph.new(2, [Edge.two_way(0, 5, -1)]) fails :no_such_node(0)
+}

@@ -6,7 +6,7 @@ import backup_routes {
   replan_least_shared,
 }
 import random
-import /tests/outcomes { plan_in }
+import /tests/helpers { lane_edges, lane_routes, path_through, plan_in }
 
 const side = 700
 const chain_length = 300_000
@@ -158,12 +158,10 @@ fn time_far_standbys(width: Int) {
   })
 }
 
-// Eight routes, each with a dear way around its middle node. The first route's middle is on one
-// spare path, and the other seven's are all on another. A grid hangs off the start, for size.
+// The first lane's middle node is on one spare path, and the other seven's are all on another. A
+// grid hangs off the start, for size.
 fn crossed(width: Int) -> Graph {
-  var edges = List<Edge>()
-  for i in 0..8 { edges.extend(path_through([0, 10 + i, 30 + i, 20 + i, 1])) }
-  for i in 0..8 { edges.push(Edge.two_way(10 + i, 20 + i, 5)) }
+  var edges = lane_edges()
   edges.extend(path_through([0, 30, 1]))
   edges.extend(path_through([0, 31, 32, 33, 34, 35, 36, 37, 1]))
   edges.extend(path_through([0, 40]))
@@ -172,10 +170,6 @@ fn crossed(width: Int) -> Graph {
   }
 
   Graph.new(40 + width * width, edges)
-}
-
-fn path_through(nodes: [Int]) -> List<Edge> {
-  List.filled_by(nodes.size - 1, at => Edge.two_way(nodes[at], nodes[at + 1], 1))
 }
 
 // The least of three times, since these calls are too short for one to be trusted. Each call has to
@@ -196,7 +190,7 @@ fn time_to_keep<E>(name: Str, kept: [Int], cost: Int, replan: fn() -> Plan? fail
 
 // Giving up routes that can't be kept at all shouldn't take much longer than giving up one.
 fn time_hopeless_routes<E>(name: Str, replan: fn(Request, [List<Int>], Bool) -> Plan? fails E) {
-  in_service = List.filled_by(8, i => List.filled_by(4, step => 4 * i + step))
+  in_service = lane_routes()
   nine = Request { from: 0, to: 1, count: 9, separation: :nodes }
   yardstick = time_to_keep("{name}, 1 given up", [1, 2, 3, 4, 5, 6, 7], 37, () => {
     replan(nine, in_service, false)

@@ -1,8 +1,10 @@
 // Examples of replanning when the first route in service is active.
 
-import backup_routes { Part, Plan, Request, Separation, replan_independent, replan_least_shared }
+import backup_routes {
+  Graph, Part, Plan, Request, Separation, replan_independent, replan_least_shared,
+}
 import ./example_network { across, edges_and_costs, network, replanned }
-import ./outcomes { plan_in }
+import ./helpers { lane_edges, lane_routes, path_through, plan_in }
 
 fn shared_plan(request: Request, in_service: [List<Int>], outage: [Part] = []) -> Plan {
   replan_least_shared(network(), request, outage, in_service, first_is_active: true)
@@ -65,6 +67,16 @@ test "an active route that's listed twice is kept under its first listing" {
   expect plan.fates == [:kept(0), :given_up, :given_up] and plan.new_routes == []
 }
 
+test "a copy of the active route is only kept if there's no other way" {
+  plan = shared_plan(across(2), [[5], [5]])
+  expect edges_and_costs(plan) == [([0, 1, 2], 3), ([5], 20)]
+  expect plan.fates == [:kept(1), :given_up] and plan.new_routes == [0]
+
+  cornered = shared_plan(across(2), [[5], [5]], [:edge(0), :edge(3)])
+  expect cornered.fates == [:kept(0), :kept(1)] and cornered.new_routes == []
+  expect cornered.shared == [:edge(5)] and cornered.overlap == 1
+}
+
 test "with a count of 0 or nothing in service, there's nothing to keep" {
   empty = replanned(0, [[5]], first_is_active: true)
   expect empty.routes == [] and empty.fates == [:given_up] and empty.new_routes == []
@@ -78,6 +90,23 @@ test "a broken active route isn't used, and no standby becomes active in its pla
   plan = replanned(2, [[5], [0, 1, 2]], [:edge(5)], first_is_active: true)
   expect edges_and_costs(plan) == [([0, 4], 5), ([3, 2], 6)]
   expect plan.fates == [:broken([:edge(5)]), :given_up] and plan.new_routes == [0, 1]
+}
+
+test "beside a broken active route, the standbys are kept until they're in the way" {
+  (count, standbys_kept, cost) = each((8, 7, 35), (9, 0, 64))
+
+  // A spare path needs the middle nodes of all the lanes but the first.
+  graph = Graph.new(38, lane_edges() + path_through([0, 31, 32, 33, 34, 35, 36, 37, 1]))
+  request = Request { from: 0, to: 1, count, separation: :nodes }
+  plan = replan_least_shared(graph, request, [:node(30)], lane_routes(), first_is_active: true)
+    else panic("the ends are connected")
+  expect replan_independent(graph, request, [:node(30)], lane_routes(), first_is_active: true)
+    == :plan(plan)
+
+  expect plan.fates[0] == :broken([:node(30)]) and plan.overlap == 0
+  expect plan.fates.count(fate => fate is :kept(_)) == standbys_kept
+  expect plan.fates.count(fate => fate is :given_up) == 7 - standbys_kept
+  expect plan.routes.sum(route => route.cost) == cost
 }
 
 test "an active route that's in the way of independent routes is given up, and causes no refusal" {

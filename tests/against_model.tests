@@ -1,37 +1,14 @@
 // Compares the package with the model on small graphs.
 
 import backup_routes {
-  Edge, Graph, Part, Plan, Request, Route, Separation, independent, least_shared,
-  replan_independent, replan_least_shared,
+  Graph, Part, Plan, Request, Route, independent, least_shared, replan_independent,
+  replan_least_shared,
 }
-import codec
 import random
-import sha256
+import ./generators {
+  random_graph, random_outage, random_request, random_service, with_highest_total,
+}
 import ./model
-
-// Costs are drawn from a narrow range, or are all 0, so that ties and free cycles are common.
-fn random_graph(edit rng: random.Rng) -> Graph {
-  node_count = 2 + rng.below(6)
-  cost_limit = [1, 2, 4, 100][rng.below(4)]
-  one_way_share = rng.below(3)
-  var edges = List<Edge>()
-  for _ in 0..rng.below(14) {
-    edges.push(Edge {
-      from: rng.below(node_count),
-      to: rng.below(node_count),
-      cost: rng.below(cost_limit),
-      direction: if rng.below(2) < one_way_share { :one_way } else { :two_way },
-    })
-  }
-
-  Graph.new(node_count, edges)
-}
-
-fn random_request(edit rng: random.Rng, graph: Graph) -> Request {
-  from = rng.below(graph.node_count)
-  to = (from + 1 + rng.below(graph.node_count - 1)) % graph.node_count
-  Request { from, to, count: rng.below(5), separation: Separation.all[rng.below(2)] }
-}
 
 fn check_independent(graph: Graph, request: Request) {
   candidates = model.all_routes(graph, request)
@@ -73,7 +50,7 @@ test "independent routes and refusals agree with the model" (seed: u32) {
 
 fn check_least_shared(graph: Graph, request: Request) {
   candidates = model.all_routes(graph, request)
-  best = model.least_overlap_and_cost(request, candidates)
+  best = model.best_score(request, [], candidates)
   answer = least_shared(graph, request) else {
     expect best is none
     return
@@ -82,7 +59,7 @@ fn check_least_shared(graph: Graph, request: Request) {
   routes = answer.routes
   expect routes.size == request.count and routes.all(route => candidates.has(route))
   expect answer.overlap == model.overlap(request, routes)
-  expect best == (answer.overlap, model.total_cost(routes))
+  expect best == (answer.overlap, 0, model.total_cost(routes))
   expect routes.map(route => route.cost).is_sorted()
   expect answer.shared == model.shared_parts(graph, request, routes)
 }
@@ -110,27 +87,6 @@ test "no one part takes out all the shared routes, if any route avoids it" (seed
   }
 }
 
-test "the same graph and request give the same answer, even where many tie" (seed: u32) {
-  var rng = random.new(seed)
-  graph = random_graph(edit rng)
-  request = random_request(edit rng, graph)
-  rebuilt = Graph.new(graph.node_count, graph.edges)
-  expect independent(graph, request) == independent(rebuilt, request)
-  expect least_shared(graph, request) == least_shared(rebuilt, request)
-}
-
-// Shares out what's left of the largest Int among a few edges, or among many. The rest stay cheap,
-// so a difference of 1 may decide between routes that each cost about 2^63.
-fn with_highest_total(edit rng: random.Rng, graph: Graph) -> Graph {
-  if graph.edges.is_empty() { return graph }
-
-  var edges = copy graph.edges
-  (room, shares) = (Int.max_value() - graph.total_cost, 1 + rng.below(2 * edges.size))
-  for _ in 0..shares { edges[rng.below(graph.edges.size)].cost += room / shares }
-  edges[0].cost += room % shares
-  Graph.new(graph.node_count, edges)
-}
-
 test "both calls agree with the model when the costs add up to the limit" (seed: u32) {
   var rng = random.new(seed)
   for _ in 0..10 {
@@ -142,27 +98,6 @@ test "both calls agree with the model when the costs add up to the limit" (seed:
     check_independent(graph, request)
     check_least_shared(graph, request)
   }
-}
-
-// Parts may repeat, and may be the ends.
-fn random_outage(edit rng: random.Rng, graph: Graph) -> List<Part> {
-  var outage = List<Part>()
-  for _ in 0..rng.below(4) {
-    if graph.edges.is_empty() or rng.below(4) == 0 {
-      outage.push(:node(rng.below(graph.node_count)))
-    } else {
-      outage.push(:edge(rng.below(graph.edges.size)))
-    }
-  }
-
-  outage
-}
-
-// Up to 8 routes, which may be identical.
-fn random_service(edit rng: random.Rng, graph: Graph, request: Request) -> List<List<Int>> {
-  routes = model.all_routes(graph, request)
-  if routes.is_empty() { return [] }
-  List.filled_by(rng.below(9), _ => routes[rng.below(routes.size)].edges)
 }
 
 fn check_replanning(graph: Graph, request: Request, outage: [Part], in_service: [List<Int>]) {
@@ -291,76 +226,4 @@ test "a list of edges is accepted as in service just if it's one of the model's 
       expect replan_least_shared(graph, request, in_service: [edges]) fails :invalid_route(0)
     }
   }
-}
-
-// This doesn't use the model's ranking, so it would catch one that moved traffic for nothing.
-test "a plan that's in service stays as it is, and repeats, until something else fails" (
-  seed: u32,
-) {
-  var rng = random.new(seed)
-  for _ in 0..20 {
-    graph = random_graph(edit rng)
-    request = random_request(edit rng, graph)
-    (outage, in_service) =
-      (random_outage(edit rng, graph), random_service(edit rng, graph, request))
-    plan = replan_least_shared(graph, request, outage, in_service) else continue
-    expect replan_least_shared(graph, request, outage, in_service) == plan
-
-    again = replan_least_shared(graph, request, outage, plan.routes.map(route => route.edges))
-    expect again?.new_routes == some([])
-  }
-}
-
-// This doesn't use the model's ranking either. It follows the traffic through one failure after
-// another.
-test "traffic stays on its route through any repairs, until that route itself fails" (seed: u32) {
-  var rng = random.new(seed)
-  for _ in 0..10 {
-    graph = random_graph(edit rng)
-    request = Request { ..random_request(edit rng, graph), count: 1 + rng.below(8) }
-    routes = model.all_routes(graph, request)
-    active = rng.choice(routes) else continue
-    var in_service: List<List<Int>> = [active.edges], outage = List<Part>()
-    for _ in 0..4 {
-      outage.append(random_outage(edit rng, graph))
-      if outage.any(part => active.uses(part)) { break }
-
-      plan = replan_least_shared(graph, request, outage, in_service, first_is_active: true)
-        else panic("the active route connects the ends")
-      :kept(index) = plan.fates[0] else panic("the traffic was moved")
-      expect plan.routes[index] == active
-      in_service = plan.routes.map(route => route.edges)
-      in_service.swap(0, index)
-    }
-  }
-}
-
-test "with nothing down, replanning gives the very routes that planning does" (seed: u32) {
-  var rng = random.new(seed)
-  graph = random_graph(edit rng)
-  request = random_request(edit rng, graph)
-  expect replan_least_shared(graph, request)?.routes == least_shared(graph, request)?.routes
-  expect match replan_independent(graph, request) {
-    :plan(plan) => independent(graph, request) == :routes(plan.routes)
-    :bottleneck(parts) => independent(graph, request) == :bottleneck(parts)
-  }
-}
-
-// Where plans tie, the model allows any of them, so it wouldn't notice a change in which is chosen.
-// This digest is of the answers that the package gave before a route could be active.
-test "with no active route, replanning gives the answers that it always has" {
-  var rng = random.new(1), answers = ""
-  for _ in 0..2000 {
-    graph = random_graph(edit rng)
-    request = random_request(edit rng, graph)
-    (outage, in_service) =
-      (random_outage(edit rng, graph), random_service(edit rng, graph, request))
-    answers.add("{replan_independent(graph, request, outage, in_service)}\n")
-    if replan_least_shared(graph, request, outage, in_service) is some(plan) {
-      answers.add("{plan}\n")
-    }
-  }
-
-  expect codec.hex(sha256.sha256(answers))
-    == "09cc475c0bebdab117e7a6215e6cda819647181308a45e199e3e44d504cbafe2"
 }

@@ -3,7 +3,7 @@
 import backup_routes {
   Edge, Graph, Part, Plan, Request, Separation, replan_independent, replan_least_shared,
 }
-import ./outcomes { plan_in }
+import ./helpers { plan_in }
 
 // From 0 to 3, the cheapest route is [0, 1, 2], and its only backup is the dear edge 5.
 pub fn network() -> Graph {

@@ -72,25 +72,6 @@ pub fn least_cost(request: Request, candidates: [Route], chosen: List<Route> = [
   costs.min()
 }
 
-// The least overlap that the requested number of routes can have, and the least cost with that
-// overlap. A route may be chosen more than once.
-pub fn least_overlap_and_cost(
-  request: Request,
-  candidates: [Route],
-  chosen: List<Route> = [],
-) -> (Int, i128)? {
-  if chosen.size == request.count { return (overlap(request, chosen), total_cost(chosen)) }
-
-  var scores = List<(Int, i128)>()
-  for index, route in candidates {
-    if least_overlap_and_cost(request, candidates[index..], chosen + [route]) is some(score) {
-      scores.push(score)
-    }
-  }
-
-  scores.min()
-}
-
 // How many listings can be given a route of their own.
 pub fn kept_count(in_service: [List<Int>], routes: [Route]) -> Int {
   var free = routes.map(route => route.edges)
@@ -106,6 +87,8 @@ pub fn score(request: Request, in_service: [List<Int>], routes: [Route]) -> (Int
   (overlap(request, routes), -kept_count(in_service, routes), total_cost(routes))
 }
 
+// The best score that the requested number of routes can have. A route may be chosen more than
+// once.
 pub fn best_score(
   request: Request,
   in_service: [List<Int>],

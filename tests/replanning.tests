@@ -71,6 +71,24 @@ test "copies that have to share anyway are each kept as a route of their own" {
   expect plan.fates == [:kept(1), :kept(2), :kept(3), :given_up] and plan.new_routes == [0]
 }
 
+test "a route in service is kept the other way round too" {
+  back = Request { ..across(2), from: 3, to: 0 }
+  plan = replan_least_shared(network(), back, in_service: [[2, 3]]) else panic("it's all up")
+  expect replan_independent(network(), back, in_service: [[2, 3]]) == :plan(plan)
+  expect edges_and_costs(plan) == [([2, 3], 6), ([5], 20)] and plan.routes[0].nodes == [3, 2, 0]
+  expect plan.fates == [:kept(0)] and plan.new_routes == [1]
+
+  expect replan_independent(network(), Request { ..back, count: 3 }, in_service: [[2, 3]])
+    == :bottleneck([:node(2), :edge(5)])
+}
+
+test "each copy of a broken route is reported as broken" {
+  plan = replanned(2, [[0, 4], [0, 4], [5]], [:node(1)])
+  expect edges_and_costs(plan) == [([3, 2], 6), ([5], 20)]
+  expect plan.fates == [:broken([:node(1)]), :broken([:node(1)]), :kept(1)]
+  expect plan.new_routes == [0]
+}
+
 test "a broken route names each part that's down once, edges first" {
   plan = replanned(2, [[0, 4], [3, 2]], [:node(1), :edge(4), :node(1)])
   expect edges_and_costs(plan) == [([3, 2], 6), ([5], 20)]
@@ -132,6 +150,29 @@ test "a request that makes no sense fails as it does with no outage" {
   expect replan_least_shared(network(), Request { ..across(1), to: 0 }) fails :same_ends
   expect replan_least_shared(network(), across(Int.max_value())) fails :count_too_high
   expect replan_independent(network(), across(Int.max_value())) is :bottleneck([_, _, _])
+}
+
+test "of several faults, the ends come first, then the outage, and then the routes in service" {
+  (request, nowhere) = (across(2), Request { ..across(2), from: 7, to: 9 })
+  outage: List<Part> = [:node(4)]
+  var nine = List<List<Int>>.filled(9, [5])
+  nine[0] = [6]
+
+  expect replan_independent(network(), nowhere, outage, nine) fails :no_such_node(7)
+  expect replan_least_shared(network(), nowhere, outage, nine) fails :no_such_node(7)
+  expect replan_independent(network(), request, outage, nine) fails :no_such_part(:node(4))
+  expect replan_least_shared(network(), request, outage, nine) fails :no_such_part(:node(4))
+  expect replan_independent(network(), request, [], nine) fails :too_many_in_service
+  expect replan_least_shared(network(), request, [], nine) fails :too_many_in_service
+  expect replan_independent(network(), request, [], nine[..8]) fails :invalid_route(0)
+  expect replan_least_shared(network(), request, [], nine[..8]) fails :invalid_route(0)
+}
+
+test "with an end down, a count is only too high for shared routes, and only over 2^29" {
+  (highest, too_high) = (across(1 << 29), across((1 << 29) + 1))
+  expect replan_least_shared(network(), highest, [:node(0)]) is none
+  expect replan_least_shared(network(), too_high, [:node(0)]) fails :count_too_high
+  expect replan_independent(network(), too_high, [:node(0)]) == :bottleneck([])
 }
 
 test "each error says what's wrong" {

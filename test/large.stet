@@ -62,20 +62,25 @@ fn terminals(width: Int) -> Graph {
 data WrongAnswer { name: Text }
 data TooSlow { name: Text, took: Duration }
 
-fn time_of<E>(name: Str, is_right: fn() -> Bool fails E) -> Duration {
-  start = Clock.monotonic()
-  if not is_right() { fail WrongAnswer { name } }
-  took = Clock.monotonic() - start
-  Console.print("{name}: {took}")
-  if took > time_limit { fail TooSlow { name, took } }
-  took
+// Returns the least time that the call takes in so many tries. Each try has to give the right
+// answer within `time_limit`.
+fn time_of<E>(name: Str, is_right: fn() -> Bool fails E, tries: Int = 1) -> Duration {
+  var least = time_limit
+  for _ in 0..tries {
+    start = Clock.monotonic()
+    if not is_right() { fail WrongAnswer { name } }
+    took = Clock.monotonic() - start
+    Console.print("{name}: {took}")
+    if took > time_limit { fail TooSlow { name, took } }
+    least = min(least, took)
+  }
+
+  least
 }
 
-fn timed<E>(name: Str, is_right: fn() -> Bool fails E) { _ = time_of(name, is_right) }
-
-fn timed_against<E>(fresh: Duration, name: Str, is_right: fn() -> Bool fails E) {
-  took = time_of(name, is_right)
-  if took > fresh * most_times_fresh { fail TooSlow { name, took } }
+fn check_time<E>(name: Str, limit: Duration, is_right: fn() -> Bool fails E, tries: Int = 1) {
+  took = time_of(name, is_right, tries)
+  if took > limit { fail TooSlow { name, took } }
 }
 
 // Eight routes are in service, and then one of them loses a node.
@@ -87,7 +92,8 @@ fn time_repairs(width: Int) {
   outage: List<Part> = [:node(before[0].nodes[width / 2])]
 
   fresh = time_of("terminals, 8 afresh", () => replan_independent(graph, eight, outage) is :plan(_))
-  timed_against(fresh, "terminals, 8 repaired", () => {
+  limit = fresh * most_times_fresh
+  check_time("terminals, 8 repaired", limit, () => {
     replan_independent(graph, eight, outage, in_service) is :plan(plan)
       and plan.fates[0] == :broken(outage)
       and plan.new_routes.size == 1
@@ -95,18 +101,18 @@ fn time_repairs(width: Int) {
 
   // The dearest route is the active one here.
   dearest_first = in_service.reversed()
-  timed_against(fresh, "terminals, 8 repaired around an active route", () => {
+  check_time("terminals, 8 repaired around an active route", limit, () => {
     replan_independent(graph, eight, outage, dearest_first, first_is_active: true) is :plan(plan)
       and plan.fates[0] is :kept(_)
       and plan.new_routes.size == 1
   })
 
   eleven = Request { ..eight, count: 11 }
-  timed_against(fresh, "terminals, 11 refused with 8 in service", () => {
+  check_time("terminals, 11 refused with 8 in service", limit, () => {
     replan_independent(graph, eleven, outage, in_service) is :bottleneck(parts) and parts.size == 10
   })
 
-  timed_against(fresh, "terminals, 11 refused with an active route", () => {
+  check_time("terminals, 11 refused with an active route", limit, () => {
     replan_independent(graph, eleven, outage, dearest_first, first_is_active: true)
         is :bottleneck(parts)
       and parts.size == 10
@@ -115,19 +121,19 @@ fn time_repairs(width: Int) {
   // These are part of a best answer, so they can all be kept.
   crowd = least_shared(graph, eleven) else fail WrongAnswer { name: "11 routes" }
   most_of_crowd = crowd.routes[3..].map(route => route.edges)
-  timed_against(fresh, "terminals, 11 shared with 8 kept", () => {
+  check_time("terminals, 11 shared with 8 kept", limit, () => {
     plan = replan_least_shared(graph, eleven, [], most_of_crowd) else return false
     plan.overlap == 4 and plan.new_routes.size == 3
   })
 
-  timed_against(fresh, "terminals, 11 shared with 8 kept, one of them active", () => {
+  check_time("terminals, 11 shared with 8 kept, one of them active", limit, () => {
     plan =
       replan_least_shared(graph, eleven, [], most_of_crowd, first_is_active: true) else return false
     plan.overlap == 4 and plan.new_routes.size == 3
   })
 
   // Each of the 70 choices makes up the count, so none needs a search.
-  timed("terminals, 4 kept of 8", () => {
+  check_time("terminals, 4 kept of 8", time_limit, () => {
     replan_independent(graph, Request { ..eight, count: 4 }, [], in_service) is :plan(plan)
       and plan.routes == before[..4]
   })
@@ -152,7 +158,8 @@ fn time_far_standbys(width: Int) {
   in_service = before.routes.map(route => route.edges)
 
   fresh = time_of("far standbys, afresh", () => replan_independent(graph, seven) is :plan(_))
-  timed_against(fresh, "far standbys, all kept with an active route", () => {
+  limit = fresh * most_times_fresh
+  check_time("far standbys, all kept with an active route", limit, () => {
     replan_independent(graph, seven, [], in_service, first_is_active: true) is :plan(plan)
       and plan.routes == before.routes
   })
@@ -172,37 +179,39 @@ fn crossed(width: Int) -> Graph {
   Graph.new(40 + width * width, edges)
 }
 
-// The least of three times, since these calls are too short for one to be trusted. Each call has to
-// keep just the listings in `kept`, and share nothing.
-fn time_to_keep<E>(name: Str, kept: [Int], cost: Int, replan: fn() -> Plan? fails E) -> Duration {
-  var least = time_limit
-  for _ in 0..3 {
-    least = min(least, time_of(name, () => {
-      plan = replan() else return false
-      plan.overlap == 0
-        and plan.routes.sum(route => route.cost) == cost
-        and plan.fates.map(fate => fate is :given_up) == List.filled_by(8, at => not kept.has(at))
-    }))
-  }
-
-  least
+// The plan keeps just the listings in `kept`, shares nothing, and has this total cost.
+fn keeps_just(found: Plan?, kept: [Int], cost: Int) -> Bool {
+  plan = found else return false
+  plan.overlap == 0
+    and plan.routes.sum(route => route.cost) == cost
+    and plan.fates.map(fate => fate is :given_up) == List.filled_by(8, at => not kept.has(at))
 }
 
 // Giving up routes that can't be kept at all shouldn't take much longer than giving up one.
 fn time_hopeless_routes<E>(name: Str, replan: fn(Request, [List<Int>], Bool) -> Plan? fails E) {
   in_service = lane_routes()
   nine = Request { from: 0, to: 1, count: 9, separation: :nodes }
-  yardstick = time_to_keep("{name}, 1 given up", [1, 2, 3, 4, 5, 6, 7], 37, () => {
-    replan(nine, in_service, false)
-  })
+  ten = Request { ..nine, count: 10 }
 
-  active = time_to_keep("{name}, 7 given up", [0], 61, () => replan(nine, in_service, true))
-  nothing = time_to_keep("{name}, 8 given up", [], 66, () => {
-    replan(Request { ..nine, count: 10 }, in_service, false)
-  })
-
-  took = max(active, nothing)
-  if took > yardstick * 4 { fail TooSlow { name, took } }
+  // These calls are too short for one time to be trusted.
+  tries = 3
+  yardstick = time_of(
+    "{name}, 1 given up",
+    () => keeps_just(replan(nine, in_service, false), [1, 2, 3, 4, 5, 6, 7], 37),
+    tries,
+  )
+  check_time(
+    "{name}, 7 given up",
+    yardstick * 4,
+    () => keeps_just(replan(nine, in_service, true), [0], 61),
+    tries,
+  )
+  check_time(
+    "{name}, 8 given up",
+    yardstick * 4,
+    () => keeps_just(replan(ten, in_service, false), [], 66),
+    tries,
+  )
 }
 
 fn time_crossed() {
@@ -218,56 +227,68 @@ fn time_crossed() {
   })
 }
 
-fn main() {
-  square = grid(side)
-  for separation in Separation.all {
-    pair = Request { from: 0, to: side * side - 1, count: 2, separation }
-    timed("grid by {separation.name}, 2 routes", () => independent(square, pair) is :routes([_, _]))
-    timed("grid by {separation.name}, 3 refused", () => {
-      independent(square, Request { ..pair, count: 3 }) is :bottleneck([_, _])
-    })
-
-    // The third route shares an edge at each corner, and the node that's beyond it.
-    timed("grid by {separation.name}, 3 shared", () => {
-      answer = least_shared(square, Request { ..pair, count: 3 }) else return false
-      answer.overlap == if separation == :edges { 2 } else { 4 }
-    })
-  }
-
-  // A round for each of these routes would search the whole grid, and take hours.
-  timed("grid by edges, 100,000 shared across a corner", () => {
-    crowd = Request { from: 0, to: 2 * side + 2, count: 100_000, separation: :edges }
-    least_shared(square, crowd)?.routes.size == 100_000
+// The routes lead from one corner of the grid to the opposite one.
+fn time_opposite_corners(square: Graph, separation: Separation) {
+  name = "grid by {separation.name}"
+  pair = Request { from: 0, to: side * side - 1, count: 2, separation }
+  check_time("{name}, 2 routes", time_limit, () => independent(square, pair) is :routes([_, _]))
+  check_time("{name}, 3 refused", time_limit, () => {
+    independent(square, Request { ..pair, count: 3 }) is :bottleneck([_, _])
   })
 
+  // The third route shares an edge at each corner, and the node that's beyond it.
+  check_time("{name}, 3 shared", time_limit, () => {
+    answer = least_shared(square, Request { ..pair, count: 3 }) else return false
+    answer.overlap == if separation == :edges { 2 } else { 4 }
+  })
+}
+
+// A great many routes join two nodes that are close together.
+fn time_crowds(square: Graph) {
+  crowd = Request { from: 0, to: 1, count: 100_000, separation: :edges }
+
+  // The ends are neighbors, so all but a few of the routes take the edge between them.
+  check_time("grid by edges, 100,000 shared", time_limit, () => {
+    least_shared(square, crowd)?.overlap == 99_998
+  })
+
+  // A round for each of these routes would search the whole grid, and take hours.
+  check_time("grid by edges, 100,000 shared across a corner", time_limit, () => {
+    least_shared(square, Request { ..crowd, to: 2 * side + 2 })?.routes.size == 100_000
+  })
+}
+
+// Each route is as long as the graph.
+fn time_long_routes() {
   line = chain()
   along = Request { from: 0, to: chain_length, count: 2, separation: :edges }
-  timed("chain by edges, 2 routes", () => {
+  check_time("chain by edges, 2 routes", time_limit, () => {
     independent(line, along) is :routes([a, b]) and a.cost + b.cost == 3 * chain_length
   })
 
-  timed("chain by edges, 3 refused", () => {
+  check_time("chain by edges, 3 refused", time_limit, () => {
     independent(line, Request { ..along, count: 3 }) is :bottleneck([_, _])
   })
 
-  timed("chain by nodes, 2 shared", () => {
+  check_time("chain by nodes, 2 shared", time_limit, () => {
     answer = least_shared(line, Request { ..along, separation: :nodes }) else return false
     answer.shared.size == chain_length - 1
   })
 
-  // The ends are neighbors, so all but a few of the routes take the edge between them.
-  timed("grid by edges, 100,000 shared", () => {
-    crowd = Request { from: 0, to: 1, count: 100_000, separation: :edges }
-    least_shared(square, crowd)?.overlap == 99_998
-  })
-
   // The route in service takes every cheap edge, and a hundredth of the dear ones are down.
-  timed("chain by edges, 2 shared around an outage, with 1 kept", () => {
+  check_time("chain by edges, 2 shared around an outage, with 1 kept", time_limit, () => {
     cheap = List.filled_by(chain_length, node => 2 * node)
     outage = List.filled_by(chain_length / 100, at => Part.edge(200 * at + 1))
     plan = replan_least_shared(line, along, outage, [cheap]) else return false
     plan.fates == [:kept(0)] and plan.shared.size == outage.size
   })
+}
+
+fn main() {
+  square = grid(side)
+  for separation in Separation.all { time_opposite_corners(square, separation) }
+  time_crowds(square)
+  time_long_routes()
 
   // These take some hundred searches between them, so their grid is a quarter of the size.
   time_repairs(side / 2)

@@ -14,8 +14,10 @@ part proofs/bounds
 
 import big { Integer }
 import ./graphs { Edge, Graph }
+import ./proofs/single_route { route_is_selection, selection_costs_less }
+import ./proofs/sums { is_selection, sum_of_selection }
 import ./routes { Part, Request, Route }
-import ./sharing { added_on_edge, added_on_node, added_overlap, is_selection, route_is_selection }
+import ./sharing { added_on_edge, added_on_node, added_overlap }
 import ./terms {
   are_routes, edge_cost, edge_users, is_forbidden_node, is_route, total_cost, true_cost,
 }

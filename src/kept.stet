@@ -3,8 +3,10 @@
 part proofs/kept
 
 import ./graphs { Graph }
+import ./proofs/single_route { edges_settle_nodes }
+import ./proofs/sums { terms_add_up, terms_grow }
 import ./routes { Part, Request, Route }
-import ./sharing { added_on_edge, added_on_node, added_overlap, is_selection, route_is_selection }
+import ./sharing { added_on_edge, added_on_node, added_overlap }
 import ./terms {
   are_routes, copies_of, edge_overlap, edge_users, has_no_repeats, have_true_costs,
   is_forbidden_node, is_no_worse, is_route, node_overlap, node_users, total_cost, true_cost,

@@ -1,9 +1,8 @@
 // Reads the routes in service, and finds what the outage has done to each.
 
-import ./bounds { selection_costs_less }
 import ./graphs { Edge, Graph }
+import ./proofs/single_route { route_is_selection, selection_costs_less }
 import ./routes { Part, ReplanError, Request, Route, max_in_service }
-import ./sharing { route_is_selection }
 import ./terms {
   are_in_order, edge_cost, has_no_repeats, is_first_invalid, is_route, leads, make_a_route,
   makes_sense, passes, times_listed, true_cost,

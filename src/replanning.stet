@@ -2,10 +2,10 @@
 
 import ./choosing { choose, is_known_in }
 import ./graphs { Graph }
-import ./kept { edges_settle_nodes }
 import ./listings { Listing, edges_of }
 import ./outages { Outage, same_routes }
 import ./plans { Plan, is_fate_of, plan_of }
+import ./proofs/single_route { edges_settle_nodes }
 import ./routes { Part, Request, Route }
 import ./sharing { SharedRoutes, no_overlap_is_independence }
 import ./terms {

@@ -9,6 +9,7 @@ import ./bounds {
 }
 import ./flows { Flow, Link, cheapest_flow, fit_in, gain, is_conserved, is_right_load, surplus }
 import ./graphs { Edge, Graph }
+import ./proofs/sums { inequalities_add_up, sum_of_two_terms }
 import ./routes { Part, Request, Route }
 import ./sharing { added_on_edge, added_on_node, added_overlap }
 import ./terms {

@@ -3,6 +3,8 @@
 part proofs/sharing
 
 import ./graphs { Graph }
+import ./proofs/single_route { route_is_selection }
+import ./proofs/sums { is_selection, zero_sum }
 import ./routes { Part, Request, Route }
 import ./terms {
   are_cheapest_first, are_in_order, are_independent, are_routes, edge_overlap, edge_users,

@@ -2,10 +2,10 @@
 
 part proofs/tracing, proofs/decomposition
 
-import ./bounds { selection_costs_less }
 import ./graphs { Graph }
+import ./proofs/single_route { route_is_selection, selection_costs_less }
+import ./proofs/sums { is_selection }
 import ./routes { Request, Route }
-import ./sharing { is_selection, route_is_selection }
 import ./terms {
   are_cheapest_first, edge_cost, edge_users, has_no_repeats, have_true_costs, is_route, leads,
   node_users, true_cost,

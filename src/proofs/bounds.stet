@@ -66,25 +66,6 @@ proof fn each_route_pays(graph: Graph, request: Request, tolls: Tolls, routes: [
   }
 }
 
-// What one route pays, added up by part and not by step.
-proof fn paid_by_part(tolls: [i128], numbers: [Int]) {
-  require is_selection(numbers, tolls.size)
-  decreases numbers.size
-  claim paid(tolls, numbers) == range_list(0, tolls.size)
-    .sum(part => if numbers.has(part) { toll_at(tolls, part) } else { 0 })
-
-  if numbers.last() is some(last) {
-    rest = numbers[..numbers.size - 1]
-    paid_by_part(tolls, rest)
-    sum_differs_at(
-      range_list(0, tolls.size),
-      last,
-      part => if numbers.has(part) { toll_at(tolls, part) } else { 0 },
-      part => if rest.has(part) { toll_at(tolls, part) } else { 0 },
-    )
-  }
-}
-
 // Together, the routes pay a part's toll once if it's free, and once for each unit of overlap.
 proof fn paid_together(
   count: Size,
@@ -113,7 +94,7 @@ proof fn paid_together(
     paid(tolls, parts_of(route))
       == parts.sum(part => if parts_of(route).has(part) { toll_at(tolls, part) } else { 0 })
   } by {
-    paid_by_part(tolls, parts_of(route))
+    sum_of_selection(count, parts_of(route), part => toll_at(tolls, part))
   }
 
   sum_by_rows_or_columns(
@@ -183,14 +164,6 @@ pub proof fn costs_at_most_all_edges(graph: Graph, request: Request, routes: [Ro
   sum_bounds(routes, route => true_cost(graph, route), 0, graph.total_cost)
 }
 
-pub proof fn selection_costs_less(graph: Graph, edges: [Int]) {
-  require is_selection(edges, graph.edges.size)
-  claim 0 <= edges.sum(edge => edge_cost(graph, edge)) <= graph.total_cost
-
-  costs = graph.edges.map(edge => i128(edge.cost))
-  paid_by_part(costs, edges)
-}
-
 // What routes cost, added up by edge and not by route.
 pub proof fn cost_by_edges(graph: Graph, request: Request, routes: [Route]) {
   require 0 <= request.from < graph.node_count
@@ -198,13 +171,13 @@ pub proof fn cost_by_edges(graph: Graph, request: Request, routes: [Route]) {
   claim total_cost(graph, routes) == range_list(0, graph.edges.size)
     .sum(edge => edge_users(routes, edge) * edge_cost(graph, edge))
 
-  (edges, costs) = (range_list(0, graph.edges.size), graph.edges.map(edge => i128(edge.cost)))
+  edges = range_list(0, graph.edges.size)
   prove every route in routes {
     true_cost(graph, route)
       == edges.sum(edge => if route.edges.has(edge) { edge_cost(graph, edge) } else { 0 })
   } by {
     route_is_selection(graph, request, route)
-    paid_by_part(costs, route.edges)
+    sum_of_selection(graph.edges.size, route.edges, edge => edge_cost(graph, edge))
   }
 
   sum_by_rows_or_columns(

@@ -2,12 +2,6 @@
 
 part of kept
 
-// From a given start, a route's edges settle its nodes.
-pub proof fn edges_settle_nodes(graph: Graph, request: Request, a: Route, b: Route) {
-  require is_route(graph, request, a) and is_route(graph, request, b) and a.edges == b.edges
-  claim a.nodes == b.nodes
-}
-
 spec fn edges_taken(routes: [Route], edges: [Int]) -> Int {
   edges.count(edge => edge_users(routes, edge) > 0)
 }
@@ -40,39 +34,6 @@ proof fn one_more_route(graph: Graph, request: Request, routes: [Route], route: 
     node => node_overlap(request, routes, node),
     node => node_overlap(request, routes + [route], node),
   )
-}
-
-proof fn terms_grow(
-  count: Size,
-  numbers: [Int],
-  grows: fn(Int) -> Bool,
-  before: fn(Int) -> Int,
-  after: fn(Int) -> Int,
-) {
-  require is_selection(numbers, count)
-  require every i in 0..count { after(i) == before(i) + Int(numbers.has(i) and grows(i)) }
-  claim range_list(0, count).sum(after)
-    == range_list(0, count).sum(before) + numbers.count(i => 0 <= i < count and grows(i))
-
-  counted_by_part(count, numbers, grows)
-}
-
-proof fn counted_by_part(count: Size, numbers: [Int], is_counted: fn(Int) -> Bool) {
-  require is_selection(numbers, count)
-  decreases numbers.size
-  claim numbers.count(i => 0 <= i < count and is_counted(i))
-    == range_list(0, count).sum(i => Int(numbers.has(i) and is_counted(i)))
-
-  if numbers.last() is some(last) {
-    rest = numbers[..numbers.size - 1]
-    counted_by_part(count, rest, is_counted)
-    sum_differs_at(
-      range_list(0, count),
-      last,
-      i => Int(numbers.has(i) and is_counted(i)),
-      i => Int(rest.has(i) and is_counted(i)),
-    )
-  }
 }
 
 // The whole costs what the two lists do together, and has as many users of each part.
@@ -151,21 +112,6 @@ pub proof fn overlaps_add_up(
     node => node_overlap(request, kept.routes, node),
     node => added_on_node(for_rest, kept.parts, rest, node),
   )
-}
-
-proof fn terms_add_up(
-  count: Size,
-  whole: fn(Int) -> Int,
-  kept: fn(Int) -> Int,
-  added: fn(Int) -> Int,
-) {
-  require every i in 0..count { whole(i) == kept(i) + added(i) and added(i) >= 0 }
-  decreases count
-  claim range_list(0, count).sum(whole)
-    == range_list(0, count).sum(kept) + range_list(0, count).sum(added)
-  claim range_list(0, count).sum(added) >= 0
-
-  if count > 0 { terms_add_up(count - 1, whole, kept, added) }
 }
 
 // An answer that includes the kept routes is those, and an answer to the rest of the request.

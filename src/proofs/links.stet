@@ -143,16 +143,6 @@ proof fn sum_by_nodes(
   if count > 0 { sum_by_nodes(graph, request, count - 1, of_link, of_node) }
 }
 
-proof fn sum_of_two_terms(size: Int, a: Int, b: Int, term: fn(Int) -> Int) {
-  require size >= 0 and every i in 0..size { i == a or i == b or term(i) == 0 }
-  decreases size
-  claim range_list(0, size).sum(term)
-    == (if 0 <= a < size { term(a) } else { 0 })
-      + (if 0 <= b < size and b != a { term(b) } else { 0 })
-
-  if size > 0 { sum_of_two_terms(size - 1, a, b, term) }
-}
-
 // How far a link's units climb in all, if each vertex is at this level.
 spec fn link_climb(links: [Link], loads: [u32], level: fn(Int) -> Int, number: Int) -> Int {
   link = links.get(number) else return 0

@@ -104,25 +104,6 @@ proof fn node_pays(solved: Solved, routes: [Route], heights: [Height], node: Int
   }
 }
 
-// Adds up an inequality of this shape, with a term for each number below `count`.
-proof fn add_up(
-  count: Size,
-  factor: Int,
-  cost: fn(Int) -> Int,
-  overlap: fn(Int) -> Int,
-  toll: fn(Int) -> Int,
-  climb: fn(Int) -> Int,
-) {
-  require every i in 0..count { cost(i) + factor * overlap(i) + toll(i) <= climb(i) }
-  decreases count
-  claim range_list(0, count).sum(cost)
-      + factor * range_list(0, count).sum(overlap)
-      + range_list(0, count).sum(toll)
-    <= range_list(0, count).sum(climb)
-
-  if count > 0 { add_up(count - 1, factor, cost, overlap, toll, climb) }
-}
-
 proof fn routes_meet_the_bound(solved: Solved, routes: [Route], heights: [Height]) {
   spec graph = solved.graph
   spec request = solved.request
@@ -160,7 +141,7 @@ proof fn routes_meet_the_bound(solved: Solved, routes: [Route], heights: [Height
     node_pays(solved, routes, heights, node)
   }
 
-  add_up(
+  inequalities_add_up(
     graph.edges.size,
     solved.extra(),
     edge => edge_users(routes, edge) * edge_cost(graph, edge),
@@ -168,7 +149,7 @@ proof fn routes_meet_the_bound(solved: Solved, routes: [Route], heights: [Height
     edge => free_edge_toll(graph, request, heights, taken, edge),
     edge => solved.edge_climb(vertex => solved.flow.potential(vertex), edge),
   )
-  add_up(
+  inequalities_add_up(
     graph.node_count,
     solved.extra(),
     _ => 0,

@@ -2,17 +2,6 @@
 
 part of sharing
 
-// The numbers are all different, and in `0..size`.
-pub spec fn is_selection(numbers: [Int], size: Int) -> Bool {
-  has_no_repeats(numbers) and every number in numbers { 0 <= number < size }
-}
-
-// A route that repeats no node can't repeat an edge either.
-pub proof fn route_is_selection(graph: Graph, request: Request, route: Route) {
-  require is_route(graph, request, route) and 0 <= request.from < graph.node_count
-  claim is_selection(route.edges, graph.edges.size) and is_selection(route.nodes, graph.node_count)
-}
-
 pub proof fn no_overlap_is_independence(graph: Graph, request: Request, routes: [Route]) {
   require are_routes(graph, request, routes) and 0 <= request.from < graph.node_count
   claim true_overlap(graph, request, routes) >= 0
@@ -56,17 +45,6 @@ proof fn at_most_one(routes: [Route], is_user: fn(Route) -> Bool) {
   claim (routes.count(is_user) <= 1) == every j in 0..routes.size {
     every i in 0..j { not (is_user(routes[i]) and is_user(routes[j])) }
   }
-}
-
-proof fn zero_sum(size: Int, term: fn(Int) -> Int) {
-  require size >= 0 and every i in 0..size { term(i) >= 0 }
-  decreases size
-  claim range_list(0, size).sum(term) >= 0
-  claim if range_list(0, size).sum(term) == 0 {
-    every i in 0..size { term(i) == 0 }
-  }
-
-  if size > 0 { zero_sum(size - 1, term) }
 }
 
 pub proof fn with_nothing_taken(graph: Graph, request: Request, routes: [Route]) {

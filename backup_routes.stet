@@ -181,7 +181,7 @@ pub fn least_shared(graph: Graph, request: Request) -> SharedRoutes? fails Reque
   }
 
   routes.validate(request, graph)
-  if request.count > graphs.max_size { fail :count_too_high }
+  if request.count > routes.max_count { fail :count_too_high }
 
   complete(graph, request, Kept {})
 }

@@ -13,7 +13,7 @@ import ./graphs { Graph }
 import ./kept { Kept, divides, includes, rest_remains }
 import ./listings { Listing, copies_before, edges_of }
 import ./plans { fate_of, is_fate_of }
-import ./routes { Request, Route, max_in_service }
+import ./routes { Request, Route, combined_cost, max_count, max_in_service }
 import ./sharing { SharedRoutes }
 import ./terms {
   are_routes, copies_of, have_true_costs, is_kept, is_no_worse, is_no_worse_plan, is_route,
@@ -32,7 +32,9 @@ pub fn choose(
   may_add_overlap: Bool,
 ) -> SharedRoutes {
   spec in_service = edges_of(listings)
-  proved require makes_sense(graph, request) and request.count <= 1 << 29 and listings.size <= 8
+  proved require makes_sense(graph, request)
+    and request.count <= max_count
+    and listings.size <= max_in_service
   proved require every listing in listings { is_known_in(graph, request, listing) }
   proved require is_baseline(graph, request, in_service, false, fresh)
   claim never panics
@@ -82,7 +84,9 @@ fn keep_all(
   least_overlap: Int,
 ) -> SharedRoutes? {
   spec in_service = edges_of(listings)
-  proved require makes_sense(graph, request) and request.count <= 1 << 29 and listings.size <= 8
+  proved require makes_sense(graph, request)
+    and request.count <= max_count
+    and listings.size <= max_in_service
   proved require every listing in listings { is_known_in(graph, request, listing) }
   proved require every other: List<Route> {
     if are_routes(graph, request, other) { least_overlap <= true_overlap(graph, request, other) }
@@ -106,7 +110,7 @@ fn keep_all(
   for position, listing in listings {
     invariant all_up == positions_up(listings, position)
 
-    if listing.broken_by.is_empty() { all_up.push(position) }
+    if listing.is_up() { all_up.push(position) }
   }
 
   if not all_up.has(0) or all_up.size > request.count { return none }
@@ -133,7 +137,7 @@ fn keep_all(
 // Of the answers that keep the first listing, returns one that has the least overlap, and of those
 // the least cost. It returns none if there's no such listing, it's broken, or no route is wanted.
 fn keep_first(graph: Graph, request: Request, listings: [Listing]) -> SharedRoutes? {
-  proved require makes_sense(graph, request) and request.count <= 1 << 29
+  proved require makes_sense(graph, request) and request.count <= max_count
   proved require every listing in listings { is_known_in(graph, request, listing) }
   claim never panics
   claim terminates
@@ -149,7 +153,7 @@ fn keep_first(graph: Graph, request: Request, listings: [Listing]) -> SharedRout
   }
 
   first = try listings.first()
-  if request.count == 0 or not first.broken_by.is_empty() { return none }
+  if request.count == 0 or not first.is_up() { return none }
   complete(graph, request, Kept.of(graph, request, [first.route]))
 }
 
@@ -164,7 +168,9 @@ fn keep_most(
   take baseline: SharedRoutes,
 ) -> SharedRoutes {
   spec in_service = edges_of(listings)
-  proved require makes_sense(graph, request) and request.count <= 1 << 29 and listings.size <= 8
+  proved require makes_sense(graph, request)
+    and request.count <= max_count
+    and listings.size <= max_in_service
   proved require every listing in listings { is_known_in(graph, request, listing) }
   proved require is_baseline(graph, request, in_service, must_keep_first, baseline)
   claim never panics
@@ -244,8 +250,7 @@ fn keep_most(
 
     proof keeps_the_first(listings, choice, answer.routes)
     prove answer.overlap == first.overlap
-    if choice.size > most_kept
-        or cost_of(proof_only(graph), answer.routes) < cost_of(proof_only(graph), best.routes) {
+    if choice.size > most_kept or combined_cost(answer.routes) < combined_cost(best.routes) {
       best = answer
       most_kept = choice.size
     }
@@ -263,7 +268,7 @@ fn find_hopeless(
   best: SharedRoutes,
 ) -> List<Size> {
   spec in_service = edges_of(listings)
-  proved require makes_sense(graph, request) and 2 <= request.count <= 1 << 29
+  proved require makes_sense(graph, request) and 2 <= request.count <= max_count
   proved require every listing in listings { is_known_in(graph, request, listing) }
   proved require best.is_sound(graph, request)
     and is_allowed(in_service, must_keep_first, best.routes)
@@ -297,7 +302,7 @@ fn find_hopeless(
 }
 
 fn kept_for(graph: Graph, request: Request, listings: [Listing], choice: [Size]) -> Kept {
-  proved require makes_sense(graph, request) and choice.size <= request.count <= 1 << 29
+  proved require makes_sense(graph, request) and choice.size <= request.count <= max_count
   proved require every listing in listings { is_known_in(graph, request, listing) }
   proved require are_up(listings, choice)
   claim never panics
@@ -309,7 +314,7 @@ fn kept_for(graph: Graph, request: Request, listings: [Listing], choice: [Size])
 
 // The best answer that includes the kept routes, or none if its overlap would be over the limit.
 fn answer_keeping(graph: Graph, request: Request, kept: Kept, most_overlap: Int) -> SharedRoutes? {
-  proved require makes_sense(graph, request) and request.count <= 1 << 29
+  proved require makes_sense(graph, request) and request.count <= max_count
   proved require kept.suits(graph, request) and kept.routes.size > 0
   claim never panics
   claim terminates
@@ -348,7 +353,7 @@ fn answer_keeping(graph: Graph, request: Request, kept: Kept, most_overlap: Int)
 // Each subset of the listings that are up, as their positions. Of identical listings, a subset only
 // has the first few, since any others would give the same routes.
 fn choices_of(listings: [Listing]) -> List<List<Size>> {
-  proved require listings.size <= 8
+  proved require listings.size <= max_in_service
   claim never panics
   claim terminates
   claim are_all_choices(listings, result, listings.size)
@@ -358,7 +363,7 @@ fn choices_of(listings: [Listing]) -> List<List<Size>> {
     invariant are_all_choices(listings, choices, position)
 
     spec before = choices
-    if listing.broken_by.is_empty() {
+    if listing.is_up() {
       copies = copies_before(listings, position)
       for index in 0..choices.size {
         if copies_chosen(listings, choices[index], listing.route.edges) == copies {
@@ -382,17 +387,9 @@ fn copies_chosen(listings: [Listing], choice: [Size], edges: List<Int>) -> Size 
   choice.count(position => listings[position].route.edges == edges)
 }
 
-fn cost_of(graph: ProofOnly<Graph>, routes: [Route]) -> i128 {
-  claim never panics
-  claim terminates
-  claim if have_true_costs(graph, routes) { result == total_cost(graph, routes) }
-
-  routes.sum(route => i128(route.cost))
-}
-
 // A route is wanted, and the first listing is up.
 spec fn can_keep_first(request: Request, listings: [Listing]) -> Bool {
-  request.count > 0 and listings.first() is some(first) and first.broken_by.size == 0
+  request.count > 0 and listings.first() is some(first) and first.is_up()
 }
 
 spec fn is_allowed(in_service: [List<Int>], must_keep_first: Bool, routes: [Route]) -> Bool {
@@ -436,7 +433,7 @@ spec fn is_baseline(
 
 // The listing is one of the graph's routes if it's up, and otherwise none has its edges.
 pub spec fn is_known_in(graph: Graph, request: Request, listing: Listing) -> Bool {
-  if listing.broken_by.size == 0 {
+  if listing.is_up() {
     is_route(graph, request, listing.route)
       and listing.route.cost == true_cost(graph, listing.route)
   } else {

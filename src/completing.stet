@@ -4,7 +4,7 @@ import ./bottlenecks { bottleneck }
 import ./graphs { Graph }
 import ./kept { Kept, divides, includes, is_best_with, is_made_of, overlaps_add_up }
 import ./optimality { check_least_shared, sharing_penalty }
-import ./routes { Request, Route }
+import ./routes { Request, Route, max_count }
 import ./search { search }
 import ./sharing { SharedRoutes, mark_shared }
 import ./terms {
@@ -15,7 +15,7 @@ import ./validity { are_valid }
 // Of the sets of routes that include the kept ones, returns one that has the least overlap, and of
 // those the least cost. It returns none if the ends aren't connected.
 pub fn complete(graph: Graph, request: Request, kept: Kept) -> SharedRoutes? {
-  proved require makes_sense(graph, request) and request.count <= 1 << 29
+  proved require makes_sense(graph, request) and request.count <= max_count
   proved require kept.suits(graph, request)
   claim never panics
   claim terminates
@@ -74,7 +74,7 @@ fn joined(
   kept: Kept,
   take found: List<Route>,
 ) -> List<Route> {
-  proved require kept.suits(graph, request) and request.count <= 1 << 29
+  proved require kept.suits(graph, request) and request.count <= max_count
   proved require are_routes(graph, kept.rest_of(request), found) and have_true_costs(graph, found)
   claim never panics
   claim terminates

@@ -5,7 +5,7 @@ part proofs/kept
 import ./graphs { Graph }
 import ./proofs/single_route { edges_settle_nodes }
 import ./proofs/sums { terms_add_up, terms_grow }
-import ./routes { Part, Request, Route }
+import ./routes { Part, Request, Route, max_count }
 import ./sharing { added_on_edge, added_on_node, added_overlap }
 import ./terms {
   are_routes, copies_of, edge_overlap, edge_users, has_no_repeats, have_true_costs,
@@ -18,7 +18,7 @@ pub data Kept { routes: List<Route> = [], parts: Set<Part> = Set(), overlap: Int
 
 // This takes time for just the routes, and not the graph, since a call may ask about every subset.
 pub fn Kept.of(graph: Graph, request: Request, take routes: List<Route>) -> Kept {
-  proved require 0 <= request.from < graph.node_count and routes.size <= request.count <= 1 << 29
+  proved require 0 <= request.from < graph.node_count and routes.size <= request.count <= max_count
   proved require have_true_costs(graph, routes)
     and every route in routes { is_route(graph, request, route) }
   claim never panics

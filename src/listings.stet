@@ -8,8 +8,10 @@ import ./terms {
   makes_sense, passes, times_listed, true_cost,
 }
 
-// A route in service. `broken_by` has its parts that are down, so it's empty if the route is up.
+// A route in service. `broken_by` has its parts that are down.
 pub data Listing { route: Route, broken_by: List<Part> }
+
+pub fn Listing.is_up(self) -> Bool { @broken_by.is_empty() }
 
 pub fn listings_of(
   graph: Graph,
@@ -21,9 +23,10 @@ pub fn listings_of(
   claim never panics
   claim terminates
   claim succeeds
-    == (in_service.size <= 8 and every edges in in_service { make_a_route(graph, request, edges) })
+    == (in_service.size <= max_in_service
+      and every edges in in_service { make_a_route(graph, request, edges) })
   claim if fails error {
-    (error == :too_many_in_service and in_service.size > 8)
+    (error == :too_many_in_service and in_service.size > max_in_service)
       or (error is :invalid_route(position)
         and is_first_invalid(graph, request, in_service, position))
   }

@@ -6,7 +6,7 @@ import ./bounds {
 }
 import ./graphs { Graph }
 import ./kept { Kept, divides, includes, is_best_with, without_kept }
-import ./routes { Request, Route }
+import ./routes { Request, Route, combined_cost, max_count }
 import ./sharing { SharedRoutes, added_overlap, no_overlap_is_independence, with_nothing_taken }
 import ./terms {
   are_cheapest, are_independent, is_no_worse, are_routes, have_true_costs, makes_sense, total_cost,
@@ -31,7 +31,7 @@ pub fn check_cheapest(graph: Graph, request: Request, routes: [Route], heights: 
     with_nothing_taken(graph, request, other)
   }
 
-  combined_cost(graph, routes).compare(bound.cost) <= 0
+  Integer.from_i128(combined_cost(routes)).compare(bound.cost) <= 0
 }
 
 // What the search pays for each unit of overlap. It's more than any set of routes costs, so no
@@ -39,7 +39,7 @@ pub fn check_cheapest(graph: Graph, request: Request, routes: [Route], heights: 
 pub fn sharing_penalty(graph: Graph, request: Request) -> i128 {
   claim never panics
   claim result == request.count * graph.total_cost + 1
-  claim if 0 <= request.count <= 1 << 29 { 1 <= result <= 1 << 92 }
+  claim if 0 <= request.count <= max_count { 1 <= result <= 1 << 92 }
 
   i128(request.count) * graph.total_cost + 1
 }
@@ -55,7 +55,7 @@ pub fn check_least_shared(
 ) -> Bool {
   proved require are_routes(graph, request, answer.routes) and have_true_costs(graph, answer.routes)
   proved require answer.overlap == true_overlap(graph, request, answer.routes)
-  proved require makes_sense(graph, request) and request.count <= 1 << 29
+  proved require makes_sense(graph, request) and request.count <= max_count
   proved require kept.suits(graph, request) and includes(answer.routes, kept.routes)
   proved require are_moderate(graph, kept.rest_of(request), heights)
   claim never panics
@@ -73,7 +73,7 @@ pub fn check_least_shared(
   bound = lower_bound(graph, rest, heights, kept.parts)
   penalty = sharing_penalty(graph, rest)
   if bound.highest_toll > penalty { return false }
-  added_cost = combined_cost(graph, answer.routes).sub(combined_cost(graph, kept.routes))
+  added_cost = Integer.from_i128(combined_cost(answer.routes) - combined_cost(kept.routes))
   penalties = Integer.from_i128(penalty).mul_int(answer.overlap - kept.overlap)
   if added_cost.add(penalties).compare(bound.cost) > 0 { return false }
 
@@ -88,9 +88,32 @@ pub fn check_least_shared(
     costs_at_most_all_edges(graph, rest, theirs)
     prove bound.cost.value()
       <= total_cost(graph, theirs) + penalty * added_overlap(graph, rest, kept.parts, theirs)
+
+    // Without this step, the proof takes a long search.
+    overlap_comes_first(
+      penalty,
+      total_cost(graph, ours),
+      answer.overlap - kept.overlap,
+      total_cost(graph, theirs),
+      added_overlap(graph, rest, kept.parts, theirs),
+    )
   }
 
   true
+}
+
+// If the penalty is more than the other routes cost, then paying no more than they do means having
+// less overlap, or as little at no more cost.
+proof fn overlap_comes_first(
+  penalty: Int,
+  cost: Int,
+  overlap: Int,
+  other_cost: Int,
+  other_overlap: Int,
+) {
+  require cost >= 0 and 0 <= other_cost < penalty
+  require cost + penalty * overlap <= other_cost + penalty * other_overlap
+  claim overlap < other_overlap or (overlap == other_overlap and cost <= other_cost)
 }
 
 // With the penalty for the overlap that they add, the routes that aren't kept cost no more than the
@@ -109,12 +132,4 @@ pub spec fn meet_the_bound(
         - total_cost(graph, kept.routes)
         + penalty * (true_overlap(graph, request, routes) - kept.overlap)
       <= climbs_less_tolls(graph, rest, heights, kept.parts)
-}
-
-fn combined_cost(graph: Graph, routes: [Route]) -> Integer {
-  claim never panics
-  claim terminates
-  claim if have_true_costs(graph, routes) { result.value() == total_cost(graph, routes) }
-
-  Integer.from_i128(routes.sum(route => i128(route.cost)))
 }

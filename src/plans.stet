@@ -7,7 +7,7 @@ import ./terms { accounts_for_each_route, copies_of, is_kept, times_listed }
 
 // What becomes of a route in service. `kept` has its index in the plan's routes. `broken` has its
 // parts that are down, edges and then nodes, each in order of their numbers. One that's given up is
-// up, but isn't in the plan.
+// up, and isn't in the plan unless it's kept there for an earlier, identical listing.
 pub type Fate = kept(Size) | broken(List<Part>) | given_up
 
 // `routes`, `shared` and `overlap` are as in SharedRoutes, and cover kept and new routes alike.
@@ -60,7 +60,7 @@ pub fn fate_of(listings: [Listing], position: Size, routes: [Route]) -> Fate {
   claim is_fate_of(listings, position, routes, result)
 
   listing = listings[position]
-  if not listing.broken_by.is_empty() { return :broken(listing.broken_by) }
+  if not listing.is_up() { return :broken(listing.broken_by) }
 
   var to_skip = copies_before(listings, position)
   for index, route in routes {
@@ -85,7 +85,7 @@ pub spec fn is_fate_of(listings: [Listing], position: Int, routes: [Route], fate
       and routes[index].edges == edges
       and copies_of(routes[..index], edges) == times_listed(in_service, position, edges)
     :broken(parts) => parts.size > 0 and parts == listing.broken_by
-    :given_up => listing.broken_by.size == 0 and not is_kept(in_service, routes, position)
+    :given_up => listing.is_up() and not is_kept(in_service, routes, position)
   }
 }
 

@@ -6,7 +6,7 @@ import ./listings { Listing, edges_of }
 import ./outages { Outage, same_routes }
 import ./plans { Plan, is_fate_of, plan_of }
 import ./proofs/single_route { edges_settle_nodes }
-import ./routes { Part, Request, Route }
+import ./routes { Part, Request, Route, max_count, max_in_service }
 import ./sharing { SharedRoutes, no_overlap_is_independence }
 import ./terms {
   accounts_for_each_route, are_best_keeping_first, are_best_up, are_cheapest, are_cheapest_first,
@@ -26,7 +26,9 @@ pub fn replan(
 ) -> Plan {
   spec graph = outage.graph
   proved require outage.is_applied() and identical(outage.up, up)
-  proved require makes_sense(graph, request) and request.count <= 1 << 29 and listings.size <= 8
+  proved require makes_sense(graph, request)
+    and request.count <= max_count
+    and listings.size <= max_in_service
   proved require every listing in listings { listing.is_true(graph, request, outage.down) }
   proved require fresh.is_sound(up, request) and are_least_shared(up, request, fresh.routes)
   claim never panics
@@ -111,7 +113,7 @@ pub proof fn independence_is_least(graph: Graph, request: Request, routes: [Rout
   require makes_sense(graph, request) and are_routes(graph, request, routes)
   require are_independent(request, routes) and are_cheapest(graph, request, routes)
   claim true_overlap(graph, request, routes) == 0 and are_least_shared(graph, request, routes)
-  claim request.count <= 1 << 29
+  claim request.count <= max_count
 
   no_overlap_is_independence(graph, request, routes)
   prove every other: List<Route> {

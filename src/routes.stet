@@ -1,13 +1,17 @@
 // What a caller asks for, and the routes that answer it.
 
 import ./graphs { Graph, max_size }
-import ./terms { passes }
+import ./terms { have_true_costs, passes, total_cost }
 
 // What routes mustn't share. With `:nodes` they share no node but the two ends, and no edge either.
 pub type Separation = edges | nodes
 
 // Asks for `count` routes that lead from one node to another.
 pub data Request { from: Int, to: Int, count: Int, separation: Separation }
+
+// The most routes that can be asked for where they may share. Independent ones each need an edge of
+// their own, so there are never more of those either.
+pub const max_count = max_size
 
 pub type RequestError = no_such_node(Int) | same_ends | negative_count | count_too_high
 
@@ -17,7 +21,7 @@ RequestError is Shown {
       :no_such_node(node) => "node {node} isn't in the graph"
       :same_ends => "the two ends are the same node"
       :negative_count => "the number of routes is negative"
-      :count_too_high => "at most {max_size} routes can be returned"
+      :count_too_high => "at most {max_count} routes can be returned"
     }
   }
 }
@@ -57,6 +61,17 @@ internal fn Request.separates(self, node: Int) -> Bool {
 
 // `nodes` includes both ends, and `edges[i]` leads from `nodes[i]` to `nodes[i + 1]`.
 pub data Route { nodes: List<Int>, edges: List<Int>, cost: Int }
+
+// Routes that share an edge each pay for it, so together they may cost more than an Int holds.
+pub fn combined_cost(routes: [Route]) -> i128 {
+  claim never panics
+  claim terminates
+  claim every graph: Graph {
+    if have_true_costs(graph, routes) { result == total_cost(graph, routes) }
+  }
+
+  routes.sum(route => i128(route.cost))
+}
 
 // A node or an edge of the graph, by its number.
 pub type Part = node(Int) | edge(Int)

@@ -10,7 +10,7 @@ import ./bounds {
 import ./flows { Flow, Link, cheapest_flow, fit_in, gain, is_conserved, is_right_load, surplus }
 import ./graphs { Edge, Graph }
 import ./proofs/sums { inequalities_add_up, sum_of_two_terms }
-import ./routes { Part, Request, Route }
+import ./routes { Part, Request, Route, max_count }
 import ./sharing { added_on_edge, added_on_node, added_overlap }
 import ./terms {
   are_cheapest_first, edge_cost, edge_overlap, edge_users, have_true_costs, is_forbidden_node,
@@ -29,7 +29,8 @@ pub type Found = routes(List<Route>, List<Height>) | too_few(ProofOnly<List<Rout
 // share, and pay the penalty for each unit of overlap, and for each use of a part that's `taken`.
 pub fn search(graph: Graph, request: Request, penalty: i128?, taken: Set<Part> = Set()) -> Found {
   proved require makes_sense(graph, request)
-  proved require penalty is none or (1 <= (penalty else 0) <= 1 << 92 and request.count <= 1 << 29)
+  proved require penalty is none
+    or (1 <= (penalty else 0) <= 1 << 92 and request.count <= max_count)
   claim never panics
   claim terminates
 

@@ -178,10 +178,10 @@ fn trace_route(
   }
 
   proof route_is_selection(graph, between(from, to), Route { nodes, edges, cost: 0 })
-  Route { cost: cost_of(graph, edges), nodes, edges }
+  Route { cost: cost_along(graph, edges), nodes, edges }
 }
 
-fn cost_of(graph: Graph, edges: [Int]) -> Int {
+fn cost_along(graph: Graph, edges: [Int]) -> Int {
   proved require is_selection(edges, graph.edges.size)
   claim never panics
   claim terminates

@@ -42,9 +42,7 @@ proof fn keeps_all_it_can(listings: [Listing], routes: [Route], count: Size, edg
 }
 
 spec fn are_up(listings: [Listing], choice: [Size]) -> Bool {
-  every position in choice {
-    position < listings.size and listings[position].broken_by.size == 0
-  }
+  every position in choice { position < listings.size and listings[position].is_up() }
 }
 
 // Its listings are up, and routes that include them keep at least that many of the first `count`.
@@ -64,7 +62,7 @@ proof fn keeps_the_first(listings: [Listing], choice: [Size], routes: [Route]) {
 proof fn first_is_up(graph: Graph, request: Request, listings: [Listing], routes: [Route]) {
   require are_routes(graph, request, routes) and is_kept(edges_of(listings), routes, 0)
   require every listing in listings { is_known_in(graph, request, listing) }
-  claim listings[0].broken_by.size == 0
+  claim listings[0].is_up()
 }
 
 // Routes that keep a listing, and the first one too if they must, include just those.
@@ -95,7 +93,7 @@ proof fn includes_alone(
 
 spec fn keep_nothing_broken(listings: [Listing], routes: [Route]) -> Bool {
   every listing in listings {
-    listing.broken_by.size == 0 or copies_of(routes, listing.route.edges) == 0
+    listing.is_up() or copies_of(routes, listing.route.edges) == 0
   }
 }
 
@@ -153,7 +151,7 @@ spec fn longer_choices(
 proof fn choice_grows(listings: [Listing], choice: [Size], position: Size) {
   require position < listings.size and is_choice(listings, choice, position)
   claim is_choice(listings, choice, position + 1)
-  claim if listings[position].broken_by.size == 0 and can_take(listings, choice, position) {
+  claim if listings[position].is_up() and can_take(listings, choice, position) {
     is_choice(listings, choice + [position], position + 1)
   }
 }
@@ -166,8 +164,8 @@ proof fn one_more_listing(
 ) {
   // A proof's lists can be of any size. Without a limit, a caller's release can't show that
   // `position + 1` is a Size, though the package's own does.
-  require position < listings.size <= 8 and are_all_choices(listings, before, position)
-  require if listings[position].broken_by.size == 0 {
+  require position < listings.size <= max_in_service and are_all_choices(listings, before, position)
+  require if listings[position].is_up() {
     is_extended(listings, before, after, position, before.size)
   } else {
     after == before
@@ -177,7 +175,7 @@ proof fn one_more_listing(
 
   prove every choice in before {
     is_choice(listings, choice, position + 1)
-      and if listings[position].broken_by.size == 0 and can_take(listings, choice, position) {
+      and if listings[position].is_up() and can_take(listings, choice, position) {
         is_choice(listings, choice + [position], position + 1)
       }
   } by {
@@ -197,7 +195,7 @@ proof fn one_more_listing(
 proof fn has_its_own_choice(graph: Graph, request: Request, listings: [Listing], routes: [Route]) {
   spec own = kept_positions(edges_of(listings), routes, listings.size)
 
-  require listings.size <= 8 and are_routes(graph, request, routes)
+  require listings.size <= max_in_service and are_routes(graph, request, routes)
   require every listing in listings { is_known_in(graph, request, listing) }
 
   claim keep_nothing_broken(listings, routes) and includes(routes, routes_at(listings, own))
@@ -221,11 +219,7 @@ spec fn positions_up(listings: [Listing], count: Size) -> List<Size> {
   if count == 0 { return [] }
   last: Size = count - 1
   before = positions_up(listings, last)
-  if listings.get(last) is some(listing) and listing.broken_by.size == 0 {
-    before + [last]
-  } else {
-    before
-  }
+  if listings.get(last) is some(listing) and listing.is_up() { before + [last] } else { before }
 }
 
 // Identical listings are all up or all broken, so these have each one's earlier copies.
@@ -235,7 +229,7 @@ proof fn all_up_is_a_choice(graph: Graph, request: Request, listings: [Listing],
   decreases count
   claim is_choice(listings, positions_up(listings, count), count)
   claim every listing in listings {
-    if listing.broken_by.size == 0 {
+    if listing.is_up() {
       copies_of(routes_at(listings, positions_up(listings, count)), listing.route.edges)
         == times_listed(edges_of(listings), count, listing.route.edges)
     }

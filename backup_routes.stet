@@ -7,10 +7,10 @@ import ./src/bottlenecks { bottleneck, bottleneck_limits_routes }
 import ./src/completing { complete }
 import ./src/graphs
 import ./src/kept { Kept }
-import ./src/listings { listings_of }
 import ./src/optimality { check_cheapest }
-import ./src/outages { Outage, parts_down, same_bottleneck, same_routes, still_up }
+import ./src/outages { same_bottleneck }
 import ./src/plans
+import ./src/repairs { Repair }
 import ./src/replanning { independence_is_least, replan }
 import ./src/routes
 import ./src/search { search }
@@ -268,25 +268,13 @@ pub fn replan_independent(
     }
   }
 
-  routes.validate(request, graph)
-  down = parts_down(graph, outage)
-  listings = listings_of(graph, request, down, in_service)
-  up = still_up(graph, down)
-  spec applied = Outage { graph, parts: outage, down, up }
-  match take independent(up, request) {
+  repair = Repair.new(graph, request, outage, in_service)
+  match take independent(repair.up, request) {
     :routes(found) => {
-      proof independence_is_least(up, request, found)
+      proof independence_is_least(repair.up, request, found)
       proof nothing_is_shared(request, found)
       fresh = SharedRoutes { routes: found, shared: [], overlap: 0 }
-      plan = replan(
-        up,
-        request,
-        listings,
-        fresh,
-        first_is_active,
-        may_add_overlap: false,
-        outage: proof_only(applied),
-      )
+      plan = replan(repair, fresh, first_is_active, active_may_add_overlap: false)
       prove every other: List<Route> {
         if are_routes_up(graph, request, outage, other) and are_independent(request, other) {
           true_overlap(graph, request, other) == 0
@@ -301,13 +289,7 @@ pub fn replan_independent(
       :plan(plan)
     }
     :bottleneck(parts) => {
-      proof same_bottleneck(applied, request, parts)
-      prove every other: List<Route> {
-        if are_routes_up(graph, request, outage, other) { are_routes(up, request, other) }
-      } by {
-        same_routes(applied, request)
-      }
-
+      proof same_bottleneck(repair.outage, repair.up, request, parts)
       :bottleneck(parts)
     }
   }
@@ -377,23 +359,7 @@ pub fn replan_least_shared(
     request.count > 0 and every route: Route { not is_route_up(graph, request, outage, route) }
   }
 
-  routes.validate(request, graph)
-  down = parts_down(graph, outage)
-  listings = listings_of(graph, request, down, in_service)
-  up = still_up(graph, down)
-  spec applied = Outage { graph, parts: outage, down, up }
-  fresh = least_shared(up, request) else {
-    proof same_routes(applied, request)
-    return none
-  }
-
-  replan(
-    up,
-    request,
-    listings,
-    fresh,
-    first_is_active,
-    may_add_overlap: true,
-    outage: proof_only(applied),
-  )
+  repair = Repair.new(graph, request, outage, in_service)
+  fresh = try least_shared(repair.up, request)
+  replan(repair, fresh, first_is_active, active_may_add_overlap: true)
 }

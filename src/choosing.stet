@@ -22,14 +22,14 @@ import ./terms {
 
 // `graph` is the network that's still up, and `fresh` is its best answer with nothing in service.
 // Returns the answer with the least overlap, then the most kept, and then the least cost. Keeping
-// an active route comes before the last two, and before the first if it `may_add_overlap`.
+// an active route comes before the last two, and before the first if it `active_may_add_overlap`.
 pub fn choose(
   graph: Graph,
   request: Request,
   listings: [Listing],
   take fresh: SharedRoutes,
   first_is_active: Bool,
-  may_add_overlap: Bool,
+  active_may_add_overlap: Bool,
 ) -> SharedRoutes {
   spec in_service = edges_of(listings)
   proved require makes_sense(graph, request)
@@ -39,7 +39,8 @@ pub fn choose(
   proved require is_baseline(graph, request, in_service, false, fresh)
   claim never panics
   claim terminates
-  claim result.is_sound(graph, request) and (may_add_overlap or result.overlap == old fresh.overlap)
+  claim result.is_sound(graph, request)
+    and (active_may_add_overlap or result.overlap == old fresh.overlap)
   claim every other: List<Route> {
     keeps_active = first_is_active and is_kept(in_service, result.routes, 0)
     if are_routes(graph, request, other) and is_allowed(in_service, keeps_active, other) {
@@ -47,7 +48,7 @@ pub fn choose(
     }
   }
 
-  claim if first_is_active and may_add_overlap and can_keep_first(request, listings) {
+  claim if first_is_active and active_may_add_overlap and can_keep_first(request, listings) {
     is_kept(in_service, result.routes, 0)
   }
 
@@ -68,7 +69,7 @@ pub fn choose(
     // An active route that's in the way of independent ones is given up. No bottleneck could
     // justify a refusal, since the routes exist.
     if keep_first(graph, request, listings) is some(baseline)
-        and (may_add_overlap or baseline.overlap == fresh.overlap) {
+        and (active_may_add_overlap or baseline.overlap == fresh.overlap) {
       return keep_most(graph, request, listings, true, baseline)
     }
   }

@@ -3,10 +3,11 @@
 import ./choosing { choose, is_known_in }
 import ./graphs { Graph }
 import ./listings { Listing, edges_of }
-import ./outages { Outage, same_routes }
+import ./outages { same_routes }
 import ./plans { Plan, is_fate_of, plan_of }
 import ./proofs/single_route { edges_settle_nodes }
-import ./routes { Part, Request, Route, max_count, max_in_service }
+import ./repairs { Repair }
+import ./routes { Part, Request, Route, max_count }
 import ./sharing { SharedRoutes, no_overlap_is_independence }
 import ./terms {
   accounts_for_each_route, are_best_keeping_first, are_best_up, are_cheapest, are_cheapest_first,
@@ -15,75 +16,77 @@ import ./terms {
   passes, true_overlap,
 }
 
+// `fresh` is the best answer for the network that's up, with nothing in service.
 pub fn replan(
-  up: Graph,
-  request: Request,
-  listings: [Listing],
+  repair: Repair,
   take fresh: SharedRoutes,
   first_is_active: Bool,
-  may_add_overlap: Bool,
-  outage: ProofOnly<Outage>,
+  active_may_add_overlap: Bool,
 ) -> Plan {
-  spec graph = outage.graph
-  proved require outage.is_applied() and identical(outage.up, up)
-  proved require makes_sense(graph, request)
-    and request.count <= max_count
-    and listings.size <= max_in_service
-  proved require every listing in listings { listing.is_true(graph, request, outage.down) }
-  proved require fresh.is_sound(up, request) and are_least_shared(up, request, fresh.routes)
+  spec graph = repair.outage.graph
+  spec outage = repair.outage.parts
+  spec request = repair.request
+  spec in_service = repair.in_service()
+  proved require repair.is_true() and request.count <= max_count
+  proved require fresh.is_sound(repair.up, request)
+    and are_least_shared(repair.up, request, fresh.routes)
   claim never panics
   claim terminates
-  claim are_routes_up(graph, request, outage.parts, result.routes)
+  claim are_routes_up(graph, request, outage, result.routes)
   claim have_true_costs(graph, result.routes) and are_cheapest_first(result.routes)
-  claim (may_add_overlap or result.overlap == old fresh.overlap)
+  claim (active_may_add_overlap or result.overlap == old fresh.overlap)
     and result.overlap == true_overlap(graph, request, result.routes)
   claim are_in_order(result.shared) and every part: Part {
     result.shared.has(part) == is_shared(request, result.routes, part)
   }
 
   claim if first_is_active and result.fates.first() is some(:kept(_)) {
-    are_best_keeping_first(graph, request, outage.parts, edges_of(listings), result.routes)
+    are_best_keeping_first(graph, request, outage, in_service, result.routes)
   } else {
-    are_best_up(graph, request, outage.parts, edges_of(listings), result.routes)
+    are_best_up(graph, request, outage, in_service, result.routes)
   }
 
-  claim if first_is_active and may_add_overlap and request.count > 0 {
+  claim if first_is_active and active_may_add_overlap and request.count > 0 {
     result.fates.first() is not some(:given_up)
   }
 
   claim every other: List<Route> {
     if first_is_active
-        and are_routes_up(graph, request, outage.parts, other)
-        and is_kept(edges_of(listings), other, 0)
+        and are_routes_up(graph, request, outage, other)
+        and is_kept(in_service, other, 0)
         and true_overlap(graph, request, other) == old fresh.overlap {
       result.fates.first() is some(:kept(_))
     }
   }
 
-  claim has_true_fates(graph, request, outage.parts, edges_of(listings), result)
+  claim has_true_fates(graph, request, outage, in_service, result)
     and accounts_for_each_route(result)
 
-  prove every listing in listings { is_known_in(up, request, listing) } by {
-    listing_is_known(outage, request, listing)
+  prove every listing in repair.listings { is_known_in(repair.up, request, listing) } by {
+    listing_is_known(repair, listing)
   }
 
-  plan = plan_of(choose(up, request, listings, fresh, first_is_active, may_add_overlap), listings)
+  chosen = choose(
+    repair.up, repair.request, repair.listings, fresh, first_is_active, active_may_add_overlap,
+  )
+  plan = plan_of(chosen, repair.listings)
   proof {
-    fates_are_true(outage, request, listings, plan)
-    same_routes(outage, request)
+    fates_are_true(repair, plan)
+    same_routes(repair.outage, repair.up, request)
   }
 
-  prove (plan.fates.first() is some(:kept(_))) == is_kept(edges_of(listings), plan.routes, 0)
+  prove (plan.fates.first() is some(:kept(_))) == is_kept(in_service, plan.routes, 0)
   plan
 }
 
-proof fn listing_is_known(outage: Outage, request: Request, listing: Listing) {
-  require outage.is_applied()
-    and request.from != request.to
-    and listing.is_true(outage.graph, request, outage.down)
-  claim is_known_in(outage.up, request, listing)
+proof fn listing_is_known(repair: Repair, listing: Listing) {
+  spec outage = repair.outage
 
-  same_routes(outage, request)
+  require repair.is_true() and listing.is_true(outage.graph, repair.request, outage.down)
+
+  claim is_known_in(repair.up, repair.request, listing)
+
+  same_routes(outage, repair.up, repair.request)
   if listing.broken_by.first() is some(part) {
     prove outage.parts.has(part) and passes(listing.route, part)
   } else {
@@ -91,10 +94,14 @@ proof fn listing_is_known(outage: Outage, request: Request, listing: Listing) {
   }
 }
 
-proof fn fates_are_true(outage: Outage, request: Request, listings: [Listing], plan: Plan) {
-  require outage.is_applied() and plan.fates.size == listings.size
-  require every listing in listings { listing.is_true(outage.graph, request, outage.down) }
+proof fn fates_are_true(repair: Repair, plan: Plan) {
+  spec outage = repair.outage
+  spec request = repair.request
+  spec listings = repair.listings
+
+  require repair.is_true() and plan.fates.size == listings.size
   require every position, fate in plan.fates { is_fate_of(listings, position, plan.routes, fate) }
+
   claim has_true_fates(outage.graph, request, outage.parts, edges_of(listings), plan)
 
   prove every position, fate in plan.fates {

@@ -3,18 +3,17 @@
 
 pub module
 
-import ./src/bottlenecks { bottleneck, bottleneck_limits_routes }
 import ./src/completing { complete }
 import ./src/graphs
+import ./src/independence { checked_routes, smallest_bottleneck }
 import ./src/kept { Kept }
-import ./src/optimality { check_cheapest }
 import ./src/outages { same_bottleneck }
 import ./src/plans
 import ./src/repairs { Repair }
-import ./src/replanning { independence_is_least, replan }
+import ./src/replanning { replan, replan_without_sharing }
 import ./src/routes
 import ./src/search { search }
-import ./src/sharing { mark_shared, no_overlap_is_independence, nothing_is_shared }
+import ./src/sharing
 import ./src/terms {
   accounts_for_each_route, are_best_keeping_first, are_best_up, are_cheapest, are_cheapest_first,
   are_in_order, are_independent, are_least_shared, are_routes, are_routes_up, blocks_all_up,
@@ -22,7 +21,6 @@ import ./src/terms {
   is_route, is_route_up, is_shared, is_true_of, is_true_of_replan, makes_sense, may_be_blamed,
   names_each_once, true_overlap,
 }
-import ./src/validity { are_valid }
 
 pub type Direction = graphs.Direction
 pub type Edge = graphs.Edge
@@ -102,43 +100,8 @@ pub fn independent(graph: Graph, request: Request) -> Outcome fails RequestError
 
   routes.validate(request, graph)
   match take search(graph, request, none) {
-    :routes(found, heights) => {
-      if not are_valid(graph, request, found) { panic("the search finds real routes") }
-      proof no_overlap_is_independence(graph, request, found)
-      marked = mark_shared(graph, request, found)
-      if marked.overlap > 0 {
-        panic("the search shares nothing unless it has a penalty to pay")
-      }
-
-      if not check_cheapest(graph, request, marked.routes, heights) {
-        panic("the search finds the cheapest routes")
-      }
-
-      :routes(marked.routes)
-    }
-    :too_few(found, is_near) => {
-      parts = bottleneck(graph, request, is_near)
-      if parts.size >= request.count { panic("a smallest cut is no larger than the flow") }
-
-      // A route for each part shows that the bottleneck is as small as it can be.
-      proof no_overlap_is_independence(graph, Request { ..request, count: found.size }, found)
-      prove every other: List<Route> {
-        if (every route in other { is_route(graph, request, route) })
-            and are_independent(request, other) {
-          other.size <= parts.size
-        }
-      } by {
-        bottleneck_limits_routes(graph, request, parts, other)
-      }
-
-      prove every other: List<Part> {
-        if is_bottleneck(graph, request, other) { parts.size <= other.size }
-      } by {
-        bottleneck_limits_routes(graph, request, other, found)
-      }
-
-      :bottleneck(parts)
-    }
+    :routes(found, heights) => :routes(checked_routes(graph, request, found, heights))
+    :too_few(found, is_near) => :bottleneck(smallest_bottleneck(graph, request, found, is_near))
   }
 }
 
@@ -270,24 +233,7 @@ pub fn replan_independent(
 
   repair = Repair.new(graph, request, outage, in_service)
   match take independent(repair.up, request) {
-    :routes(found) => {
-      proof independence_is_least(repair.up, request, found)
-      proof nothing_is_shared(request, found)
-      fresh = SharedRoutes { routes: found, shared: [], overlap: 0 }
-      plan = replan(repair, fresh, first_is_active, active_may_add_overlap: false)
-      prove every other: List<Route> {
-        if are_routes_up(graph, request, outage, other) and are_independent(request, other) {
-          true_overlap(graph, request, other) == 0
-        }
-      } by {
-        no_overlap_is_independence(graph, request, other)
-      }
-
-      proof no_overlap_is_independence(graph, request, plan.routes)
-      proof nothing_is_shared(request, plan.routes)
-      prove plan.shared.first() is none
-      :plan(plan)
-    }
+    :routes(found) => :plan(replan_without_sharing(repair, found, first_is_active))
     :bottleneck(parts) => {
       proof same_bottleneck(repair.outage, repair.up, request, parts)
       :bottleneck(parts)

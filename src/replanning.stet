@@ -8,7 +8,7 @@ import ./plans { Plan, is_fate_of, plan_of }
 import ./proofs/single_route { edges_settle_nodes }
 import ./repairs { Repair }
 import ./routes { Part, Request, Route, max_count }
-import ./sharing { SharedRoutes, no_overlap_is_independence }
+import ./sharing { SharedRoutes, no_overlap_is_independence, nothing_is_shared }
 import ./terms {
   accounts_for_each_route, are_best_keeping_first, are_best_up, are_cheapest, are_cheapest_first,
   are_in_order, are_independent, are_least_shared, are_routes, are_routes_up, has_true_fates,
@@ -32,20 +32,8 @@ pub fn replan(
     and are_least_shared(repair.up, request, fresh.routes)
   claim never panics
   claim terminates
-  claim are_routes_up(graph, request, outage, result.routes)
-  claim have_true_costs(graph, result.routes) and are_cheapest_first(result.routes)
-  claim (active_may_add_overlap or result.overlap == old fresh.overlap)
-    and result.overlap == true_overlap(graph, request, result.routes)
-  claim are_in_order(result.shared) and every part: Part {
-    result.shared.has(part) == is_shared(request, result.routes, part)
-  }
-
-  claim if first_is_active and result.fates.first() is some(:kept(_)) {
-    are_best_keeping_first(graph, request, outage, in_service, result.routes)
-  } else {
-    are_best_up(graph, request, outage, in_service, result.routes)
-  }
-
+  claim is_right_plan(repair, first_is_active, result)
+  claim active_may_add_overlap or result.overlap == old fresh.overlap
   claim if first_is_active and active_may_add_overlap and request.count > 0 {
     result.fates.first() is not some(:given_up)
   }
@@ -58,9 +46,6 @@ pub fn replan(
       result.fates.first() is some(:kept(_))
     }
   }
-
-  claim has_true_fates(graph, request, outage, in_service, result)
-    and accounts_for_each_route(result)
 
   prove every listing in repair.listings { is_known_in(repair.up, request, listing) } by {
     listing_is_known(repair, listing)
@@ -77,6 +62,68 @@ pub fn replan(
 
   prove (plan.fates.first() is some(:kept(_))) == is_kept(in_service, plan.routes, 0)
   plan
+}
+
+// `found` is the cheapest independent routes for the network that's up. The plan is independent
+// too, even if that means giving up an active route.
+pub fn replan_without_sharing(
+  repair: Repair,
+  take found: List<Route>,
+  first_is_active: Bool,
+) -> Plan {
+  spec graph = repair.outage.graph
+  spec outage = repair.outage.parts
+  spec request = repair.request
+  proved require repair.is_true() and are_routes(repair.up, request, found)
+  proved require have_true_costs(repair.up, found) and are_cheapest_first(found)
+  proved require are_independent(request, found) and are_cheapest(repair.up, request, found)
+  claim never panics
+  claim terminates
+  claim is_right_plan(repair, first_is_active, result)
+  claim are_independent(request, result.routes) and result.overlap == 0 and result.shared.size == 0
+  claim every other: List<Route> {
+    if first_is_active
+        and are_routes_up(graph, request, outage, other)
+        and are_independent(request, other)
+        and is_kept(repair.in_service(), other, 0) {
+      result.fates.first() is some(:kept(_))
+    }
+  } by {
+    no_overlap_is_independence(graph, request, other)
+  }
+
+  proof independence_is_least(repair.up, request, found)
+  proof nothing_is_shared(request, found)
+  fresh = SharedRoutes { routes: found, shared: [], overlap: 0 }
+  plan = replan(repair, fresh, first_is_active, active_may_add_overlap: false)
+  proof no_overlap_is_independence(graph, request, plan.routes)
+  proof nothing_is_shared(request, plan.routes)
+
+  // Without this step, showing that no part is marked takes a long search.
+  prove if plan.shared.size > 0 { is_shared(request, plan.routes, plan.shared[0]) }
+  plan
+}
+
+// What both calls promise of a plan: its routes are up and are the best, and all that it says about
+// them and about the routes in service is true.
+pub spec fn is_right_plan(repair: Repair, first_is_active: Bool, plan: Plan) -> Bool {
+  (graph, outage) = (repair.outage.graph, repair.outage.parts)
+  (request, in_service) = (repair.request, repair.in_service())
+  are_routes_up(graph, request, outage, plan.routes)
+    and have_true_costs(graph, plan.routes)
+    and are_cheapest_first(plan.routes)
+    and plan.overlap == true_overlap(graph, request, plan.routes)
+    and are_in_order(plan.shared)
+    and (every part: Part {
+      plan.shared.has(part) == is_shared(request, plan.routes, part)
+    })
+    and has_true_fates(graph, request, outage, in_service, plan)
+    and accounts_for_each_route(plan)
+    and if first_is_active and plan.fates.first() is some(:kept(_)) {
+      are_best_keeping_first(graph, request, outage, in_service, plan.routes)
+    } else {
+      are_best_up(graph, request, outage, in_service, plan.routes)
+    }
 }
 
 proof fn listing_is_known(repair: Repair, listing: Listing) {
@@ -116,7 +163,7 @@ proof fn fates_are_true(repair: Repair, plan: Plan) {
 }
 
 // The cheapest independent routes are also those that share the least, and each has its own edges.
-pub proof fn independence_is_least(graph: Graph, request: Request, routes: [Route]) {
+proof fn independence_is_least(graph: Graph, request: Request, routes: [Route]) {
   require makes_sense(graph, request) and are_routes(graph, request, routes)
   require are_independent(request, routes) and are_cheapest(graph, request, routes)
   claim true_overlap(graph, request, routes) == 0 and are_least_shared(graph, request, routes)

@@ -51,10 +51,7 @@ pub fn replan(
     listing_is_known(repair, listing)
   }
 
-  chosen = choose(
-    repair.up, repair.request, repair.listings, fresh, first_is_active, active_may_add_overlap,
-  )
-  plan = plan_of(chosen, repair.listings)
+  plan = plan_of(choose(repair, fresh, first_is_active, active_may_add_overlap), repair.listings)
   proof {
     fates_are_true(repair, plan)
     same_routes(repair.outage, repair.up, request)

@@ -54,38 +54,35 @@ spec fn is_choice(listings: [Listing], choice: [Size], count: Int) -> Bool {
   }
 }
 
-proof fn keeps_the_first(listings: [Listing], choice: [Size], routes: [Route]) {
-  require are_up(listings, choice) and includes(routes, routes_at(listings, choice))
-  claim is_allowed(edges_of(listings), choice.has(0), routes)
-}
-
-proof fn first_is_up(graph: Graph, request: Request, listings: [Listing], routes: [Route]) {
-  require are_routes(graph, request, routes) and is_kept(edges_of(listings), routes, 0)
-  require every listing in listings { is_known_in(graph, request, listing) }
-  claim listings[0].is_up()
-}
-
-// Routes that keep a listing, and the first one too if they must, include just those.
-proof fn includes_alone(
+proof fn keeps_what_is_pinned(
   listings: [Listing],
-  must_keep_first: Bool,
-  position: Size,
-  alone: [Size],
+  pinned: Pinned,
+  choice: [Size],
   routes: [Route],
 ) {
-  require position < listings.size
-  require if must_keep_first {
-    position > 0 and alone == [0, position]
-  } else {
-    alone == [position]
-  }
+  require are_up(listings, choice) and includes(routes, routes_at(listings, choice))
+  require every position in pinned { choice.has(position) }
+  claim is_allowed(edges_of(listings), pinned, routes)
+}
 
-  require is_allowed(edges_of(listings), must_keep_first, routes)
+proof fn pinned_are_up(repair: Repair, pinned: Pinned, routes: [Route]) {
+  require is_ready(repair) and are_routes(repair.up, repair.request, routes)
+  require is_allowed(repair.in_service(), pinned, routes)
+  claim are_up(repair.listings, pinned)
+}
+
+// Routes that keep what's pinned, and one more listing, include just those.
+proof fn includes_alone(listings: [Listing], pinned: Pinned, position: Size, routes: [Route]) {
+  spec alone = pinned + [position]
+
+  require pinned.size <= position < listings.size
+  require is_allowed(edges_of(listings), pinned, routes)
     and is_kept(edges_of(listings), routes, position)
+
   claim includes(routes, routes_at(listings, alone))
 
   (first, listed) = (listings[0].route, listings[position].route)
-  prove routes_at(listings, alone) == if must_keep_first { [first, listed] } else { [listed] }
+  prove routes_at(listings, alone) == if pinned.size > 0 { [first, listed] } else { [listed] }
   prove if position > 0 and first.edges == listed.edges {
     times_listed(edges_of(listings), position, listed.edges) >= 1
   }

@@ -8,11 +8,8 @@
 // overlap that a choice has to meet. That's the fresh answer, unless an active route is *pinned*,
 // and then it's the best that keeps that route. Finding such a baseline can be slow, so a
 // *shortcut* first tries to keep every listing that's up.
-//
-// A listing is *hopeless* if it can't be kept even with just what's pinned. Each of those would
-// double the choices that fail, so once many have, the search looks for them.
 
-part proofs/choosing
+part choices, hopeless, proofs/choosing
 
 import ./completing { complete }
 import ./graphs { Graph }
@@ -158,116 +155,50 @@ fn search_choices(repair: Repair, pinned: Pinned, take baseline: SharedRoutes) -
   claim terminates
   claim is_best_allowed(repair, pinned, result) and result.overlap == old baseline.overlap
 
+  choices = choices_to_try(repair, pinned)
+  overlap = baseline.overlap
   spec first = baseline
-  choices = choices_of(repair.listings).sorted_by(choice => -choice.size)
-  prove every other: List<Route> {
-    if are_routes(graph, request, other) {
-      own = kept_positions(in_service, other, listings.size)
-      choices.has(own)
-        and own.size == kept_count(in_service, other)
-        and own.size <= request.count
-        and is_allowed(in_service, pinned, other)
-          == (every position in pinned { own.has(position) })
-        and includes(other, routes_at(listings, own))
-    }
-  } by {
-    has_its_own_choice(graph, request, listings, other)
-  }
 
   // The baseline is already the best answer for the choice of just what's pinned.
-  var best = baseline, most_kept = Int(pinned.size)
-
-  // Looking for hopeless listings can take a plan for each, which would slow an ordinary repair. So
-  // it waits until failed choices have taken more work than that, counted in parts. A repair that
-  // gives up just one of the routes that are up never gets so far.
-  part_count = repair.up.node_count + repair.up.edges.size
-  var patience = max_in_service * part_count, hopeless = List<Size>()
+  var best = Candidate { answer: baseline, keeps: pinned.size }
+  var patience = Patience.new(repair.up), hopeless = List<Size>()
   for done, choice in choices {
-    invariant best.is_sound(graph, request) and best.overlap == first.overlap
-    invariant pinned.size <= most_kept <= kept_count(in_service, best.routes)
-    invariant most_kept > pinned.size
-      or total_cost(graph, best.routes) == total_cost(graph, first.routes)
+    invariant best.answer.is_sound(graph, request) and best.answer.overlap == overlap
+    invariant is_allowed(in_service, pinned, best.answer.routes)
+    invariant pinned.size <= best.keeps <= kept_count(in_service, best.answer.routes)
+    invariant best.keeps > pinned.size
+      or total_cost(graph, best.answer.routes) == total_cost(graph, first.routes)
+    invariant are_hopeless(repair, pinned, overlap, hopeless)
+    invariant is_best_of(repair, pinned, choices[..done], best)
 
-    // The baseline keeps what's pinned, and so does each choice that's tried.
-    invariant is_allowed(in_service, pinned, best.routes)
-
-    invariant are_hopeless(repair, pinned, first.overlap, hopeless)
-
-    // No allowed answer whose own choice has been tried is better.
-    invariant every other: List<Route> {
-      own = kept_positions(in_service, other, listings.size)
-      if are_routes(graph, request, other)
-          and is_allowed(in_service, pinned, other)
-          and true_overlap(graph, request, other) == first.overlap
-          and choices[..done].has(own) {
-        own.size < most_kept
-          or (own.size == most_kept and total_cost(graph, best.routes) <= total_cost(graph, other))
-      }
-    }
-
-    if not pinned.all(position => choice.has(position)) { continue }
-    if choice.size == pinned.size or not most_kept <= choice.size <= repair.request.count {
-      continue
-    }
-
-    if choice.any(position => hopeless.has(position)) { continue }
+    if choice.size < best.keeps or choice.any(position => hopeless.has(position)) { continue }
 
     kept = kept_for(repair, choice)
-    answer = answer_keeping(repair, kept, best.overlap) else {
+    answer = answer_keeping(repair, kept, overlap) else {
       // The smallest choices come last, and leave nothing to rule out.
-      if patience >= 0 and choice.size > pinned.size + 1 {
-        patience -= if kept.overlap > best.overlap { kept.parts.size } else { part_count }
-        if patience < 0 { hopeless = find_hopeless(repair, pinned, best) }
+      if choice.size > pinned.size + 1 and patience.runs_out(kept, overlap) {
+        hopeless = find_hopeless(repair, pinned, best.answer)
       }
 
       continue
     }
 
     proof keeps_what_is_pinned(listings, pinned, choice, answer.routes)
-    prove answer.overlap == first.overlap
-    if choice.size > most_kept or combined_cost(answer.routes) < combined_cost(best.routes) {
-      best = answer
-      most_kept = choice.size
-    }
+    prove answer.overlap == overlap
+    candidate = Candidate { answer, keeps: choice.size }
+    if candidate.beats(best) { best = candidate }
   }
 
-  best
+  best.answer
 }
 
-// The positions of listings that no allowed answer keeps, unless it has more overlap than `best`.
-fn find_hopeless(repair: Repair, pinned: Pinned, best: SharedRoutes) -> List<Size> {
-  spec listings = repair.listings
-  spec in_service = repair.in_service()
-  proved require is_ready(repair) and pinned.size < repair.request.count
-  proved require best.is_sound(repair.up, repair.request)
-    and is_allowed(in_service, pinned, best.routes)
-  claim never panics
-  claim terminates
-  claim are_hopeless(repair, pinned, best.overlap, result)
+// The best answer for a choice, and how many listings that choice has.
+data Candidate { answer: SharedRoutes, keeps: Size }
 
-  proof pinned_are_up(repair, pinned, best.routes)
-  var hopeless = List<Size>()
-  for position in pinned.size..repair.listings.size {
-    // A listing is only added once a plan has shown that it can't be kept.
-    invariant are_hopeless(repair, pinned, best.overlap, hopeless)
-
-    // A listing that's broken, or that `best` keeps, needs no plan.
-    if fate_of(repair.listings, position, best.routes) != :given_up { continue }
-
-    alone: List<Size> = pinned + [position]
-    prove every other: List<Route> {
-      if is_allowed(in_service, pinned, other) and is_kept(in_service, other, position) {
-        includes(other, routes_at(listings, alone))
-      }
-    } by {
-      includes_alone(listings, pinned, position, other)
-    }
-
-    kept = kept_for(repair, alone)
-    if answer_keeping(repair, kept, best.overlap) is none { hopeless.push(position) }
-  }
-
-  hopeless
+// Candidates all have the same overlap. In a tie, neither beats the other, so the earlier stays.
+fn Candidate.beats(self, other: Candidate) -> Bool {
+  if @keeps != other.keeps { return @keeps > other.keeps }
+  combined_cost(@answer.routes) < combined_cost(other.answer.routes)
 }
 
 fn kept_for(repair: Repair, choice: [Size]) -> Kept {
@@ -320,43 +251,6 @@ fn answer_keeping(repair: Repair, kept: Kept, most_overlap: Int) -> SharedRoutes
   answer
 }
 
-// Each subset of the listings that are up, as their positions. Of identical listings, a subset only
-// has the first few, since any others would give the same routes.
-fn choices_of(listings: [Listing]) -> List<List<Size>> {
-  proved require listings.size <= max_in_service
-  claim never panics
-  claim terminates
-  claim are_all_choices(listings, result, listings.size)
-
-  var choices: List<List<Size>> = [[]]
-  for position, listing in listings {
-    invariant are_all_choices(listings, choices, position)
-
-    spec before = choices
-    if listing.is_up() {
-      copies = copies_before(listings, position)
-      for index in 0..choices.size {
-        if copies_chosen(listings, choices[index], listing.route.edges) == copies {
-          choices.push(choices[index] + [position])
-        }
-      }
-    }
-
-    proof one_more_listing(listings, before, choices, position)
-  }
-
-  choices
-}
-
-fn copies_chosen(listings: [Listing], choice: [Size], edges: List<Int>) -> Size {
-  proved require every position in choice { position < listings.size }
-  claim never panics
-  claim terminates
-  claim result == copies_of(routes_at(listings, choice), edges)
-
-  choice.count(position => listings[position].route.edges == edges)
-}
-
 // The request is within the limits, and the listings are true of the network that's up.
 spec fn is_ready(repair: Repair) -> Bool {
   makes_sense(repair.up, repair.request)
@@ -368,18 +262,6 @@ spec fn is_ready(repair: Repair) -> Bool {
 // The routes keep what's pinned.
 spec fn is_allowed(in_service: [List<Int>], pinned: [Size], routes: [Route]) -> Bool {
   every position in pinned { is_kept(in_service, routes, position) }
-}
-
-// No allowed answer within the limit on overlap keeps a listing at any of these positions.
-spec fn are_hopeless(repair: Repair, pinned: [Size], most_overlap: Int, positions: [Size]) -> Bool {
-  (graph, request, in_service) = (repair.up, repair.request, repair.in_service())
-  every other: List<Route> {
-    if are_routes(graph, request, other)
-        and is_allowed(in_service, pinned, other)
-        and true_overlap(graph, request, other) <= most_overlap {
-      every position in positions { not is_kept(in_service, other, position) }
-    }
-  }
 }
 
 // The answer is allowed. No other that is has less overlap, and none with as little costs less.
@@ -404,6 +286,22 @@ spec fn is_best_allowed(repair: Repair, pinned: [Size], answer: SharedRoutes) ->
         is_no_worse_plan(graph, request, in_service, answer.routes, other)
       }
     }
+}
+
+// No allowed answer with the same overlap is better, if its own choice is one of these.
+spec fn is_best_of(repair: Repair, pinned: [Size], choices: [List<Size>], best: Candidate) -> Bool {
+  (graph, request, in_service) = (repair.up, repair.request, repair.in_service())
+  every other: List<Route> {
+    own = kept_positions(in_service, other, repair.listings.size)
+    if are_routes(graph, request, other)
+        and is_allowed(in_service, pinned, other)
+        and true_overlap(graph, request, other) == best.answer.overlap
+        and choices.has(own) {
+      own.size < best.keeps
+        or (own.size == best.keeps
+          and total_cost(graph, best.answer.routes) <= total_cost(graph, other))
+    }
+  }
 }
 
 // The listing is one of the graph's routes if it's up, and otherwise none has its edges.

@@ -14,7 +14,7 @@ part proofs/bounds
 
 import big { Integer }
 import ./graphs { Edge, Graph }
-import ./proofs/single_route { route_is_selection, selection_costs_less }
+import ./proofs/single_route { selection_costs_less }
 import ./proofs/sums { is_selection, sum_of_selection }
 import ./routes { Part, Request, Route }
 import ./sharing { added_on_edge, added_on_node, added_overlap }

@@ -127,7 +127,6 @@ fn try_shortcut(repair: Repair, least_overlap: Int) -> SharedRoutes? {
   }
 
   answer = try answer_keeping(repair, kept_for(repair, all_up), least_overlap)
-  prove kept_among(in_service, answer.routes, listings.size) >= all_up.size
   proof keeps_what_is_pinned(listings, active_route, all_up, answer.routes)
   answer
 }
@@ -164,12 +163,14 @@ fn search_choices(repair: Repair, pinned: Pinned, take baseline: SharedRoutes) -
   var patience = Patience.new(repair.up), hopeless = List<Size>()
   for done, choice in choices {
     invariant best.answer.is_sound(graph, request) and best.answer.overlap == overlap
-    invariant is_allowed(in_service, pinned, best.answer.routes)
     invariant pinned.size <= best.keeps <= kept_count(in_service, best.answer.routes)
     invariant best.keeps > pinned.size
       or total_cost(graph, best.answer.routes) == total_cost(graph, first.routes)
     invariant are_hopeless(repair, pinned, overlap, hopeless)
     invariant is_best_of(repair, pinned, choices[..done], best)
+
+    // The baseline keeps what's pinned, and so does each choice.
+    invariant is_allowed(in_service, pinned, best.answer.routes)
 
     if choice.size < best.keeps or choice.any(position => hopeless.has(position)) { continue }
 
@@ -184,7 +185,6 @@ fn search_choices(repair: Repair, pinned: Pinned, take baseline: SharedRoutes) -
     }
 
     proof keeps_what_is_pinned(listings, pinned, choice, answer.routes)
-    prove answer.overlap == overlap
     candidate = Candidate { answer, keeps: choice.size }
     if candidate.beats(best) { best = candidate }
   }

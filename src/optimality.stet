@@ -85,6 +85,8 @@ pub fn check_least_shared(
     (ours, theirs) = (without_kept(answer.routes, kept.routes), without_kept(other, kept.routes))
     divides(graph, request, kept, other)
     costs_at_most_all_edges(graph, rest, ours)
+
+    // So the other routes cost less than one penalty.
     costs_at_most_all_edges(graph, rest, theirs)
     prove bound.cost.value()
       <= total_cost(graph, theirs) + penalty * added_overlap(graph, rest, kept.parts, theirs)

@@ -8,8 +8,8 @@ import ./proofs/sums { is_selection, zero_sum }
 import ./routes { Part, Request, Route }
 import ./terms {
   are_cheapest_first, are_in_order, are_independent, are_routes, edge_overlap, edge_users,
-  has_no_repeats, have_true_costs, is_forbidden_node, is_route, is_shared, node_overlap, node_users,
-  share_nothing, true_overlap,
+  have_true_costs, is_forbidden_node, is_shared, node_overlap, node_users, share_nothing,
+  true_overlap,
 }
 
 // `shared` has each part of the forbidden kind that more than one of the routes uses, edges first.

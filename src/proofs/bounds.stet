@@ -176,7 +176,6 @@ pub proof fn cost_by_edges(graph: Graph, request: Request, routes: [Route]) {
     true_cost(graph, route)
       == edges.sum(edge => if route.edges.has(edge) { edge_cost(graph, edge) } else { 0 })
   } by {
-    route_is_selection(graph, request, route)
     sum_of_selection(graph.edges.size, route.edges, edge => edge_cost(graph, edge))
   }
 

@@ -6,7 +6,7 @@ import backup_routes {
   replan_least_shared,
 }
 import random
-import /tests/helpers { lane_edges, lane_routes, path_through, plan_in }
+import ../tests/helpers { lane_edges, lane_routes, path_through, plan_in }
 
 const side = 700
 const chain_length = 300_000

@@ -1,8 +1,8 @@
 // Facts about one route, whatever others there are.
 
-import /src/graphs { Graph }
-import /src/routes { Request, Route }
-import /src/terms { edge_cost, is_route }
+import ../graphs { Graph }
+import ../routes { Request, Route }
+import ../terms { edge_cost, is_route }
 import ./sums { is_selection, sum_of_selection }
 
 // A route that repeats no node can't repeat an edge either.

@@ -1,6 +1,6 @@
 // Plain facts about sums that have a term for each number below a count. None is about graphs.
 
-import /src/terms { has_no_repeats }
+import ../terms { has_no_repeats }
 
 // The numbers are all different, and in `0..size`.
 pub spec fn is_selection(numbers: [Int], size: Int) -> Bool {

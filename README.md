@@ -1,8 +1,14 @@
 # Independent Backup Routes
 
-Finds several routes between two nodes that share no edge or no intermediate node, at the least combined cost, or names the bottleneck that prevents it. Picking the best route first and a backup second can fail even when a good pair exists, so this package chooses the routes together, by Suurballe's method.
+This package finds several routes between two nodes of a network, so that one failure can't take out more than one of them. The routes share no edge, or no intermediate node either, and they cost as little as possible in total. If there aren't enough, it names the bottleneck that prevents it, and can give you the routes that share the least instead. After a failure, it can repair the routes that you already have.
 
-Add it to a program with `stet add DIR net/backup_routes`, where DIR is this folder.
+Picking the best route first and a backup second can fail even when a good pair exists, so the package chooses the routes together, by Suurballe's method.
+
+Its answers are proved to be real routes and the best that there are. Its time and memory are only tested. [What's proved and what's tested](#whats-proved-and-whats-tested) has the details.
+
+## Finding routes
+
+Add the package to a program with `stet add DIR net/backup_routes`, where DIR is this folder. Then put this in the program's src/main.stet, and run it with `stet run src/main.stet`. It asks for two routes from node 0 to node 3, and then for three.
 
 ```stet
 import net/backup_routes { Edge, Graph, Request, independent, least_shared }
@@ -38,11 +44,47 @@ there aren't 3, since every route needs one of [node(1), node(2)]
 the best 3 share [edge(0), edge(4), node(1)]
 ```
 
-demo/main.stet is a longer example, whose nodes have names.
+demo/main.stet is a longer example, whose nodes have names. You can run it in this folder with `stet run demo/main.stet`.
+
+## The words used here
+
+- A *part* is a node or an edge, and is written `:node(n)` or `:edge(n)`.
+- A request's *separation* says which kinds of part are *forbidden*, which means that routes mustn't share them. With `:edges`, routes share no edge, even in opposite directions. With `:nodes`, they share no edge, and no node but the two ends. Routes that share no such part are *independent*.
+- A *bottleneck* is a set of parts that together block every route.
+- The *overlap* measures how much a set of routes shares. It counts each part of a forbidden kind once for every route beyond the first that uses it, so an edge weighs as much as a node. Three routes on one edge have an overlap of 2 there, and independent routes have none.
+- An *outage* is a list of the parts that are *down*. A route that uses one of them is *broken*, and any other is *up*.
+- The *routes in service* are those that you already have, and would like to keep. A *listing* is one entry in your list of them, so a route that you give twice has two listings.
+- The *active route* is the route in service that carries your traffic, if you name one. The others are its *standbys*.
+
+## The calls
+
+| Call | What it returns |
+|-|-|
+| `Graph.new(node_count, edges)` | It returns a graph on the nodes `0..node_count`. An edge's number is its index in `edges`. One-way and two-way edges can be mixed, and parallel edges, loops and costs of 0 are fine. |
+| `independent(graph, request)` | It returns `:routes`, cheapest first, or else a smallest `:bottleneck`. The bottleneck's size is the most independent routes that there are, so it's empty if the ends aren't connected. |
+| `least_shared(graph, request)` | It returns the `routes` that share the least, cheapest first, with the `shared` parts and their `overlap`. It returns none if the ends aren't connected. |
+| `replan_independent(graph, request, outage, in_service, first_is_active)` | It returns a `:plan` whose routes are independent, or else a `:bottleneck`. |
+| `replan_least_shared(graph, request, outage, in_service, first_is_active)` | It returns a plan whose routes may share, or none if the ends aren't connected. |
+| `route.uses(part)` | It returns whether the route passes that part. A route also has `nodes`, `edges` and a `cost`. |
+
+`least_shared` makes the overlap as small as it can, whatever the cost, and then takes the cheapest routes. They may not be spread evenly, and some may be identical.
+
+The two replanning calls are for [repairing after a failure](#repairing-after-a-failure). You can leave out any of their last three arguments.
+
+### Limits and errors
+
+- Costs are whole numbers, so scale fractions up. They can't be negative, and all of a graph's together have to fit in an Int. A graph has at most 2^29 nodes and 2^29 edges. `Graph.new` fails with a `GraphError` otherwise, or if an edge names a node that isn't there.
+- A call fails with a `RequestError` if an end isn't in the graph, the ends are the same node, or the count is negative. `least_shared` and `replan_least_shared` also fail for a count over 2^29.
+- Whatever the count, replanning fails with a `ReplanError` in three cases.
+  - The outage names a part that isn't in the graph (`:no_such_part(part)`).
+  - More than 8 routes are in service (`:too_many_in_service`).
+  - A listing wouldn't be a route even with everything up (`:invalid_route(position)`, for the first such listing).
+
+**Limit a count or a `node_count` that comes from outside.** A call that runs out of memory can stop the program, and the limits of 2^29 allow for tens of gigabytes or more. [Memory](#memory) says how much to allow.
 
 ## Repairing after a failure
 
-`replan_independent` and `replan_least_shared` also take an *outage*, *routes in service*, or both. The graph stays as it is, so nothing is renumbered. This is demo/repair.stet:
+`replan_independent` and `replan_least_shared` take an outage, routes in service, or both. The graph stays as it is, so nothing is renumbered. This is demo/repair.stet:
 
 ```stet
 import net/backup_routes { Edge, Graph, Request, replan_independent }
@@ -89,6 +131,11 @@ set up [5], which costs 20
 - At most 8 routes can be in service, each given as its edges' numbers from your start to your end. They may share parts, be identical or outnumber your count, which is the total that you want afterwards.
 - The least overlap comes first, then keeping the most routes in service, and then the least total cost. So with no active route, routes in service never cause a refusal or add overlap, but one that's up may be given up if it's in the way. Each listing needs a route of its own, and of identical ones the earlier are kept first.
 
+A `Plan` has `routes`, `shared` and `overlap`, as the answer from `least_shared` does, and they cover kept and new routes alike. `new_routes` has the indexes of the new ones. `fates` says what becomes of each listing, in your order.
+- `:kept(index)` means that it stays, as `routes[index]`.
+- `:broken(parts)` names its edges that are down, and then its nodes.
+- `:given_up` means that it's up, but the plan has no route for this listing.
+
 ## Leaving the active route where it is
 
 If your first route in service carries the traffic, pass `first_is_active: true` to either call. This is demo/active.stet:
@@ -134,7 +181,7 @@ the routes share [edge(0), node(1)]
 - It counts toward your total. Routes still come cheapest first, so it needn't be route 0.
 - **Check `fates[0]`, since there are two cases where it can't be kept.** In both, you get the answer that you would with no active route.
   - The outage breaks it. It's reported as `:broken`, and no standby becomes active in its place. To protect a survivor, list it first.
-  - You call `replan_independent`, and there are enough independent routes, but no set of them includes it. It's then `:given_up`, as it would be above, since it never causes a refusal. To leave the traffic where it is, call `replan_least_shared` or ask for fewer routes.
+  - You call `replan_independent`, and there are enough independent routes, but no set of them includes it. It's then `:given_up`, since an active route never causes a refusal. To leave the traffic where it is, call `replan_least_shared` or ask for fewer routes.
 - With a count of 0 or nothing in service, `first_is_active` changes nothing.
 
 ### One failure may take out every route
@@ -177,38 +224,38 @@ edge(0) carries every route
 
 That check is for two routes or more, and finds parts of the kind that you keep apart. With `separation: :edges`, try the nodes along one route in the same way.
 
-## The calls
+## Time
 
-| Call | What it returns |
-|-|-|
-| `Graph.new(node_count, edges)` | A graph on the nodes `0..node_count`. An edge's number is its index in `edges`. One-way and two-way edges can be mixed, and parallel edges, loops and costs of 0 are fine. |
-| `independent(graph, request)` | `:routes`, cheapest first, or else `:bottleneck`, with a smallest set of parts that block every route. Its size is the most independent routes that there are, so it's empty if the ends aren't connected. |
-| `least_shared(graph, request)` | The `routes` that share the least, cheapest first, with the `shared` parts and their `overlap`. It's none if the ends aren't connected. |
-| `replan_independent(graph, request, outage, in_service, first_is_active)` | `:plan`, or else `:bottleneck`. Any of the last three arguments can be left out. |
-| `replan_least_shared(graph, request, outage, in_service, first_is_active)` | A plan, or none if the ends aren't connected. |
-| `route.uses(part)` | Whether a route passes a part, which is a `:node(n)` or an `:edge(n)`. A route also has `nodes`, `edges` and a `cost`. |
+### Finding routes
 
-- A `Plan` has `routes`, `shared` and `overlap` as `least_shared` does, over kept and new routes alike. `new_routes` has the indexes of the new ones. `fates` has one of these for each route in service, in your order: `:kept(index)`, `:broken(parts)` with its edges and then its nodes that are down, or `:given_up`.
-- With `separation: :edges`, routes share no edge, even in opposite directions. With `:nodes`, they share no edge and no node but the two ends.
-- The *overlap* counts each part of a forbidden kind once for every route beyond the first that uses it. `least_shared` makes that as small as it can, whatever the cost, and then takes the cheapest. Its routes may not be spread evenly, and some may be identical.
-- Costs are whole numbers, so scale fractions up. They can't be negative, and all of a graph's together have to fit in an Int. A graph has at most 2^29 nodes and 2^29 edges. `Graph.new` fails with a `GraphError` otherwise, or if an edge names a node that isn't there.
-- A call fails with a `RequestError` if an end isn't in the graph, the ends are the same node, or the count is negative. `least_shared` and `replan_least_shared` also fail for a count over 2^29.
-- Whatever the count, replanning fails with a `ReplanError` for an outage of a part that isn't in the graph (`:no_such_part(part)`), for over 8 routes in service (`:too_many_in_service`), or for one that wouldn't be a route with everything up (`:invalid_route(position)`, for the first).
+A call takes about one shortest-path search for each route, and each search may cover the whole graph, even if the ends are close. On a grid of a million edges, a pair of routes from corner to corner takes about half a second and 250 MB (test/large.stet), and 100 routes from `least_shared` take half a minute.
 
-## Time and memory
+A refusal takes a search for each part of its bottleneck. One of 20,000 parts can take 25 seconds, on a graph of only 40,000 edges.
 
-Limit a count or a `node_count` that comes from outside. A call that runs out of memory can stop the program, and the limits of 2^29 allow for tens of gigabytes or more.
+### A repair that keeps every route that's up
 
-- A call takes about one shortest-path search for each route, and each may cover the whole graph, even if the ends are close. On a grid of a million edges, a pair of routes from corner to corner takes about half a second and 250 MB (test/large.stet), and 100 from `least_shared` take half a minute.
-- A refusal takes a search for each part of its bottleneck. One of 20,000 parts can take 25 seconds, on a graph of only 40,000 edges.
-- Replanning first plans afresh around the outage, on a copy of the graph, and a refusal ends there. If every route that's up can be kept, it then makes one more plan, for just the new routes. So it usually takes up to twice as long as a fresh plan. Repairing one of 8 routes across a million edges takes 2.1 seconds, where a fresh plan takes 1.8.
-- That second plan's searches can be longer than the first's. It's much slower if the fresh routes lie close to the ends, and the kept ones force many new routes far across a large graph. With one kept route that blocks 20 short ones, finding 19 more across a million edges takes 4.3 seconds, where a fresh plan takes 0.2.
-- When routes that are up have to be given up, replanning makes a plan for each subset of them, from the largest down. It skips subsets that share too much among themselves, outnumber your count, or are smaller than one that can be kept. **Each of those plans may search the whole graph for each new route,** even if the fresh plan didn't. Giving up one route of 8 takes 10 plans in all, or 11 around an active route.
-- Routes that can't be kept even alone, or even with just the active route that's being kept, add at most 20 plans between them. On 100,000 edges, giving up 8 of those takes 0.7 seconds, where giving up one takes 0.3 and a fresh plan takes 0.04. The search for them starts once about 9 subsets have failed, and takes up to 8 plans even if there are none.
-- **At worst,** each of 8 routes can be kept alone, but few of them together. With no active route, that takes **264 plans** in all. On 100,000 edges it has taken from 8 seconds to half a minute, where a fresh plan took from 0.02 to 0.2. On a million edges, expect minutes.
-- **With an active route, the worst is 147 plans,** or a little over half as long. It adds no time if every route that's up can be kept at the least overlap. Otherwise it can bring on that worst case, even where the same request with no active route is quick, since other subsets have to be tried.
+**This usually takes up to twice as long as a fresh plan,** which is one with nothing in service. Replanning first makes a fresh plan around the outage, on a copy of the graph, and a refusal ends there. It then makes one more plan, for just the new routes. Repairing one of 8 routes across a million edges takes 2.1 seconds, where a fresh plan takes 1.8.
 
-For memory, allow 2 MB and the sum of these. That covers the graph and any one of the four calls, however the nodes are numbered.
+The second plan's searches can be longer than the first's. It's much slower if the fresh routes lie close to the ends, and the kept ones force many new routes far across a large graph. With one kept route that blocks 20 short ones, finding 19 more across a million edges takes 4.3 seconds, where a fresh plan takes 0.2.
+
+### A repair that gives up routes
+
+**This can take hundreds of times as long as a fresh plan, or more.** Replanning makes a plan for each subset of the routes that are up, from the largest down. It skips subsets that share too much among themselves, outnumber your count, or are smaller than one that can be kept. **Each of those plans may search the whole graph for each new route,** even if the fresh plan didn't.
+
+| With 8 routes in service | Plans in all | Plans around an active route |
+|-|-|-|
+| One route is given up. | 10 | 11 |
+| At worst, each route can be kept alone, but few of them together. | 264 | 147 |
+
+On 100,000 edges, the worst case has taken from 8 seconds to half a minute, where a fresh plan took from 0.02 to 0.2. On a million edges, expect minutes.
+
+An active route makes the worst case a little over half as long, and adds no time if every route that's up can be kept at the least overlap. Otherwise it can bring on the worst case, even where the same request with no active route is quick, since other subsets have to be tried.
+
+Some routes can't be kept even alone, or even with just the active route that's being kept. Those add at most 20 plans between them. Replanning looks for them once about 9 subsets have failed, which takes up to 8 plans even if there are none. On 100,000 edges, giving up 8 such routes takes 0.7 seconds, where giving up one takes 0.3 and a fresh plan takes 0.04.
+
+## Memory
+
+Allow 2 MB and the sum of these amounts. That covers the graph and any one of the four calls that find routes, however the nodes are numbered.
 - 250 bytes for every node, even one with no edges.
 - 300 bytes for every edge.
 - 100 bytes for every part in the outage.
@@ -216,7 +263,7 @@ For memory, allow 2 MB and the sum of these. That covers the graph and any one o
 
 ## Showing that your own code never panics
 
-No call panics, but **a module that's marked `must not panic` can't be released if it makes any of the four.** That line counts every `panic` and guard in the package, even though they're proved never to fail.
+No call panics, but **a module that's marked `must not panic` can't be released if it makes any of the four calls that find routes.** That line counts every `panic` and guard in the package, even though they're proved never to fail.
 
 Write `claim never panics` in your own function instead. Your release then proves it from the package's claims, along with all else that the function does. The module can still be marked `must only panic explicitly`. This is demo/no_panic.stet:
 
@@ -256,11 +303,13 @@ fn main() {
 refused: node 7 isn't in the graph
 ```
 
-## How far to trust it
+## What's proved and what's tested
 
-**Proved, for every graph and request.** The claims are on the four calls in backup_routes.stet and on `Graph.new` and `route.uses`, and the calls' terms are defined in src/terms.stet.
-- Every call ends, and none panics or overflows. A call fails only for the reasons above, and its error gives a true one. So any other request gets an answer.
-- `Graph.new` accepts exactly the graphs within the limits above, and its error gives a true reason too. A graph holds exactly the edges that you gave it.
+### Proved for every graph and request
+
+The claims are on the four calls in backup_routes.stet and on `Graph.new` and `route.uses`, and the calls' terms are defined in src/terms.stet.
+- Every call ends, and none panics or overflows. A call fails only for the reasons under [Limits and errors](#limits-and-errors), and its error gives a true one. So any other request gets an answer.
+- `Graph.new` accepts exactly the graphs within those limits, and its error gives a true reason too. A graph holds exactly the edges that you gave it.
 - There are as many routes as you asked for, cheapest first. Each leads from your start to your end along the graph's edges, visits no node twice, and states its true cost.
 - Routes from `independent` share nothing of the forbidden kind, and no other such set costs less in total.
 - A bottleneck has fewer parts than your count, and together they block every route. So the routes that you asked for don't exist.
@@ -270,7 +319,8 @@ refused: node 7 isn't in the graph
 - `shared` has every part of a forbidden kind that's used by more than one of the routes, and no other. It lists each once, edges and then nodes, in order of their numbers. `overlap` is counted right.
 - `route.uses` is true of the route's own nodes and edges, and no others.
 
-**Also proved, for replanning.**
+### Also proved for replanning
+
 - A plan has as many routes as you asked for, cheapest first. Each is a real route with its true cost, and uses no part that's down. `shared` and `overlap` are right, and routes from `replan_independent` share nothing of the forbidden kind.
 - No other set of routes that are up has less overlap than a plan. None with as little keeps more of your routes in service, and none that also keeps as many costs less. If your active route is kept, the plan is compared only with the sets that keep it.
 - For a count of 1 or more, `replan_least_shared` keeps an active route unless it's broken. `replan_independent` keeps it if any set of that many independent routes that are up includes it. Otherwise it isn't kept, even if it's up.
@@ -281,17 +331,22 @@ refused: node 7 isn't in the graph
 - `replan_independent` only refuses if too few independent routes are up. Its bottleneck has fewer parts than your count, names each once and only if it's up, and blocks every route that's up. No smaller set of parts of a forbidden kind does.
 - `replan_least_shared` only returns none if you ask for a route and none is up.
 
-**Where the proofs stop.** They don't say how much time or memory a call takes, and a call can still run out of memory. They also take the claims of Stet's standard library and its `big` package as given.
+### Where the proofs stop
 
-**Also checked on every call.** `independent` and `least_shared` check the routes that they return, in linear time, and that a bottleneck has fewer parts than your count. Those checks are proved never to fail. They remain so that a change to the search that hasn't been proved yet panics instead of returning routes that are invalid or not the best. Replanning checks each search in the same way, but not how it applies the outage, chooses what to keep or reports it.
+The proofs don't say how much time or memory a call takes, and a call can still run out of memory. They also take the claims of Stet's standard library and its `big` package as given.
 
-**Only tested.**
+### Also checked on every call
+
+`independent` and `least_shared` check the routes that they return, in linear time, and that a bottleneck has fewer parts than your count. Those checks are proved never to fail. They remain so that a change to the search that hasn't been proved yet panics instead of returning routes that are invalid or not the best. Replanning checks each search in the same way, but not how it applies the outage, chooses what to keep or reports it.
+
+### Only tested
+
 - If `least_shared` returns two routes or more, no one part of a forbidden kind takes them all out, unless there's no way around that part. A plan that keeps an active route doesn't promise this.
 - The same arguments always give the same answer. With no outage and nothing in service, replanning gives the very routes or bottleneck that planning does.
-- Replanning breaks ties as it always has. Where an active route can't be kept, or there's nothing to keep, the answer is the very one that you'd get with none.
+- Where several plans are equally good, replanning picks the ones that tests/ties.tests records. Where an active route can't be kept, or there's nothing to keep, the answer is the very one that you'd get with none.
 - If you put the routes from `replan_least_shared` in service and ask again, with the same outage and no active route, it sets up nothing new.
 - `Edge.one_way` and `Edge.two_way` keep what they're given, and each error's text gives its reason.
-- A separate program that adds the package can be released. slow/releases.sh tries each example here, and each call by itself. It takes about ten minutes, so `stet test --scripts` leaves it out, and only looks for the kind of proof that has stopped a release before.
+- A separate program that adds the package can be released. slow/releases.sh tries each example here, and each call by itself. It takes about ten minutes, so `stet test --scripts` leaves it out. That only runs the first example in a separate program, and looks for the kind of proof that has stopped a release before.
 - The four calls stay within the memory above on the inputs in test/memory.stet, which have up to ten million nodes.
 - Each call in test/large.stet, on graphs of up to a million edges, finishes within 20 seconds. With 8 routes in service there, a refusal or a plan that keeps all that are up, with or without an active one, takes at most 6 times as long as a fresh plan.
 - Routes that can't be kept even alone add at most the work of 20 plans, on drawn networks. In test/large.stet, giving up 7 or 8 of them takes at most 4 times as long as giving up one route. The worst cases of 264 and 147 plans are counted from the code, and aren't tested.

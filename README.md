@@ -1,6 +1,6 @@
 # Independent Backup Routes
 
-This package finds several routes between two nodes of a network, so that one failure can't take out more than one of them. The routes share no edge, or no intermediate node either, and they cost as little as possible in total. If there aren't enough, it names the bottleneck that prevents it, and can give you the routes that share the least instead. After a failure, it can repair the routes that you already have.
+This package finds several routes between two nodes of a network, so that you have a backup when one of them fails. The routes share no edge, or no intermediate node either, and they cost as little as possible in total. If there aren't enough, it names the bottleneck that prevents it, and can give you the routes that share the least instead. After a failure, it can repair the routes that you already have.
 
 Picking the best route first and a backup second can fail even when a good pair exists, so the package chooses the routes together, by Suurballe's method.
 
